@@ -1,0 +1,143 @@
+// How a train moves along its track: up the lifts, over the hills, and back down one that's too
+// high for it.
+import ./track { Track, tie_spacing }
+
+pub const ticks_per_second = 25
+
+// In millimeters per second squared.
+const gravity = 9810
+
+// The energy of motion that a chain gives a train, which is a speed of 7 m/s.
+const chain_energy = 2500
+
+// Each tick on the brake takes one part in this many of the energy of motion. Like a magnetic
+// brake, it bites hardest at speed, and can't stop a train dead.
+const brake_share = 60
+
+// A stalled train loses energy this fast from tie to tie, so that it settles while the player
+// watches.
+const rocking_drag = 6
+
+pub type Direction = forward | backward
+
+pub type Motion =
+  | on_chain
+  // At the end of a chain, which is the top of a lift or the end of the track.
+  | waiting
+  | coasting
+  // It has stalled, and never recovers.
+  | rocking(Direction)
+
+// A train moves as one point, which is its middle.
+pub type Train {
+  pub readonly track: Frozen<Track>,
+  pub readonly tie: Size,
+  // Its height and its energy of motion together.
+  pub readonly energy: Int,
+  pub readonly motion: Motion,
+  // Millimeters traveled since it reached `tie`.
+  travel: Size = 0,
+}
+  claim @tie < @track.ties.size
+  // A train is never higher than its energy could take it.
+  claim @energy > @track.ties[@tie].height
+
+// Returns a train that the chain has hold of, at this tie.
+pub fn Train.new(take track: Frozen<Track>, tie: Size) -> Train {
+  require tie < track.ties.size
+
+  energy = track.ties[tie].height + chain_energy
+  Train { track, tie, energy, motion: :on_chain }
+}
+
+pub fn Train.is_on_lift(self) -> Bool { @motion is :on_chain | :waiting }
+
+pub fn Train.is_stalled(self) -> Bool { @motion is :rocking(_) }
+
+pub fn Train.is_home(self) -> Bool { @motion is :waiting and @tie + 1 == @track.ties.size }
+
+pub fn Train.energy_of_motion(self) -> Int { @energy - @track.ties[@tie].height }
+
+// In millimeters per second. It's negative while the train rolls backward.
+pub fn Train.velocity(self) -> Int {
+  speed = (2 * gravity * @energy_of_motion()).isqrt()
+  match @motion {
+    :waiting => 0
+    :on_chain | :coasting | :rocking(:forward) => speed
+    :rocking(:backward) => -speed
+  }
+}
+
+// Applies the brake for one tick. It only acts on a coasting train.
+pub fn Train.brake(edit self) {
+  // **No free speed.** Braking never adds energy, and changes nothing else.
+  claim @energy <= old @energy
+  claim identical(self, Train { ..old self, energy: @energy })
+
+  // It does work, down to a walking pace.
+  claim if @motion is :coasting and (old self).energy_of_motion() >= 100 { @energy < old @energy }
+
+  if @motion is :coasting { @energy -= @energy_of_motion() / brake_share }
+}
+
+// Lets a train that's waiting at the top of a lift go.
+pub fn Train.release(edit self) {
+  claim identical(self, Train { ..old self, motion: @motion })
+
+  if @motion is :waiting and not @is_home() { @motion = :coasting }
+}
+
+// Moves the train for one tick.
+pub fn Train.roll(edit self) {
+  // **No free speed.** Only a lift adds energy.
+  claim @is_on_lift() or @energy <= old @energy
+
+  @travel += @velocity().abs() / ticks_per_second
+  while @travel >= tie_spacing {
+    @travel -= tie_spacing
+    @step()
+  }
+}
+
+// Moves the train by one tie, if it can. Going a tie at a time means that no speed can carry a
+// train through a crest.
+fn Train.step(edit self) {
+  match @motion {
+    :waiting => {}
+    :on_chain => @follow_chain()
+    :coasting => if @track.is_free_after(@tie) { @coast() } else { @follow_chain() }
+    :rocking(direction) => @rock(direction)
+  }
+}
+
+fn Train.follow_chain(edit self) {
+  if @track.ties.get(@tie + 1) is some(next) and next.has_chain {
+    (@tie, @energy, @motion) = (@tie + 1, next.height + chain_energy, :on_chain)
+  } else {
+    @motion = :waiting
+  }
+}
+
+fn Train.coast(edit self) {
+  require @tie + 1 < @track.ties.size
+
+  if @energy - @track.drag > @track.ties[@tie + 1].height {
+    (@tie, @energy) = (@tie + 1, @energy - @track.drag)
+  } else {
+    @motion = :rocking(:backward)
+  }
+}
+
+fn Train.rock(edit self, direction: Direction) {
+  (target, opposite) = match direction {
+    :forward => (@tie + 1, Direction.backward)
+    :backward => (@tie - 1, Direction.forward)
+  }
+
+  if @track.ties.get(target) is some(next) and not next.has_chain and next.height < @energy {
+    // Drag never takes the last of the motion, or a train would stick on a gentle slope.
+    (@tie, @energy) = (target, max(@energy - rocking_drag, next.height + 1))
+  } else {
+    @motion = :rocking(opposite)
+  }
+}

@@ -1,0 +1,85 @@
+import ./track { Tie }
+
+// A lift to 10 m, a valley at ground level, a hill of this height, a second valley and a station.
+// The slopes are all 1 in 2.
+fn one_hill(hill_height: Int) -> Frozen<Track> {
+  var ties = List.filled_by(200, i => Tie { height: i * 50, has_chain: true })
+  for height in reverse 0..=200 { ties.push(Tie { height: height * 50 }) }
+  for height in 1..=hill_height / 50 { ties.push(Tie { height: height * 50 }) }
+  for height in reverse 0..hill_height / 50 { ties.push(Tie { height: height * 50 }) }
+  ties.grow_by(20, Tie { height: 0, has_chain: true })
+  Frozen.of(Track { ties, drag: 1 })
+}
+
+const valley = 400
+
+fn released_on(take track: Frozen<Track>) -> Train {
+  var train = Train.new(track, 0)
+  while train.motion is :on_chain { train.roll() }
+  train.release()
+  train
+}
+
+fn Train.roll_for(edit self, seconds: Int) {
+  for _ in 0..seconds * ticks_per_second { @roll() }
+}
+
+test "the chain climbs at 7 m/s, and the train waits at the top until it's released" {
+  var train = Train.new(one_hill(5000), 0)
+  train.roll_for(1)
+  expect train.tie == 70 and train.velocity() == 7003
+
+  train.roll_for(10)
+  expect train.tie == 199 and train.motion is :waiting and train.velocity() == 0
+
+  train.release()
+  train.roll()
+  expect train.tie > 199 and train.motion is :coasting
+}
+
+test "a drop turns height into speed, as it does in a textbook" {
+  var train = released_on(one_hill(5000))
+  while train.tie < valley { train.step() }
+
+  // It left 9.95 m at 7 m/s and lost 0.2 m to drag: sqrt(7^2 + 2 * 9.81 * 9.75) is 15.5.
+  expect train.velocity() / 100 == 155
+}
+
+test "a train that's left alone gets home, and stays there" {
+  var train = released_on(one_hill(11_000))
+  train.roll_for(20)
+  train.release()
+  expect train.is_home()
+}
+
+test "speed that's given away doesn't come back until the chain" {
+  var free = released_on(one_hill(5000))
+  var braked = copy free
+  for _ in 0..10 { braked.brake() }
+
+  while free.motion is :coasting {
+    expect braked.tie == free.tie and braked.velocity() < free.velocity()
+    free.step()
+    braked.step()
+  }
+
+  expect braked.velocity() == free.velocity()
+}
+
+test "the brake does nothing on a lift" {
+  var train = Train.new(one_hill(5000), 0)
+  train.brake()
+  expect train.velocity() == 7003
+}
+
+test "too little energy leaves the train rocking, until it settles in the valley" {
+  var train = released_on(one_hill(13_000)), turns = 0
+  for _ in 0..60 * ticks_per_second {
+    before = train.motion
+    train.roll()
+    if train.motion != before { turns += 1 }
+  }
+
+  expect train.is_stalled() and turns > 4
+  expect (train.tie - valley).abs() <= 1
+}
