@@ -22,3 +22,28 @@ pub data Track { ties: List<Tie>, drag: Drag } where ties.size > 0
 pub fn Track.is_free_after(self, tie: Size) -> Bool {
   tie + 1 < @ties.size and not @ties[tie + 1].has_chain
 }
+
+// A train that coasts from this tie reaches the next chain if it has more energy than this. That's
+// the worst of the ties on the way, each counted as its height and the drag of getting there.
+pub spec fn energy_to_beat(track: Track, tie: Int) -> Int {
+  claim result >= 0
+  decreases track.ties.size - tie
+
+  if tie < 0 or tie + 1 >= track.ties.size or track.ties[tie + 1].has_chain { return 0 }
+  track.drag + max(track.ties[tie + 1].height, energy_to_beat(track, tie + 1))
+}
+
+pub fn Track.energy_needed(self, from: Size) -> Int {
+  claim result == energy_to_beat(self, from)
+
+  var tie = from, lost = 0, worst = 0
+  while @is_free_after(tie) {
+    invariant 0 <= lost <= worst
+    invariant energy_to_beat(self, from) == max(worst, lost + energy_to_beat(self, tie))
+    tie += 1
+    lost += @drag
+    worst = max(worst, @ties[tie].height + lost)
+  }
+
+  worst
+}

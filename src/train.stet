@@ -1,6 +1,6 @@
 // How a train moves along its track: up the lifts, over the hills, and back down one that's too
 // high for it.
-import ./track { Track, tie_spacing }
+import ./track { Track, energy_to_beat, tie_spacing }
 
 pub const ticks_per_second = 25
 
@@ -68,6 +68,25 @@ pub fn Train.velocity(self) -> Int {
   }
 }
 
+// How much more energy the train has than the hills before the next chain call for.
+pub fn Train.spare_energy(self) -> Int { @energy - @track.energy_needed(@tie) }
+
+pub fn Train.has_stall_warning(self) -> Bool {
+  // **An honest warning.** The claims on `roll` and `brake` say what follows from it.
+  claim result == is_stalling(self)
+
+  @is_stalled() or (@motion is :coasting and @spare_energy() <= 0)
+}
+
+// The train has stalled, or hasn't the energy for the hills ahead.
+pub spec fn is_stalling(train: Train) -> Bool {
+  match train.motion {
+    :on_chain | :waiting => false
+    :coasting => train.energy <= energy_to_beat(train.track, train.tie)
+    :rocking(_) => true
+  }
+}
+
 // Applies the brake for one tick. It only acts on a coasting train.
 pub fn Train.brake(edit self) {
   // **No free speed.** Braking never adds energy, and changes nothing else.
@@ -76,6 +95,9 @@ pub fn Train.brake(edit self) {
 
   // It does work, down to a walking pace.
   claim if @motion is :coasting and (old self).energy_of_motion() >= 100 { @energy < old @energy }
+
+  // **An honest warning.** Braking can't clear it.
+  claim if is_stalling(old self) { is_stalling(self) }
 
   if @motion is :coasting { @energy -= @energy_of_motion() / brake_share }
 }
@@ -91,6 +113,12 @@ pub fn Train.release(edit self) {
 pub fn Train.roll(edit self) {
   // **No free speed.** Only a lift adds energy.
   claim @is_on_lift() or @energy <= old @energy
+
+  // **An honest warning.** Rolling doesn't raise it or clear it. So a train stalls only if it was
+  // warned, and one that was warned never reaches a lift.
+  claim is_stalling(self) == is_stalling(old self)
+  claim if @is_stalled() { is_stalling(old self) }
+  claim if is_stalling(old self) { not @is_on_lift() }
 
   @travel += @velocity().abs() / ticks_per_second
   while @travel >= tie_spacing {

@@ -83,3 +83,36 @@ test "too little energy leaves the train rocking, until it settles in the valley
   expect train.is_stalled() and turns > 4
   expect (train.tie - valley).abs() <= 1
 }
+
+test "the warning comes on at the very millimeter where a hill gets too high" {
+  // The crest is 441 ties from the top of the lift, so getting over it takes more than 12,441.
+  energy = each(12_440, 12_441, 12_442, 12_443)
+  var train = Train { ..released_on(one_hill(12_000)), energy }
+  expect train.has_stall_warning() == (energy <= 12_441)
+
+  train.roll_for(60)
+  expect train.is_stalled() == (energy <= 12_441)
+  expect train.is_home() == (energy > 12_441)
+}
+
+test "hills beyond the next lift don't count" {
+  var ties = List.filled(2, Tie { height: 1000, has_chain: true })
+  ties += [Tie { height: 0 }, Tie { height: 50_000, has_chain: true }, Tie { height: 90_000 }]
+  expect not released_on(Frozen.of(Track { ties, drag: 1 })).has_stall_warning()
+}
+
+type Bump = Int where 0 <= it <= 6000
+
+test "the warning foretells a stall on any hills" (
+  bumps: List<Bump>,
+  drag: track.Drag,
+  braking: u8,
+) {
+  ties = [Tie { height: 3000, has_chain: true }] + bumps.map(height => Tie { height })
+  var train = released_on(Frozen.of(Track { ties, drag }))
+  for _ in 0..braking { train.brake() }
+
+  was_warned = train.has_stall_warning()
+  while train.motion is :coasting { train.roll() }
+  expect train.is_stalled() == was_warned
+}
