@@ -1,0 +1,82 @@
+// The two tracks of a twin coaster, and the stretches where they run side by side.
+//
+// Both tracks have the same ties, so a tie's number is a place on either one. The player rides red.
+import ./track { Height, Tie, Track, ties_per_meter }
+
+// The red track is the smoother one, so red has speed to give away all through a ride.
+const red_drag = 1
+const blue_drag = 2
+
+// A stretch falls by this many millimeters. That's steeper than drag, so nobody stalls on one.
+const stretch_fall = 1000
+
+// A piece of a layout. It's `length` meters long, and ends at the heights `red` and `blue`, also in
+// meters.
+pub type Section =
+  | lift(length: Size, red: Size, blue: Size)
+  | hills(length: Size, red: Size, blue: Size)
+  | side_by_side(length: Size)
+  | station(length: Size)
+
+// The ties from `start` up to, but not including, `end`.
+pub data Stretch { start: Size, end: Size }
+
+pub data Course { red: Frozen<Track>, blue: Frozen<Track>, stretches: List<Stretch> }
+
+// Lays both tracks, from a platform at ground level.
+pub fn Course.new(sections: [Section]) -> Course {
+  var red: List<Tie> = [Tie { height: 0, has_chain: true }]
+  var blue = copy red, stretches = List<Stretch>()
+  for section in sections {
+    start = red.size
+    lay(edit red, section, (meters, _) => meters)
+    lay(edit blue, section, (_, meters) => meters)
+    if section is :side_by_side(_) { stretches.push(Stretch { start, end: red.size }) }
+  }
+
+  Course {
+    red: Frozen.of(Track { ties: red, drag: red_drag }),
+    blue: Frozen.of(Track { ties: blue, drag: blue_drag }),
+    stretches,
+  }
+}
+
+// Adds a section to one track. `choose` picks that track's height from red's and blue's.
+fn lay(edit ties: List<Tie>, section: Section, choose: fn(Size, Size) -> Size) {
+  from = ties[ties.size - 1].height
+  (length, to, has_chain) = match section {
+    :lift(meters, red, blue) => (meters, choose(red, blue) * 1000, true)
+    :hills(meters, red, blue) => (meters, choose(red, blue) * 1000, false)
+    :side_by_side(meters) => (meters, from - stretch_fall, false)
+    :station(meters) => (meters, from, true)
+  }
+
+  count = length * ties_per_meter
+  for done in 1..=count {
+    rise = if section is :side_by_side(_) {
+      (to - from) * done / count
+    } else {
+      eased(to - from, done, count)
+    }
+
+    ties.push(Tie { height: Height(from + rise), has_chain })
+  }
+}
+
+// How much of a rise has been made after `done` of `count` ties, on a curve that starts and ends
+// level.
+fn eased(rise: Int, done: Int, count: Int) -> Int {
+  rise * done * done * (3 * count - 2 * done) / count.pow(3)
+}
+
+test "each track follows its own heights, and a stretch is found where it was laid" {
+  course = Course.new([:lift(10, 8, 6), :hills(20, 3, 3), :side_by_side(5), :station(1)])
+  heights = [0, 50, 100, 300, 350, 360].map(tie => {
+    (course.red.ties[tie].height, course.blue.ties[tie].height)
+  })
+
+  expect heights == [(0, 0), (4000, 3000), (8000, 6000), (3000, 3000), (2000, 2000), (2000, 2000)]
+  expect [100, 101, 350, 351].map(tie => course.red.ties[tie].has_chain)
+    == [true, false, false, true]
+  expect course.stretches == [Stretch { start: 301, end: 351 }]
+}
