@@ -21,6 +21,8 @@ pub type Section =
 // The ties from `start` up to, but not including, `end`.
 pub data Stretch { start: Size, end: Size }
 
+pub fn Stretch.has(self, tie: Int) -> Bool { @start <= tie < @end }
+
 pub data Course { red: Frozen<Track>, blue: Frozen<Track>, stretches: List<Stretch> }
 
 // Lays both tracks, from a platform at ground level.

@@ -40,6 +40,7 @@ pub fn Track.energy_needed(self, from: Size) -> Int {
   while @is_free_after(tie) {
     invariant 0 <= lost <= worst
     invariant energy_to_beat(self, from) == max(worst, lost + energy_to_beat(self, tie))
+
     tie += 1
     lost += @drag
     worst = max(worst, @ties[tie].height + lost)

@@ -1,0 +1,76 @@
+// When two riders can slap hands.
+import ./chart { Chart, Slap }
+import ./course { Stretch }
+import ./riders { Pair, seat_count, seat_tie }
+
+// Seats are alongside each other when they're at most this many ties apart.
+pub const arm_reach = 6
+
+// Hands miss if the trains' speeds differ by more than this, in millimeters per second.
+pub const max_speed_difference = 1500
+
+// Where the middle of a train is, and how fast it's going.
+pub data Passing { tie: Size, velocity: Int }
+
+// The rule, with its own numbers: seats are 3 m apart, a reach is 0.6 m, and speeds have to be
+// within 1.5 m/s.
+pub spec fn can_touch(stretches: [Stretch], red: Passing, blue: Passing, pair: Pair) -> Bool {
+  red_seat = red.tie + 75 - 30 * pair.red
+  blue_seat = blue.tie + 75 - 30 * pair.blue
+  -6 <= red_seat - blue_seat <= 6
+    and -1500 <= red.velocity - blue.velocity <= 1500
+    and any stretch in stretches {
+      stretch.start <= red_seat < stretch.end and stretch.start <= blue_seat < stretch.end
+    }
+}
+
+pub fn are_speeds_close(difference: Int) -> Bool { difference.abs() <= max_speed_difference }
+
+// Returns the stretch on which these two riders are touching, if they are.
+fn touching_on(stretches: [Stretch], red: Passing, blue: Passing, pair: Pair) -> Size? {
+  claim (result is not none) == can_touch(stretches, red, blue, pair)
+
+  red_seat = seat_tie(red.tie, pair.red)
+  blue_seat = seat_tie(blue.tie, pair.blue)
+  if (red_seat - blue_seat).abs() > arm_reach { return none }
+  if not are_speeds_close(red.velocity - blue.velocity) { return none }
+  stretches.find_where(stretch => stretch.has(red_seat) and stretch.has(blue_seat))
+}
+
+// Puts each pair that's touching now on the chart.
+pub fn record_slaps(
+  edit chart: Chart,
+  stretches: [Stretch],
+  red: Passing,
+  blue: Passing,
+  tick: Size,
+) {
+  // **In reach.** The chart gains exactly the pairs that can touch.
+  claim every pair: Pair {
+    chart.has(pair) == ((old chart).has(pair) or can_touch(stretches, red, blue, pair))
+  }
+
+  // **Once.** What was on the chart stays as it was.
+  claim (old chart).slaps.is_prefix_of(chart.slaps)
+
+  for red_seat in 0..seat_count {
+    invariant every pair: Pair {
+      is_done = pair.red < red_seat
+      chart.has(pair)
+        == ((old chart).has(pair) or (is_done and can_touch(stretches, red, blue, pair)))
+    }
+
+    for blue_seat in 0..seat_count {
+      invariant every pair: Pair {
+        is_done = pair.red < red_seat or (pair.red == red_seat and pair.blue < blue_seat)
+        chart.has(pair)
+          == ((old chart).has(pair) or (is_done and can_touch(stretches, red, blue, pair)))
+      }
+
+      pair = Pair { red: red_seat, blue: blue_seat }
+      if touching_on(stretches, red, blue, pair) is some(stretch) {
+        chart.record(Slap { pair, stretch, tick })
+      }
+    }
+  }
+}
