@@ -2,11 +2,22 @@
 //
 // The hills are tuned so that red, left alone, comes to each stretch early and too fast.
 import ./course { Course, Section }
+import ./riders { Seat, Seating, seat_count }
 
 pub table Coaster | title: Str        | blurb: Str {
   little_dippers  | "Little Dippers"  | "Three long stretches, and a lift before each."
   camelback_twins | "Camelback Twins" | "Two stretches to a lift, so keep some speed."
   midnight_gemini | "Midnight Gemini" | "Five short stretches, and hills that bite."
+}
+
+pub fn Coaster.seating(self) -> Seating {
+  friends: [Seat; seat_count] = match self {
+    :little_dippers => [2, 3, 0, 1, 4, 5]
+    :camelback_twins => [1, 2, 0, 5, 3, 4]
+    :midnight_gemini => [3, 0, 4, 1, 5, 2]
+  }
+
+  Seating { friends }
 }
 
 pub fn Coaster.course(self) -> Course {

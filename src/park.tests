@@ -24,3 +24,7 @@ test "both trains get home with no warning if nobody brakes" {
     rider.roll()
   }
 }
+
+test "each rider has one friend on the other train" {
+  expect each(Coaster.all).seating().friends.sorted() == [0, 1, 2, 3, 4, 5]
+}

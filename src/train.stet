@@ -12,7 +12,7 @@ const chain_energy = 2500
 
 // Each tick on the brake takes one part in this many of the energy of motion. Like a magnetic
 // brake, it bites hardest at speed, and can't stop a train dead.
-const brake_share = 60
+const brake_share = 120
 
 // A stalled train loses energy this fast from tie to tie, so that it settles while the player
 // watches.
@@ -93,8 +93,8 @@ pub fn Train.brake(edit self) {
   claim @energy <= old @energy
   claim identical(self, Train { ..old self, energy: @energy })
 
-  // It does work, down to a walking pace.
-  claim if @motion is :coasting and (old self).energy_of_motion() >= 100 { @energy < old @energy }
+  // It does work, at any speed above 2 m/s.
+  claim if @motion is :coasting and (old self).energy_of_motion() >= 200 { @energy < old @energy }
 
   // **An honest warning.** Braking can't clear it.
   claim if is_stalling(old self) { is_stalling(self) }

@@ -1,0 +1,42 @@
+// Rides for the tests to share.
+import ./park { Coaster }
+import ./ride { Ride }
+
+// `count` presses of the brake, five a second, from this tick on.
+pub fn presses(first_tick: Int, count: Int) -> List<Int> {
+  List.filled_by(count, press => first_tick + 5 * press)
+}
+
+// The ticks at which to press the brake so that all six pairs of friends meet.
+pub fn perfect_presses(coaster: Coaster) -> List<Int> {
+  match coaster {
+    :little_dippers => presses(220, 3) + presses(855, 6) + presses(890, 3)
+    :camelback_twins => presses(225, 5) + [750] + presses(1230, 10) + [1680]
+    :midnight_gemini => [
+      presses(215, 6),
+      presses(1095, 7),
+      presses(1160, 1),
+      presses(1295, 7),
+      presses(1360, 2),
+      presses(2035, 7),
+    ].flat_map(burst => burst)
+  }
+}
+
+// Enough braking after the first lift to stall on any coaster.
+pub fn too_many_presses() -> List<Int> { presses(150, 80) }
+
+pub fn tick_pressing(edit current: Ride, press_ticks: [Int]) {
+  if press_ticks.has(current.ticks) { current.squeeze_brake() }
+  current.tick()
+}
+
+// Rides to the end, or until `stop_tick`.
+pub fn ridden(coaster: Coaster, press_ticks: [Int], stop_tick: Int? = none) -> Ride {
+  var current = Ride.new(coaster)
+  while not current.is_over() and some(current.ticks) != stop_tick {
+    tick_pressing(edit current, press_ticks)
+  }
+
+  current
+}

@@ -1,0 +1,90 @@
+// One ride, from the station and back: two trains, the player's brake and the chart.
+import ./chart { Chart }
+import ./course { Course }
+import ./park { Coaster }
+import ./reach { Passing, can_touch, record_slaps }
+import ./riders { Pair }
+import ./train { Train, is_stalling, ticks_per_second }
+
+// A terminal doesn't say when a key is let go, so each press brakes for this many ticks. That
+// bridges the gaps between the repeats of a key that's held.
+const squeeze_ticks = 3
+
+// How long the player watches a stalled train before the ride ends.
+const rocking_ticks = 12 * ticks_per_second
+
+pub type Ride {
+  pub readonly coaster: Coaster,
+  pub readonly course: Course,
+  pub readonly red: Train,
+  pub readonly blue: Train,
+  pub readonly chart: Chart = Chart.new(),
+  pub readonly ticks: Size = 0,
+  brake_ticks_left: Size = 0,
+  ticks_rocked: Size = 0,
+}
+
+pub fn Ride.new(coaster: Coaster) -> Ride {
+  course = coaster.course()
+  Ride { coaster, red: Train.new(course.red, 0), blue: Train.new(course.blue, 0), course }
+}
+
+pub fn Ride.squeeze_brake(edit self) {
+  claim identical(self, Ride { ..old self, brake_ticks_left: @brake_ticks_left })
+
+  @brake_ticks_left = squeeze_ticks
+}
+
+pub fn Ride.is_braking(self) -> Bool { @brake_ticks_left > 0 and @red.motion is :coasting }
+
+pub fn Ride.is_over(self) -> Bool {
+  (@red.is_home() and @blue.is_home()) or @ticks_rocked >= rocking_ticks
+}
+
+pub fn Ride.score(self) -> Int { @chart.score(@coaster.seating()) }
+
+pub fn Ride.friends_met(self) -> Size { @chart.friends_met(@coaster.seating()) }
+
+pub fn Ride.tick(edit self) {
+  // **Once** and **in reach.** The chart keeps what it had, and gains exactly the pairs that can
+  // touch where the trains are now.
+  claim (old @chart).slaps.is_prefix_of(@chart.slaps)
+  claim every pair: Pair {
+    is_touching = can_touch(@course.stretches, passing(@red), passing(@blue), pair)
+    @chart.has(pair) == ((old @chart).has(pair) or is_touching)
+  }
+
+  // **No free speed.**
+  claim @red.is_on_lift() or @red.energy <= old @red.energy
+
+  // **An honest warning.** With the brake off, a coasting train isn't warned if it wasn't before.
+  // And nothing clears a warning.
+  claim if old @red.motion is :coasting and not (old self).is_braking() {
+    is_stalling(@red) == is_stalling(old @red)
+  }
+
+  claim if is_stalling(old @red) { is_stalling(@red) }
+
+  if @is_braking() { @red.brake() }
+  if @brake_ticks_left > 0 { @brake_ticks_left -= 1 }
+
+  // The trains leave each lift together, so a mistake costs only the stretches before the next one.
+  if @red.motion is :waiting and @blue.motion is :waiting {
+    @red.release()
+    @blue.release()
+  }
+
+  @red.roll()
+  @blue.roll()
+  @ticks += 1
+
+  // A real swing takes six seconds, which is dull to watch, so a stalled train goes at double time.
+  if @red.is_stalled() {
+    @red.roll()
+    @ticks_rocked += 1
+  }
+
+  record_slaps(edit @chart, @course.stretches, passing(@red), passing(@blue), @ticks)
+}
+
+fn passing(mover: Train) -> Passing { Passing { tie: mover.tie, velocity: mover.velocity() } }

@@ -1,0 +1,96 @@
+import ./helpers { perfect_presses, presses, ridden, tick_pressing, too_many_presses }
+
+test "good braking brings all six pairs of friends together, and gets home" {
+  coaster = each(Coaster.all)
+  finished = ridden(coaster, perfect_presses(coaster))
+  expect finished.friends_met() == 6 and finished.red.is_home() and finished.blue.is_home()
+}
+
+test "doing nothing gets home, and brings no friends together" {
+  finished = ridden(each(Coaster.all), [])
+  expect finished.friends_met() == 0 and finished.red.is_home()
+}
+
+test "one press brakes for three ticks" {
+  var current = ridden(:little_dippers, [], stop_tick: 200)
+  current.squeeze_brake()
+  for _ in 0..3 {
+    expect current.is_braking()
+    current.tick()
+  }
+
+  expect not current.is_braking()
+}
+
+test "the first train to the top of a lift waits for the other" {
+  var current = Ride.new(each(Coaster.all)), releases = 0
+  press_ticks = each(List<Int>(), presses(150, 8))
+  while not current.is_over() {
+    was_waiting = (current.red.motion is :waiting, current.blue.motion is :waiting)
+    tick_pressing(edit current, press_ticks)
+    red_left = was_waiting.0 and current.red.motion is :coasting
+    expect red_left == (was_waiting.1 and current.blue.motion is :coasting)
+    if red_left { releases += 1 }
+  }
+
+  expect releases == if current.coaster is :camelback_twins { 2 } else { 3 }
+}
+
+test "too much braking leaves the train rocking back and forth, and ends the ride" {
+  var current = Ride.new(each(Coaster.all)), directions = List<train.Direction>()
+  while not current.is_over() {
+    tick_pressing(edit current, too_many_presses())
+    if current.red.motion is :rocking(direction) { directions.push(direction) }
+  }
+
+  expect directions.size == 12 * 25
+  directions.dedup()
+  expect directions.size >= 3
+}
+
+// The brake is held for `ticks`, starting at `start`.
+data Hold { start: RideTick, ticks: HoldTicks }
+type RideTick = Int where 0 <= it <= 2600
+type HoldTicks = Int where 1 <= it <= 80
+
+// SPEC.md's rule, worked out in meters, with none of the game's own code.
+fn touching_pairs(current: Ride) -> List<Pair> {
+  var pairs = List<Pair>()
+  if (current.red.velocity() - current.blue.velocity()).abs() > 1500 { return pairs }
+  for red in 0..6 {
+    for blue in 0..6 {
+      red_place = F64(current.red.tie) / 10.0 + 3.0 * (2.5 - F64(red))
+      blue_place = F64(current.blue.tie) / 10.0 + 3.0 * (2.5 - F64(blue))
+      if (red_place - blue_place).abs() > 0.65 { continue }
+      is_side_by_side = current.course.stretches.any(stretch => {
+        F64(stretch.start) / 10.0 - 0.05 < min(red_place, blue_place)
+          and max(red_place, blue_place) < F64(stretch.end) / 10.0 - 0.05
+      })
+
+      if is_side_by_side { pairs.push(Pair { red, blue }) }
+    }
+  }
+
+  pairs
+}
+
+test "any ride ends, stalls just if warned, and charts who touched" (
+  coaster: Coaster,
+  holds: [Hold; 3],
+) {
+  set_time_limit(120s)
+  var current = Ride.new(coaster), touched = List<Pair>(), was_warned = false
+  while not current.is_over() {
+    expect current.ticks < 5 * 60 * ticks_per_second
+    if holds.any(hold => hold.start <= current.ticks < hold.start + hold.ticks) {
+      current.squeeze_brake()
+    }
+
+    current.tick()
+    for pair in touching_pairs(current) { touched.push_unique(pair) }
+    if current.ticks % 25 == 0 and current.red.has_stall_warning() { was_warned = true }
+  }
+
+  expect current.chart.slaps.map(slap => slap.pair) == touched
+  expect current.red.is_home() == not was_warned
+}
