@@ -3,7 +3,7 @@ import ./chart { Chart }
 import ./course { Course }
 import ./park { Coaster }
 import ./reach { Passing, can_touch, record_slaps }
-import ./riders { Pair }
+import ./riders { Pair, Seat }
 import ./train { Train, is_stalling, ticks_per_second }
 
 // A terminal doesn't say when a key is let go, so each press brakes for this many ticks. That
@@ -44,6 +44,12 @@ pub fn Ride.is_over(self) -> Bool {
 pub fn Ride.score(self) -> Int { @chart.score(@coaster.seating()) }
 
 pub fn Ride.friends_met(self) -> Size { @chart.friends_met(@coaster.seating()) }
+
+// Returns whether the rider in this red seat has reached their friend.
+pub fn Ride.has_met_friend(self, red_seat: Seat) -> Bool {
+  seating = @coaster.seating()
+  @chart.slaps.any(slap => slap.pair.red == red_seat and seating.are_friends(slap.pair))
+}
 
 pub fn Ride.tick(edit self) {
   // **Once** and **in reach.** The chart keeps what it had, and gains exactly the pairs that can

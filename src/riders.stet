@@ -24,6 +24,8 @@ pub fn Seating.blue_name(self, seat: Seat) -> Str { friend_names[@friends[seat]]
 
 pub fn red_name(seat: Seat) -> Str { red_names[seat] }
 
+pub fn Seating.names(self, pair: Pair) -> Text { "{red_name(pair.red)} & {@blue_name(pair.blue)}" }
+
 // Returns where a seat is when the middle of its train is at this tie.
 pub fn seat_tie(middle: Size, seat: Seat) -> Int {
   middle + (seat_count - 1) * seat_spacing / 2 - seat * seat_spacing

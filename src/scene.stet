@@ -52,6 +52,7 @@ pub fn draw(edit frame: Frame, current: Ride) {
   for side in sides { draw_riders(edit frame, camera, side, current) }
   for side in sides { draw_cars(edit frame, camera, side, current) }
   if current.is_braking() { draw_sparks(edit frame, camera, sides[1], current.ticks) }
+  draw_cheer(edit frame, current)
 }
 
 // The sky fades to dusk at the horizon, and the stretches are floodlit.
@@ -187,4 +188,16 @@ fn draw_sparks(edit frame: Frame, camera: Camera, side: Side, ticks: Size) {
     spark = ["*", "+", "'"][(ticks + seat) % 3]
     camera.put(edit frame, column - 1, row + 1, spark, palette.gold)
   }
+}
+
+// Names the friends who have just met.
+fn draw_cheer(edit frame: Frame, current: Ride) {
+  seating = current.coaster.seating()
+  fresh = current.chart.slaps.filter(slap => {
+    seating.are_friends(slap.pair) and current.ticks - slap.tick < 2 * cheering_ticks
+  })
+
+  if fresh.is_empty() { return }
+  names = fresh.map(slap => seating.names(slap.pair)).join(", ")
+  palette.put_centered(edit frame, 1, " SLAP! {names} ", palette.badge(palette.pink))
 }

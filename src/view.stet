@@ -1,6 +1,11 @@
 // What the screen shows, and what each key does.
 import extra/term_ui as ui
+import extra/tui { Frame }
 import ./app { App }
+import ./dashboard
+import ./palette { badge, on_night }
+import ./ride { Ride }
+import ./riders { seat_count }
 import ./scene
 import ./train { ticks_per_second }
 
@@ -11,5 +16,26 @@ pub fn show(edit app: App) {
   if ui.is_pressed(:char(' ')) { app.brake() }
   if ui.is_pressed(:char('p')) { app.is_paused = not app.is_paused }
   if ui.is_pressed(:char('q')) { ui.quit() }
+  ui.canvas(height: :fixed(1), (edit frame) => draw_score(edit frame, app.ride))
   ui.canvas((edit frame) => scene.draw(edit frame, app.ride))
+  ui.canvas(height: :fixed(dashboard.height), (edit frame) => dashboard.draw(edit frame, app.ride))
+  key_line(
+    if app.is_paused { "PAUSED   P carry on   Q quit" } else { "Space brake   P pause   Q quit" }
+  )
+}
+
+fn draw_score(edit frame: Frame, current: Ride) {
+  palette.clear(edit frame)
+  frame.put(0, 0, " {current.coaster.title} ", badge(palette.red))
+
+  met = current.friends_met()
+  text = "Friends {"♥".repeat(met)}{"·".repeat(seat_count - met)}   Score {current.score()} "
+  frame.put(frame.columns - text.char_count(), 0, text, on_night(palette.pink, true))
+}
+
+fn key_line(text: Str) {
+  ui.canvas(height: :fixed(1), (edit frame) => {
+    palette.clear(edit frame)
+    palette.put_centered(edit frame, 0, text, on_night(palette.faint))
+  })
 }

@@ -1,0 +1,236 @@
+// The instruments below the scene, which tell the player when to brake.
+import extra/tui { Color, Frame, Run, Style }
+import ./forecast { Meeting, Outlook }
+import ./palette { badge, on_night, put_centered }
+import ./reach { are_speeds_close, arm_reach }
+import ./ride { Ride }
+import ./riders { Pair, red_name, seat_count, seat_spacing, seat_tie }
+import ./track { tie_spacing }
+import ./train { ticks_per_second }
+
+pub const height = 9
+
+// The scale of the view from above, and of the gauge of the gap.
+const ties_per_column = 5
+
+// The scale of the gauge of speed, in millimeters per second.
+const speed_per_column = 166
+
+// A gauge has this many columns on each side of its middle.
+const gauge_reach = 24
+
+// Less spare energy than this is shown as a caution, in millimeters.
+const low_spare_energy = 1000
+const energy_per_column = 250
+const max_energy_columns = 32
+
+pub fn draw(edit frame: Frame, current: Ride) {
+  palette.clear(edit frame)
+  draw_route(edit frame, 0, current)
+
+  outlook = forecast.outlook(current)
+  if outlook is :meeting(meeting) {
+    put_centered(edit frame, 1, heading(current, meeting), on_night(palette.faint))
+    draw_trains_from_above(edit frame, 2, current, meeting)
+    draw_gap_gauge(edit frame, 5, current, meeting)
+    draw_speed_gauge(edit frame, 6, meeting)
+  }
+
+  (text, color) = advice(current, outlook)
+  put_centered(edit frame, if outlook is :meeting(_) { 7 } else { 4 }, text, on_night(color, true))
+  draw_energy(edit frame, 8, current)
+}
+
+// The whole ride in one row, with its lifts, its stretches and the red train.
+fn draw_route(edit frame: Frame, row: Int, current: Ride) {
+  ties = current.red.track.ties
+  for column in 0..frame.columns {
+    tie = column * ties.size / frame.columns
+    (mark, color) = if column == current.red.tie * frame.columns / ties.size {
+      ("●", palette.red)
+    } else if current.course.stretches.any(stretch => stretch.has(tie)) {
+      ("═", palette.gold)
+    } else {
+      (if ties[tie].has_chain { "/" } else { "─" }, palette.faint)
+    }
+
+    frame.put(column, row, mark, on_night(color))
+  }
+}
+
+fn heading(current: Ride, meeting: Meeting) -> Text {
+  name = "Stretch {meeting.stretch + 1} of {current.course.stretches.size}"
+  if meeting.ticks_away == 0 { return "{name}, right now" }
+  "{name}, in {meeting.ticks_away.ceil_div(ticks_per_second)} s, if you leave the brake alone"
+}
+
+// Blue stays in the middle, and red slides along it.
+fn draw_trains_from_above(edit frame: Frame, row: Int, current: Ride, meeting: Meeting) {
+  seating = current.coaster.seating()
+  for seat in 0..seat_count {
+    blue_column = frame.columns / 2 + seat_tie(0, seat) / ties_per_column
+    red_column = blue_column + columns_for(meeting.first_gap, ties_per_column)
+    blue_has_met = current.has_met_friend(seating.friends[seat])
+    draw_car(edit frame, blue_column, row, seating.blue_name(seat), palette.blue, blue_has_met)
+    draw_car(
+      edit frame,
+      red_column,
+      row + 2,
+      red_name(seat),
+      palette.red,
+      current.has_met_friend(seat),
+    )
+
+    for red in 0..seat_count {
+      pair = Pair { red, blue: seat }
+      if (meeting.first_gap - level_gap(pair)).abs() > arm_reach { continue }
+      (mark, color) = if not has_close_speeds(meeting) {
+        ("×", palette.faint)
+      } else if seating.are_friends(pair) {
+        ("♥", palette.pink)
+      } else {
+        ("│", palette.gold)
+      }
+
+      frame.put(blue_column, row + 1, mark, on_night(color, true))
+    }
+  }
+}
+
+fn draw_car(edit frame: Frame, middle: Int, row: Int, name: Str, color: Color, has_met: Bool) {
+  frame.put(middle - 2, row, "{if has_met { "♥" } else { " " }}{name.pad_end(4)}", badge(color))
+}
+
+// How far ahead red has to be for this pair's seats to be level.
+fn level_gap(pair: Pair) -> Int { (pair.red - pair.blue) * seat_spacing }
+
+fn has_close_speeds(meeting: Meeting) -> Bool {
+  meeting.faster_by is some(difference) and are_speeds_close(difference)
+}
+
+// Rounds to the nearest column.
+fn columns_for(amount: Int, per_column: Int) -> Int {
+  (amount + per_column / 2).floor_div(per_column)
+}
+
+// Each pair of friends who haven't met has its initial at the gap that lines them up. The gaps that
+// red will slide through on the stretch are lit.
+fn draw_gap_gauge(edit frame: Frame, row: Int, current: Ride, meeting: Meeting) {
+  seating = current.coaster.seating()
+  var marks = List.filled(2 * gauge_reach + 1, "─")
+  for blue, red in seating.friends {
+    if current.has_met_friend(red) { continue }
+
+    // Pairs that share a gap go next to each other.
+    var at = gauge_reach + level_gap(Pair { red, blue }) / ties_per_column
+    while marks[at] != "─" { at += 1 }
+    marks[at] = red_name(red)[..1]
+  }
+
+  first = columns_for(meeting.first_gap, ties_per_column)
+  last = columns_for(meeting.last_gap, ties_per_column)
+  lit = needle_style(meeting)
+  for index, mark in marks {
+    offset = index - gauge_reach
+    unlit = if mark == "─" { on_night(palette.faint) } else { on_night(palette.pink, true) }
+    style = if min(first, last) <= offset <= max(first, last) { lit } else { unlit }
+    frame.put(frame.columns / 2 + offset, row, mark, style)
+  }
+
+  side = if meeting.first_gap < 0 { "behind" } else { "ahead" }
+  draw_captions(edit frame, row, "gap", "{decimal(meeting.first_gap.abs() * tie_spacing)} m {side}")
+
+  // The needle mustn't hide an initial.
+  if first.abs() > gauge_reach or marks[gauge_reach + first] == "─" {
+    draw_needle(edit frame, row, first, lit)
+  }
+}
+
+fn draw_speed_gauge(edit frame: Frame, row: Int, meeting: Meeting) {
+  for offset in -gauge_reach..=gauge_reach {
+    is_close = are_speeds_close(offset * speed_per_column)
+    (mark, color) = if is_close { ("═", palette.green) } else { ("─", palette.faint) }
+    frame.put(frame.columns / 2 + offset, row, mark, on_night(color))
+  }
+
+  difference = meeting.faster_by else return draw_captions(edit frame, row, "speed", "")
+  side = if difference < 0 { "slow" } else { "fast" }
+  draw_captions(edit frame, row, "speed", "{decimal(difference.abs())} m/s {side}")
+  draw_needle(edit frame, row, columns_for(difference, speed_per_column), needle_style(meeting))
+}
+
+fn draw_captions(edit frame: Frame, row: Int, name: Str, reading: Str) {
+  frame.put(frame.columns / 2 - gauge_reach - name.size - 2, row, name, on_night(palette.faint))
+  frame.put(frame.columns / 2 + gauge_reach + 3, row, reading, on_night(palette.ink))
+}
+
+fn needle_style(meeting: Meeting) -> Style {
+  badge(if has_close_speeds(meeting) { palette.green } else { palette.gold })
+}
+
+// A needle that's off the scale stays at the end, and points the way.
+fn draw_needle(edit frame: Frame, row: Int, offset: Int, style: Style) {
+  mark = if offset < -gauge_reach { "<" } else if offset > gauge_reach { ">" } else { "●" }
+  frame.put(frame.columns / 2 + offset.clamp(-gauge_reach, gauge_reach), row, mark, style)
+}
+
+fn decimal(thousandths: Int) -> Text { (F64(thousandths) / 1000.0).to_fixed(1) }
+
+fn advice(current: Ride, outlook: Outlook) -> (Text, Color) {
+  match outlook {
+    :meeting(meeting) => meeting_advice(current, meeting)
+    :stall if current.red.is_stalled() => ("Back and forth. The crew is on its way.", palette.red)
+    :stall => ("You won't make it to the next stretch.", palette.red)
+    :lift | :home if current.red.has_stall_warning() => ("That was too much brake.", palette.red)
+    :lift => ("No more stretches before the lift. Keep your speed.", palette.ink)
+    :home => ("That was the last stretch. Coast home.", palette.ink)
+  }
+}
+
+fn meeting_advice(current: Ride, meeting: Meeting) -> (Text, Color) {
+  seating = current.coaster.seating()
+  friends = meeting.pairs.filter(pair => seating.are_friends(pair))
+  if not friends.is_empty() {
+    return ("♥ Lined up: {friends.map(pair => seating.names(pair)).join(", ")} ♥", palette.pink)
+  }
+
+  text: Str = match meeting.faster_by {
+    none if meeting.ticks_away == 0 => "That's it for this stretch."
+    none if meeting.first_gap > 0 => "Far ahead. Brake!"
+    none => "Far behind. Keep off the brake."
+    some(difference) if are_speeds_close(difference) =>
+      "The speeds match, but no new friends line up."
+    some(difference) if difference < 0 => "Too slow to touch. Keep off the brake."
+    some(_) => "Too fast to touch. Brake early to drop back, or late to keep your place."
+  }
+
+  (text, palette.ink)
+}
+
+fn draw_energy(edit frame: Frame, row: Int, current: Ride) {
+  red = current.red
+  if red.has_stall_warning() {
+    text = if red.is_stalled() {
+      "STALLED"
+    } else {
+      "STALL WARNING: too little energy for the hills ahead"
+    }
+
+    is_lit = current.ticks % ticks_per_second < ticks_per_second * 2 / 3
+    style = if is_lit { badge(palette.red) } else { on_night(palette.red, true) }
+    return put_centered(edit frame, row, "  {text}  ", style)
+  }
+
+  reading = if current.is_braking() { "BRAKING" } else { "{red.velocity() * 36 / 10_000} km/h" }
+  draw_captions(edit frame, row, "energy", reading)
+  left = frame.columns / 2 - gauge_reach
+  if red.is_on_lift() {
+    return frame.put(left, row, "The chain has you.", on_night(palette.faint))
+  }
+
+  spare = red.spare_energy()
+  color = if spare < low_spare_energy { palette.gold } else { palette.green }
+  bar = "■".repeat(min(spare.ceil_div(energy_per_column), max_energy_columns))
+  caution = if spare < low_spare_energy { ". Close to a stall!" } else { "" }
+  frame.put(left, row, "{bar} {decimal(spare)} m to spare{caution}", on_night(color))
+}
