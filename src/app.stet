@@ -12,3 +12,8 @@ pub fn App.tick(edit self) {
 pub fn App.brake(edit self) {
   if not @is_paused { @ride.squeeze_brake() }
 }
+
+// Skips the rest of a ride whose train has stalled. The chart comes out as it would have.
+pub fn App.skip_rocking(edit self) {
+  while @ride.red.is_stalled() and not @ride.is_over() { @ride.tick() }
+}

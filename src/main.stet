@@ -7,6 +7,7 @@ import screen_io { ScreenIo }
 import terminal
 import extra/term_ui as ui
 import ./app { App }
+import ./souvenir
 import ./view
 
 // Brake a racing roller coaster so that friends on its twin can slap hands.
@@ -36,6 +37,9 @@ fn main() -> u8 {
   ending = run_on_screen(edit app) catch e {
     return io.report(1, "high-five: can't use the terminal: {e}")
   }
+
+  // The souvenir stays in the terminal, for the player to keep.
+  if app.ride.is_over() { Console.print(souvenir.text(app.ride)) }
 
   match ending {
     :quit => 0

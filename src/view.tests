@@ -48,3 +48,20 @@ test "Space brakes" {
   player.press(" ")
   expect player.app.ride.is_braking()
 }
+
+test "a stalled ride can be skipped to its souvenir, and ridden again" {
+  var player = Player.new()
+  player.press("\r")
+  expect not player.screen().contains("SOUVENIR")
+
+  while not player.screen().contains("STALLED") {
+    player.press(" ")
+    player.wait(3)
+  }
+
+  player.press("\r ")
+  expect player.screen().contains("Stalled in a valley.")
+
+  player.press("r")
+  expect player.app.ride.ticks == 0 and player.screen().contains("Stretch 1 of 3")
+}

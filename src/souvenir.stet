@@ -1,0 +1,94 @@
+// The chart that a ride ends with: a row for each red rider, and a column for each blue one.
+import extra/tui { Color, Run }
+import ./palette
+import ./ride { Ride }
+import ./riders { Pair, red_name, seat_count }
+
+// The columns inside the frame.
+const width = 52
+const cell_width = 7
+
+type Mark = friends_met(stretch: Size) | strangers_met(stretch: Size) | friends_missed | blank
+
+fn mark_for(finished: Ride, pair: Pair) -> Mark {
+  // **A true souvenir.** A pair is marked as having met just when it's on the ride's chart.
+  claim (result is :friends_met(_) | :strangers_met(_)) == finished.chart.has(pair)
+
+  are_friends = finished.coaster.seating().are_friends(pair)
+  match finished.chart.slap_of(pair) {
+    some(slap) if are_friends => :friends_met(slap.stretch)
+    some(slap) => :strangers_met(slap.stretch)
+    none if are_friends => :friends_missed
+    none => :blank
+  }
+}
+
+table verdict(friends_met: Size) -> Str {
+  0     => "Maybe wave next time."
+  1..=2 => "A fine start."
+  3..=4 => "Sore palms all round."
+  5     => "So close!"
+  else  => "A perfect ride!"
+}
+
+// Returns the rows of the souvenir, which are all as wide as each other.
+pub fn rows(finished: Ride) -> List<List<Run>> {
+  seating = finished.coaster.seating()
+  var names: List<Run> = [run(" ".repeat(cell_width), palette.ink)]
+  for blue in 0..seat_count { names.push(cell(seating.blue_name(blue), palette.blue)) }
+
+  var inside: List<List<Run>> = [
+    [run("A SOUVENIR OF {finished.coaster.title.upper_ascii()}", palette.gold)],
+    [],
+    names,
+  ]
+  for red in 0..seat_count {
+    marks = List.filled_by(seat_count, blue => mark_cell(mark_for(finished, Pair { red, blue })))
+    inside.push([cell(red_name(red), palette.red)] + marks)
+  }
+
+  met = finished.friends_met()
+  others = finished.chart.slaps.size - met
+  ending: Str = if finished.red.is_stalled() { "Stalled in a valley." } else { verdict(met) }
+  inside += [
+    [],
+    [run("♥ friends   * others   ♡ friends who missed", palette.faint)],
+    [run("The number is the stretch where they met.", palette.faint)],
+    [],
+    [run("{met} of {seat_count} friends, and {others.with_noun("other", "others")}", palette.ink)],
+    [run("{finished.score()} points. {ending}", palette.gold)],
+  ]
+
+  framed(inside)
+}
+
+fn mark_cell(mark: Mark) -> Run {
+  match mark {
+    :friends_met(stretch) => cell("♥{stretch + 1}", palette.pink)
+    :strangers_met(stretch) => cell("*{stretch + 1}", palette.gold)
+    :friends_missed => cell("♡", palette.faint)
+    :blank => cell("·", palette.faint)
+  }
+}
+
+fn run(text: Str, color: Color) -> Run { Run { text, style: palette.on_night(color) } }
+
+fn cell(text: Str, color: Color) -> Run { run("  {text}".pad_end(cell_width), color) }
+
+// Centers each row inside a border.
+fn framed(inside: [List<Run>]) -> List<List<Run>> {
+  var result: List<List<Run>> = [[run("╔{"═".repeat(width)}╗", palette.gold)]]
+  for runs in inside {
+    spare = width - runs.sum(each_run => each_run.text.char_count())
+    left = run("║" + " ".repeat(spare / 2), palette.gold)
+    right = run(" ".repeat(spare - spare / 2) + "║", palette.gold)
+    result.push([left] + runs + [right])
+  }
+
+  result + [[run("╚{"═".repeat(width)}╝", palette.gold)]]
+}
+
+// The souvenir with no colors.
+pub fn text(finished: Ride) -> Text {
+  rows(finished).map(runs => runs.map(each_run => each_run.text).join("")).join("\n")
+}
