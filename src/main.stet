@@ -38,8 +38,8 @@ fn main() -> u8 {
     return io.report(1, "high-five: can't use the terminal: {e}")
   }
 
-  // The souvenir stays in the terminal, for the player to keep.
-  if app.ride.is_over() { Console.print(souvenir.text(app.ride)) }
+  // The last souvenir stays in the terminal, for the player to keep.
+  if app.last_finished is some(finished) { Console.print(souvenir.text(finished)) }
 
   match ending {
     :quit => 0

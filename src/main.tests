@@ -2,6 +2,7 @@
 import sockets { FakeSignals }
 import system { FakeEnv, FakeLog, FakeStdin, FakeStdout }
 import unix { FakeTerminal }
+import ./helpers { perfect_presses, ridden }
 
 with Env = FakeEnv.new(),
   Log = FakeLog.new(),
@@ -13,10 +14,10 @@ with Env = FakeEnv.new(),
 test "q quits, and the terminal is put back" {
   // If the q were lost, the program would rightly keep running.
   run_as_written()
-  Stdin.after(1s, " ")
+  Stdin.after(1s, "\r")
   Stdin.after(2s, "q")
   expect main() == 0 and Terminal.mode is :normal
-  expect Stdout.out.contains("▐")
+  expect Stdout.out.contains("Score 0") and not Stdout.out.contains("SOUVENIR")
 }
 
 test "Ctrl-C isn't a success" {
@@ -35,4 +36,17 @@ test "the terminal is put back after SIGTERM" {
 test "it says so if there's no terminal" {
   Terminal.attached = false
   expect main() == 1 and Log.lines.any(line => line.contains("can't use the terminal"))
+}
+
+test "the keys of a perfect ride earn its souvenir, which is left in the terminal" {
+  run_as_written()  // A late or lost key would make it a different ride.
+  set_time_limit(120s)
+  Stdin.after(1s, "1")
+  for tick in perfect_presses(:little_dippers) { Stdin.after(1020ms + 40ms * tick, " ") }
+  Stdin.after(2m, "mq")
+  expect main() == 0
+  expect Stdout.out.contains("SLAP!")
+  expect Stdout.out.ends_with(
+    souvenir.text(ridden(:little_dippers, perfect_presses(:little_dippers))) + "\n"
+  )
 }

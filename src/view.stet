@@ -3,7 +3,9 @@ import extra/term_ui as ui
 import extra/tui { Frame }
 import ./app { App }
 import ./dashboard
+import ./menu
 import ./palette { badge, on_night }
+import ./park { Coaster }
 import ./ride { Ride }
 import ./riders { seat_count }
 import ./scene
@@ -13,43 +15,67 @@ import ./train { ticks_per_second }
 // This runs again after every key or timer, so change the state only inside a handler, such as
 // `if ui.is_pressed(…)` or `if ui.every(…)`.
 pub fn show(edit app: App) {
-  if app.ride.is_over() { show_souvenir(app) } else { show_ride(edit app) }
-  if ui.is_pressed(:char('r')) { app = App.new() }
+  if app.ride is some(current) {
+    if current.is_over() { show_souvenir(current) } else { show_ride(current, app.is_paused) }
+    handle_ride_keys(edit app)
+  } else {
+    show_menu(edit app)
+  }
+
   if ui.is_pressed(:char('q')) { ui.quit() }
 }
 
-fn show_ride(edit app: App) {
-  if ui.every("tick", 1s / ticks_per_second) { app.tick() }
+fn show_menu(edit app: App) {
+  ui.canvas((edit frame) => menu.draw(edit frame, app))
+  key_line("↑↓ choose   Enter ride   Q quit")
+
+  if ui.is_pressed(:up) { app.move_selection(-1) }
+  if ui.is_pressed(:down) { app.move_selection(1) }
+  if ui.is_pressed(:enter) { app.start_ride() }
+  for index, digit in "123".char_list() {
+    if ui.is_pressed(:char(digit)) {
+      app.selected = Coaster.all[index]
+      app.start_ride()
+    }
+  }
+}
+
+// Space only ever brakes, since the player may still be holding it when the souvenir appears.
+fn handle_ride_keys(edit app: App) {
+  if app.is_running() and ui.every("tick", 1s / ticks_per_second) { app.tick() }
   if ui.is_pressed(:char(' ')) { app.brake() }
   if ui.is_pressed(:char('p')) { app.is_paused = not app.is_paused }
   if ui.is_pressed(:enter) { app.skip_rocking() }
-  ui.canvas(height: :fixed(1), (edit frame) => draw_score(edit frame, app.ride))
-  ui.canvas((edit frame) => scene.draw(edit frame, app.ride))
-  ui.canvas(height: :fixed(dashboard.height), (edit frame) => dashboard.draw(edit frame, app.ride))
-  key_line(
-    if app.is_paused {
-      "PAUSED   P carry on   R restart   Q quit"
-    } else if app.ride.red.is_stalled() {
-      "Enter souvenir   R restart   Q quit"
-    } else {
-      "Space brake   P pause   R restart   Q quit"
-    }
-  )
+  if ui.is_pressed(:char('r')) { app.start_ride() }
+  if ui.is_pressed(:char('m')) { app.ride = none }
 }
 
-// Space does nothing here, since the player may still be holding it.
-fn show_souvenir(app: App) {
+fn show_ride(current: Ride, is_paused: Bool) {
+  ui.canvas(height: :fixed(1), (edit frame) => draw_score(edit frame, current))
+  ui.canvas((edit frame) => scene.draw(edit frame, current))
+  ui.canvas(height: :fixed(dashboard.height), (edit frame) => dashboard.draw(edit frame, current))
+  first_keys: Str = if is_paused {
+    "PAUSED   P carry on"
+  } else if current.red.is_stalled() {
+    "Enter souvenir"
+  } else {
+    "Space brake   P pause"
+  }
+
+  key_line("{first_keys}   R restart   M menu   Q quit")
+}
+
+fn show_souvenir(finished: Ride) {
   ui.canvas((edit frame) => {
     palette.clear(edit frame)
-    rows = souvenir.rows(app.ride)
+    rows = souvenir.rows(finished)
     for index, runs in rows {
-      column = (frame.columns - tui.row_width(runs)) / 2
-      row = max((frame.rows - rows.size) / 2, 0) + index
-      frame.put_row(max(column, 0), row, runs)
+      column = max((frame.columns - tui.row_width(runs)) / 2, 0)
+      frame.put_row(column, max((frame.rows - rows.size) / 2, 0) + index, runs)
     }
   })
 
-  key_line("R ride again   Q quit")
+  key_line("R ride again   M menu   Q quit")
 }
 
 fn draw_score(edit frame: Frame, current: Ride) {

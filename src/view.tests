@@ -1,10 +1,17 @@
 // A Session runs the view with no terminal.
+import ./helpers { perfect_presses, too_many_presses }
 
 type Player { app: App, session: ui.Session }
 
 fn Player.new() -> Player {
   var player = Player { app: App.new(), session: ui.Session.new((80, 24)) }
   _ = player.screen()
+  player
+}
+
+fn Player.riding() -> Player {
+  var player = Player.new()
+  player.press("\r")
   player
 }
 
@@ -25,32 +32,32 @@ fn Player.wait(edit self, ticks: Int) {
 }
 
 test "both trains start in the station, with their front cars on the foot of the lift" {
-  var player = Player.new()
+  var player = Player.riding()
   expect player.screen().contains("▐F▌▐E▌▐D▌▐C▌▐B▌") and player.screen().contains("▐A▌")
   expect player.screen().contains("▐f▌▐e▌▐b▌▐a▌▐d▌") and player.screen().contains("▐c▌")
 }
 
 test "the ride runs at 25 ticks a second, and P pauses it" {
-  var player = Player.new()
+  var player = Player.riding()
   player.wait(25)
   player.press("p")
   player.wait(25)
-  expect player.app.ride.ticks == 25
+  expect player.app.ride?.ticks == 25
 
   player.press("p")
   player.wait(5)
-  expect player.app.ride.ticks == 30
+  expect player.app.ride?.ticks == 30
 }
 
 test "Space brakes" {
-  var player = Player.new()
+  var player = Player.riding()
   player.wait(200)
   player.press(" ")
-  expect player.app.ride.is_braking()
+  expect player.screen().contains("BRAKING")
 }
 
 test "a stalled ride can be skipped to its souvenir, and ridden again" {
-  var player = Player.new()
+  var player = Player.riding()
   player.press("\r")
   expect not player.screen().contains("SOUVENIR")
 
@@ -63,5 +70,60 @@ test "a stalled ride can be skipped to its souvenir, and ridden again" {
   expect player.screen().contains("Stalled in a valley.")
 
   player.press("r")
-  expect player.app.ride.ticks == 0 and player.screen().contains("Stretch 1 of 3")
+  expect player.app.ride?.ticks == 0 and player.screen().contains("Stretch 1 of 3")
+}
+
+test "a coaster is chosen with the arrows, or by its number" {
+  (keys, title) = each(
+    ("\x1b[B\r", "Camelback Twins"),
+    ("\x1b[A\r", "Midnight Gemini"),
+    ("3m1", "Little Dippers"),
+  )
+  var player = Player.new()
+  player.press(keys)
+  expect player.screen().starts_with(" {title}")
+}
+
+test "Space does nothing while the game is paused" {
+  var player = Player.riding()
+  player.wait(200)
+  player.press("p p")
+  expect not player.screen().contains("BRAKING")
+}
+
+test "the menu keeps the best score of the rides that were finished" {
+  var player = Player.new()
+  for press_ticks in [perfect_presses(:little_dippers), too_many_presses()] {
+    player.app.start_ride()
+    while player.app.is_running() {
+      if player.app.ride is some(current) and press_ticks.has(current.ticks) { player.app.brake() }
+      player.app.tick()
+    }
+  }
+
+  player.press("m2m")
+  expect player.screen().contains("Little Dippers   best 670")
+  expect player.screen().count("best") == 1
+}
+
+test "every part of every ride can be drawn, on a screen of any size" {
+  set_time_limit(120s)
+  coaster = each(Coaster.all)
+  press_ticks = each(perfect_presses(coaster), too_many_presses())
+  var player = Player.new(), current = Ride.new(coaster)
+  sizes = [(0, 0), (1, 1), (7, 12), (40, 10), (80, 24), (79, 3), (250, 70)]
+  for size in sizes {
+    player.session.resize(size)
+    _ = player.screen()
+  }
+
+  while not current.is_over() {
+    helpers.tick_pressing(edit current, press_ticks)
+    for index, size in sizes {
+      if current.ticks % 70 != 10 * index and not current.is_over() { continue }
+      player.app.ride = current
+      player.session.resize(size)
+      expect player.screen().contains("Q quit") or size.0 < 80
+    }
+  }
 }

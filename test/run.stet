@@ -25,13 +25,16 @@ fn main() {
     input_permit: exec.any_input(),
   }
 
-  // To pass arguments, write "{program} ARG" in place of `program`.
   :started(child) = exec.start(program, options) else panic("it didn't start")
   terminal = Exec.stream(child, :input) else panic("it has no terminal")
   var screen = tui.Pane.new(80, 24, 0)
-  wait_for(terminal, edit screen, "▐A▌")
-  terminal.add(" ".bytes)
-  wait_for(terminal, edit screen, "HIGH FIVE 1")
+  wait_for(terminal, edit screen, "Midnight Gemini")
+  terminal.add("3".bytes)
+  wait_for(terminal, edit screen, "m to spare")
+
+  // Pausing keeps the brake on the screen, however slowly this script reads it.
+  terminal.add(" p".bytes)
+  wait_for(terminal, edit screen, "BRAKING")
   terminal.add("q".bytes)
 
   // Read to the end, since it can't end while the terminal's buffer is full.
