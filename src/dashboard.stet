@@ -177,9 +177,12 @@ fn draw_needle(edit frame: Frame, row: Int, offset: Int, style: Style) {
 fn decimal(thousandths: Int) -> Text { (F64(thousandths) / 1000.0).to_fixed(1) }
 
 fn advice(current: Ride, outlook: Outlook) -> (Text, Color) {
+  if current.red.is_stalled() {
+    return ("Back and forth. The crew is on its way.", palette.red)
+  }
+
   match outlook {
     :meeting(meeting) => meeting_advice(current, meeting)
-    :stall if current.red.is_stalled() => ("Back and forth. The crew is on its way.", palette.red)
     :stall => ("You won't make it to the next stretch.", palette.red)
     :lift | :home if current.red.has_stall_warning() => ("That was too much brake.", palette.red)
     :lift => ("No more stretches before the lift. Keep your speed.", palette.ink)

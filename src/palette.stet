@@ -15,8 +15,9 @@ pub fn on_night(color: Color, bold: Bool = false) -> Style {
   Style { color, background: night, bold }
 }
 
-// Dark letters on a block of this color.
-pub fn badge(color: Color) -> Style { Style { color: night, background: color, bold: true } }
+// Dark letters on a block of this color. It uses reverse video, so that the cars and the lit part
+// of a gauge still show on a terminal with no colors.
+pub fn badge(color: Color) -> Style { Style { ..on_night(color, bold: true), reverse: true } }
 
 pub fn clear(edit frame: Frame) {
   for row in 0..frame.rows { frame.put(0, row, " ".repeat(frame.columns), on_night(ink)) }

@@ -22,7 +22,12 @@ pub fn show(edit app: App) {
     show_menu(edit app)
   }
 
-  if ui.is_pressed(:char('q')) { ui.quit() }
+  if is_letter_pressed('Q') { ui.quit() }
+}
+
+// The help shows capitals, so a letter works in either case.
+fn is_letter_pressed(capital: Char) -> Bool {
+  ui.is_pressed(:char(capital)) or ui.is_pressed(:char(capital.lower_ascii()))
 }
 
 fn show_menu(edit app: App) {
@@ -44,10 +49,10 @@ fn show_menu(edit app: App) {
 fn handle_ride_keys(edit app: App) {
   if app.is_running() and ui.every("tick", 1s / ticks_per_second) { app.tick() }
   if ui.is_pressed(:char(' ')) { app.brake() }
-  if ui.is_pressed(:char('p')) { app.is_paused = not app.is_paused }
+  if is_letter_pressed('P') { app.is_paused = not app.is_paused }
   if ui.is_pressed(:enter) { app.skip_rocking() }
-  if ui.is_pressed(:char('r')) { app.start_ride() }
-  if ui.is_pressed(:char('m')) { app.ride = none }
+  if is_letter_pressed('R') { app.start_ride() }
+  if is_letter_pressed('M') { app.ride = none }
 }
 
 fn show_ride(current: Ride, is_paused: Bool) {

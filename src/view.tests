@@ -127,3 +127,9 @@ test "every part of every ride can be drawn, on a screen of any size" {
     }
   }
 }
+
+test "letters work in either case" {
+  var player = Player.riding()
+  player.press(each("q", "Q"))
+  expect player.session.has_quit()
+}
