@@ -52,6 +52,8 @@ pub fn Ride.has_met_friend(self, red_seat: Seat) -> Bool {
 }
 
 pub fn Ride.tick(edit self) {
+  claim @coaster == old @coaster and identical(@course, old @course)
+
   // **Once** and **in reach.** The chart keeps what it had, and gains exactly the pairs that can
   // touch where the trains are now.
   claim (old @chart).slaps.is_prefix_of(@chart.slaps)
@@ -61,7 +63,8 @@ pub fn Ride.tick(edit self) {
   }
 
   // **No free speed.**
-  claim @red.is_on_lift() or @red.energy <= old @red.energy
+  claim @red.energy <= old @red.energy
+    or (@red.is_on_lift() and @red.track.ties[@red.tie].has_chain)
 
   // **An honest warning.** With the brake off, a coasting train isn't warned if it wasn't before.
   // And nothing clears a warning.

@@ -112,7 +112,8 @@ pub fn Train.release(edit self) {
 // Moves the train for one tick.
 pub fn Train.roll(edit self) {
   // **No free speed.** Only a lift adds energy.
-  claim @is_on_lift() or @energy <= old @energy
+  claim @energy <= old @energy or (@is_on_lift() and @track.ties[@tie].has_chain)
+  claim identical(@track, old @track)
 
   // **An honest warning.** Rolling doesn't raise it or clear it. So a train stalls only if it was
   // warned, and one that was warned never reaches a lift.
