@@ -54,12 +54,6 @@ pub fn record_slaps(
   claim (old chart).slaps.is_prefix_of(chart.slaps)
 
   for red_seat in 0..seat_count {
-    invariant every pair: Pair {
-      is_done = pair.red < red_seat
-      chart.has(pair)
-        == ((old chart).has(pair) or (is_done and can_touch(stretches, red, blue, pair)))
-    }
-
     for blue_seat in 0..seat_count {
       invariant every pair: Pair {
         is_done = pair.red < red_seat or (pair.red == red_seat and pair.blue < blue_seat)

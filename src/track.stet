@@ -38,7 +38,6 @@ pub fn Track.energy_needed(self, from: Size) -> Int {
 
   var tie = from, lost = 0, worst = 0
   while @is_free_after(tie) {
-    invariant 0 <= lost <= worst
     invariant energy_to_beat(self, from) == max(worst, lost + energy_to_beat(self, tie))
 
     tie += 1
