@@ -11,3 +11,13 @@
 4. **An honest warning.** With no stall warning, I reach the next lift if I leave the brake alone. With one, I don't, whatever I do.
 5. **A true souvenir.** Every ride ends, with a chart of exactly the riders who reached each other.
 6. **A fair ride.** On every coaster, good braking brings all the friends together, and doing nothing brings none.
+
+## Other rules
+- The trains wait for each other at the top of each lift, and leave together. Nobody scores on a lift.
+- Only the red train has a brake, and it does nothing on a lift or after a stall.
+- One press of Space brakes for 0.12 s. The brake fades out at a walking pace.
+- Less than 1 m of spare energy brings a caution, which comes before the stall warning.
+- A stalled train rocks at double time for 12 s, and then the ride ends.
+- Each coaster always has the same hills and seating, so the same braking gives the same ride.
+- Nothing is saved. Best scores last until the player quits, and count only rides that reached their souvenir.
+- Quitting prints the last souvenir, if there was one.
