@@ -1,4 +1,6 @@
-import ./helpers { presses, ridden, too_many_presses }
+import ./chart { Chart }
+import ./course { Stretch }
+import ./helpers { perfect_presses, presses, ridden, too_many_presses }
 import ./park { Coaster }
 
 fn frame_for(current: Ride) -> Frame {
@@ -90,4 +92,80 @@ test "the reported rides light the letters of the friends who go on to meet" {
   while current.ticks < 540 { current.tick() }
   expect current.score() == score
   expect lit_letters(frame) == letters
+}
+
+// A burst of taps near one of a perfect ride's, where friends only just meet or only just miss.
+data Attempt {
+  coaster: Coaster,
+  near_press: u8,
+  shift: Shift,
+  taps: Taps,
+  has_ridden_well_so_far: Bool,
+}
+
+type Shift = Int where -30 <= it <= 30
+type Taps = Int where 0 <= it <= 10
+
+// The dashboard at one tick, and what really happens afterward with the brake left alone.
+type Look {
+  frame: Frame,
+  lines: List<Text>,
+  now: Ride,
+  // The position of the stretch that the heading names.
+  stretch: Int,
+  // The ride at each later tick, until red is past that stretch.
+  later: [Ride],
+}
+
+// Looks at the dashboard from the last tap until red is past the next stretch: once a second on
+// the way, and at every tick once its front is nearly there.
+fn Attempt.for_each_look(self, check: fn(Look)) {
+  perfect = perfect_presses(@coaster)
+  start = perfect[Int(@near_press) % perfect.size] + @shift
+  earlier = perfect.filter(tick => @has_ridden_well_so_far and tick < start)
+  var current = ridden(@coaster, earlier + presses(start, @taps), stop_tick: start + 5 * @taps)
+  stretch = current.course.stretches.find_where(next => current.red.tie - 75 < next.end) else return
+  Stretch { start: first_tie, end } = current.course.stretches[stretch]
+
+  var states = List<Ride>()
+  while not current.is_over() and current.red.tie - 75 < end {
+    states.push(current)
+    current.tick()
+  }
+
+  states.push(current)
+  for index, now in states[..states.size - 1] {
+    if index % 25 != 0 and now.red.tie < first_tie - 100 { continue }
+    frame = frame_for(now)
+    lines = lines_of(frame)
+    if not lines[1].contains("Stretch {stretch + 1} of") { continue }
+    check(Look { frame, lines, now, stretch, later: states[index + 1..] })
+  }
+}
+
+fn Look.final_chart(self) -> Chart { @later[@later.size - 1].chart }
+
+// The friends who haven't met yet, from the front of the red train.
+fn Look.unmet_friends(self) -> List<Pair> {
+  friends = @now.coaster.seating().friends
+  pairs = List.filled_by(seat_count, blue => Pair { red: friends[blue], blue })
+  pairs.filter(pair => not @now.chart.has(pair)).sorted_by(pair => pair.red)
+}
+
+test "letters are lit, and named as lined up, just for the friends who go on to meet" (
+  attempt: Attempt,
+) {
+  set_time_limit(120s)
+  attempt.for_each_look(look => {
+    chart = look.final_chart()
+    var letters = ""
+    for pair in look.unmet_friends() {
+      will_meet = chart.slap_of(pair)?.stretch == look.stretch
+      if will_meet { letters.add(red_name(pair.red)[..1]) }
+      expect look.lines[5].contains(red_name(pair.red)[..1])
+      expect look.lines[7].contains(red_name(pair.red)) == will_meet
+    }
+
+    expect lit_letters(look.frame) == letters
+  })
 }
