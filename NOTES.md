@@ -7,6 +7,7 @@
 4. **An honest warning.** With no stall warning, I reach the next lift if I leave the brake alone. With one, I don't, whatever I do.
 5. **A true souvenir.** Every ride ends, with a chart of exactly the riders who reached each other.
 6. **A fair ride.** On every coaster, good braking brings all the friends together, and doing nothing brings none.
+7. **Honest letters.** If I leave the brake alone, the friends whose letters are lit meet on that stretch, and no other new friends do.
 
 ## Other rules
 - The trains wait for each other at the top of each lift, and leave together. Nobody scores on a lift.

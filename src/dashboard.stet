@@ -113,36 +113,45 @@ fn columns_for(amount: Int, per_column: Int) -> Int {
   (amount + per_column / 2).floor_div(per_column)
 }
 
-// Each pair of friends who haven't met has its initial at the gap that lines them up. The gaps that
-// red will slide through on the stretch are lit.
+// A band covers the gaps that red will slide through on the stretch.
 fn draw_gap_gauge(edit frame: Frame, row: Int, current: Ride, meeting: Meeting) {
-  seating = current.coaster.seating()
-  var marks = List.filled(2 * gauge_reach + 1, "─")
-  for blue, red in seating.friends {
-    if current.has_met_friend(red) { continue }
-
-    // Pairs that share a gap go next to each other.
-    var at = gauge_reach + level_gap(Pair { red, blue }) / ties_per_column
-    while marks[at] != "─" { at += 1 }
-    marks[at] = red_name(red)[..1]
-  }
-
   first = columns_for(meeting.first_gap, ties_per_column)
   last = columns_for(meeting.last_gap, ties_per_column)
-  lit = needle_style(meeting)
-  for index, mark in marks {
-    offset = index - gauge_reach
-    unlit = if mark == "─" { on_night(palette.faint) } else { on_night(palette.pink, true) }
-    style = if min(first, last) <= offset <= max(first, last) { lit } else { unlit }
-    frame.put(frame.columns / 2 + offset, row, mark, style)
+  band = needle_style(meeting)
+  for offset in -gauge_reach..=gauge_reach {
+    is_in_band = min(first, last) <= offset <= max(first, last)
+    style = if is_in_band { band } else { on_night(palette.faint) }
+    frame.put(frame.columns / 2 + offset, row, "─", style)
   }
 
   side = if meeting.first_gap < 0 { "behind" } else { "ahead" }
   draw_captions(edit frame, row, "gap", "{decimal(meeting.first_gap.abs() * tie_spacing)} m {side}")
+  draw_needle(edit frame, row, first, band)
 
-  // The needle mustn't hide an initial.
-  if first.abs() > gauge_reach or marks[gauge_reach + first] == "─" {
-    draw_needle(edit frame, row, first, lit)
+  // These come last, so that neither the band nor the needle hides one.
+  draw_initials(edit frame, row, current, meeting)
+}
+
+// Each pair of friends who haven't met has its initial at the gap that lines them up. It's lit if
+// they'll meet, which depends on more than the gap, so the band has no say in it.
+fn draw_initials(edit frame: Frame, row: Int, current: Ride, meeting: Meeting) {
+  var taken = List<Int>()
+  for blue, red in current.coaster.seating().friends {
+    if current.has_met_friend(red) { continue }
+
+    // Pairs that share a gap go next to each other.
+    pair = Pair { red, blue }
+    var offset = level_gap(pair) / ties_per_column
+    while taken.has(offset) { offset += 1 }
+    taken.push(offset)
+
+    style = if meeting.pairs.has(pair) {
+      badge(palette.green)
+    } else {
+      on_night(palette.pink, true)
+    }
+
+    frame.put(frame.columns / 2 + offset, row, red_name(red)[..1], style)
   }
 }
 

@@ -63,13 +63,15 @@ fn reported_ride(number: Int) -> Ride {
   ridden(coaster, presses(first_tick, count), stop_tick: 300)
 }
 
-// The initials on the gauge of the gap that look lit, by reverse video or by their color.
+// The initials on the gauge of the gap that look lit. It has to be the same ones in color and, by
+// reverse video, without.
 fn lit_letters(frame: Frame) -> Text {
   var letters = List<Char>()
   for run in frame.runs()[5] {
     for char in run.text.chars {
       if char is not 'A'..='F' { continue }
-      if run.style.reverse or run.style.color != palette.pink { letters.push(char) }
+      expect run.style.color == if run.style.reverse { palette.green } else { palette.pink }
+      if run.style.reverse { letters.push(char) }
     }
   }
 
