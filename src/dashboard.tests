@@ -96,6 +96,22 @@ test "the reported rides light the letters of the friends who go on to meet" {
   expect lit_letters(frame) == letters
 }
 
+test "the reported rides read the speed at which friends pass each other" {
+  (number, reading, advice_text) = each(
+    (1, "1.5 m/s fast", "Too fast"),
+    (2, "0.8 m/s fast", "The speeds match"),
+    (3, "1.4 m/s fast", "Lined up: Dot & Dev ♥"),
+    (4, "0.6 m/s fast", "Lined up: Cal & Cy, Dot & Dev ♥"),
+    (5, "0.8 m/s fast", "Lined up: Eli & Eve ♥"),
+    (7, "1.7 m/s fast", "Too fast"),
+    (8, "3.2 m/s fast", "Too fast"),
+  )
+  lines = lines_for(reported_ride(number))
+  expect lines[6].ends_with("  {reading}")
+  expect lines[7].contains(advice_text)
+  if number == 8 { expect lines[5].ends_with("  14.5 m ahead") }
+}
+
 // A burst of taps near one of a perfect ride's, where friends only just meet or only just miss.
 data Attempt {
   coaster: Coaster,
