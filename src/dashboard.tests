@@ -187,3 +187,51 @@ test "letters are lit, and named as lined up, just for the friends who go on to 
     expect lit_letters(look.frame) == letters
   })
 }
+
+// The difference in speed that the gauge should read, worked out with none of the forecast's code.
+fn Look.faster_by(self) -> Int? {
+  Stretch { start, end } = @now.course.stretches[@stretch]
+  unmet = @unmet_friends()
+  var differences = List<Int>()
+  for state in @later {
+    are_friends_alongside = unmet.any(pair => {
+      red = state.red.tie + 75 - 30 * pair.red
+      blue = state.blue.tie + 75 - 30 * pair.blue
+      (red - blue).abs() <= 6 and start <= red < end and start <= blue < end
+    })
+
+    if are_friends_alongside {
+      differences.push(state.red.velocity() - state.blue.velocity())
+    }
+  }
+
+  if not differences.is_empty() { return differences.min_by(difference => difference.abs()) }
+
+  // Otherwise it's the difference when the trains are first on the stretch together.
+  together = try ([@now] + @later).first_where(state => {
+    start <= state.red.tie < end and start <= state.blue.tie < end
+  })
+
+  together.red.velocity() - together.blue.velocity()
+}
+
+test "the speed gauge and the advice go by the closest speeds at which new friends pass" (
+  attempt: Attempt,
+) {
+  set_time_limit(120s)
+  attempt.for_each_look(look => {
+    (gauge, advice_line) = (look.lines[6], look.lines[7])
+    faster_by = look.faster_by()
+    if faster_by is some(difference) {
+      side = if difference < 0 { "slow" } else { "fast" }
+      expect gauge.ends_with("  {(F64(difference.abs()) / 1000.0).to_fixed(1)} m/s {side}")
+    } else {
+      expect gauge.ends_with("─") and not gauge.contains("●")
+    }
+
+    expect advice_line.contains("Too fast") == (faster_by is some(fast) and fast > 1500)
+    expect advice_line.contains("Too slow") == (faster_by is some(slow) and slow < -1500)
+    expect (advice_line.contains("Lined up") or advice_line.contains("The speeds match"))
+      == (faster_by is some(close) and close.abs() <= 1500)
+  })
+}

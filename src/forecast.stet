@@ -29,6 +29,15 @@ pub data Meeting {
 }
 
 pub fn outlook(current: Ride) -> Outlook {
+  // **An honest needle.** If it foretells that friends meet, it gives a speed within 1.5 m/s.
+  claim if result is :meeting(meeting) {
+    every pair in meeting.pairs {
+      if current.coaster.seating().are_friends(pair) {
+        meeting.faster_by is some(difference) and -1500 <= difference <= 1500
+      }
+    }
+  }
+
   stretches = current.course.stretches
   index = stretches.find_where(stretch => not has_left(current, stretch)) else return :home
   stretch = stretches[index]
