@@ -18,7 +18,7 @@ It wants a Unicode terminal of at least 80 by 24. A smaller one cuts parts off.
 The gauges show the next stretch as it will be if you leave the brake alone:
 
        gap  ────────────AB──────────EF───────●──CD───────────  4.6 m ahead
-     speed  ───────────────═════════════════●═───────────────  1.3 m/s fast
+     speed  ───────────────═════════════════●═───────────────  1.4 m/s fast
                    ♥ Lined up: Cal & Cy, Dot & Dev ♥
     energy  ■■■■■■■■■■■■■■■■■■■■■■■■ 5.9 m to spare            56 km/h
 

@@ -21,7 +21,7 @@ test "it shows the next meeting, and names the friends who will slide into line"
     "",
     "                                 Fay   Eli   Dot   Cal   Bea   Ada",
     "           gap  ────────────AB──────────EF───────●──CD───────────  4.6 m ahead",
-    "         speed  ───────────────═════════════════●═───────────────  1.3 m/s fast",
+    "         speed  ───────────────═════════════════●═───────────────  1.4 m/s fast",
     "                       ♥ Lined up: Cal & Cy, Dot & Dev ♥",
     "        energy  ■■■■■■■■■■■■■■■■■■■■■■■■ 5.9 m to spare            56 km/h",
   ]

@@ -1,7 +1,9 @@
 // What will happen at the next stretch if the player leaves the brake alone from now on.
 //
 // It's found by running a copy of the ride, so it can't disagree with the rules.
+import ./chart { Chart }
 import ./course { Stretch }
+import ./reach { alongside_on }
 import ./ride { Ride }
 import ./riders { Pair, seat_count, seat_tie }
 
@@ -21,8 +23,9 @@ pub data Meeting {
   // leaves it.
   first_gap: Int,
   last_gap: Int,
-  // How much faster red is, in millimeters per second. It's none if the trains are never on the
-  // stretch together.
+  // How much faster red is, in millimeters per second, at the closest speeds at which friends who
+  // haven't met will be alongside. If none will be, it's taken when both trains have got to the
+  // stretch, and is none if they're never on it together.
   faster_by: Int?,
   // The pairs that will touch for the first time.
   pairs: List<Pair>,
@@ -44,29 +47,64 @@ pub fn outlook(current: Ride) -> Outlook {
   ties_before = current.red.track.ties[min(current.red.tie, stretch.start)..stretch.start]
   if not current.red.is_on_lift() and ties_before.any(tie => tie.has_chain) { return :lift }
 
-  var future = copy current
-  run_until(
-    edit future,
-    at => min(at.red.tie, at.blue.tie) >= stretch.start or at.red.tie >= stretch.end,
-  )
-  (ticks_away, first_gap) = (future.ticks - current.ticks, gap(future))
-  are_together = stretch.has(future.red.tie) and stretch.has(future.blue.tie)
-  faster_by = if are_together { some(future.red.velocity() - future.blue.velocity()) } else { none }
+  var future = Future { from: current, ride: copy current }
+  future.run_until(at => {
+    min(at.red.tie, at.blue.tie) >= stretch.start or at.red.tie >= stretch.end
+  })
 
-  run_until(edit future, at => max(at.red.tie, at.blue.tie) >= stretch.end)
-  last_gap = gap(future)
+  (ticks_away, first_gap) = (future.ride.ticks - current.ticks, gap(future.ride))
+  are_together = stretch.has(future.ride.red.tie) and stretch.has(future.ride.blue.tie)
+  on_arrival = if are_together { some(speed_difference(future.ride)) } else { none }
 
-  run_until(edit future, at => has_left(at, stretch))
-  if future.red.is_stalled() { return :stall }
+  future.run_until(at => max(at.red.tie, at.blue.tie) >= stretch.end)
+  last_gap = gap(future.ride)
 
-  pairs = future.chart.slaps[current.chart.slaps.size..].map(slap => slap.pair)
+  future.run_until(at => has_left(at, stretch))
+  if future.ride.red.is_stalled() { return :stall }
+
+  faster_by = future.closest else on_arrival
+  pairs = future.ride.chart.slaps[current.chart.slaps.size..].map(slap => slap.pair)
   :meeting(Meeting { stretch: index, ticks_away, first_gap, last_gap, faster_by, pairs })
 }
 
-fn run_until(edit future: Ride, is_there: fn(Ride) -> Bool) {
-  while not is_there(future) and not future.red.is_stalled() and not future.is_over() {
-    future.tick()
+// A copy of a ride that's being run ahead.
+type Future {
+  from: read Ride,
+  ride: Ride,
+  // The smallest difference in speed so far at which friends who hadn't met in `from` were
+  // alongside.
+  closest: Int? = none,
+}
+  claim @ride.coaster == @from.coaster and @from.chart.slaps.is_prefix_of(@ride.chart.slaps)
+  // No friends have met unnoticed.
+  claim every pair: Pair {
+    is_new = @ride.chart.has(pair) and not @from.chart.has(pair)
+    if is_new and @from.coaster.seating().are_friends(pair) {
+      @closest is some(difference) and -1500 <= difference <= 1500
+    }
   }
+
+fn Future.run_until(edit self, is_there: fn(Ride) -> Bool) {
+  while not is_there(@ride) and not @ride.red.is_stalled() and not @ride.is_over() { @tick() }
+}
+
+fn Future.tick(edit self) {
+  @ride.tick()
+  if not are_new_friends_alongside(@ride, @from.chart) { return }
+
+  difference = speed_difference(@ride)
+  if @closest is some(best) and best.abs() <= difference.abs() { return }
+  @closest = difference
+}
+
+fn are_new_friends_alongside(at: Ride, met: Chart) -> Bool {
+  for blue, red in at.coaster.seating().friends {
+    pair = Pair { red, blue }
+    stretch = alongside_on(at.course.stretches, at.red.tie, at.blue.tie, pair)
+    if stretch is not none and not met.has(pair) { return true }
+  }
+
+  false
 }
 
 // Returns whether red's last seat is past a stretch.
@@ -75,3 +113,5 @@ fn has_left(current: Ride, stretch: Stretch) -> Bool {
 }
 
 fn gap(current: Ride) -> Int { current.red.tie - current.blue.tie }
+
+fn speed_difference(current: Ride) -> Int { current.red.velocity() - current.blue.velocity() }

@@ -30,10 +30,15 @@ pub fn are_speeds_close(difference: Int) -> Bool { difference.abs() <= max_speed
 fn touching_on(stretches: [Stretch], red: Passing, blue: Passing, pair: Pair) -> Size? {
   claim (result is not none) == can_touch(stretches, red, blue, pair)
 
-  red_seat = seat_tie(red.tie, pair.red)
-  blue_seat = seat_tie(blue.tie, pair.blue)
-  if (red_seat - blue_seat).abs() > arm_reach { return none }
   if not are_speeds_close(red.velocity - blue.velocity) { return none }
+  alongside_on(stretches, red.tie, blue.tie, pair)
+}
+
+// Returns the stretch on which these two riders' seats are alongside, at any speeds, if they are.
+pub fn alongside_on(stretches: [Stretch], red_tie: Size, blue_tie: Size, pair: Pair) -> Size? {
+  red_seat = seat_tie(red_tie, pair.red)
+  blue_seat = seat_tie(blue_tie, pair.blue)
+  if (red_seat - blue_seat).abs() > arm_reach { return none }
   stretches.find_where(stretch => stretch.has(red_seat) and stretch.has(blue_seat))
 }
 
