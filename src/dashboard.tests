@@ -112,6 +112,16 @@ test "the reported rides read the speed at which friends pass each other" {
   if number == 8 { expect lines[5].ends_with("  14.5 m ahead") }
 }
 
+// The double line is the 19 columns in the middle of the screen.
+fn is_needle_on_double_line(speed_gauge: Str) -> Bool {
+  speed_gauge.char_list().find('●') is some(column) and 31 <= column <= 49
+}
+
+test "the reported rides have the needle on the double line just when the speeds are close" {
+  number = each(1..=8)
+  expect is_needle_on_double_line(lines_for(reported_ride(number))[6]) == (2 <= number <= 6)
+}
+
 // A burst of taps near one of a perfect ride's, where friends only just meet or only just miss.
 data Attempt {
   coaster: Coaster,
