@@ -157,7 +157,7 @@ fn draw_initials(edit frame: Frame, row: Int, current: Ride, meeting: Meeting) {
 
 fn draw_speed_gauge(edit frame: Frame, row: Int, meeting: Meeting) {
   for offset in -gauge_reach..=gauge_reach {
-    is_close = are_speeds_close(offset * speed_per_column)
+    is_close = is_on_double_line(offset)
     (mark, color) = if is_close { ("═", palette.green) } else { ("─", palette.faint) }
     frame.put(frame.columns / 2 + offset, row, mark, on_night(color))
   }
@@ -165,7 +165,20 @@ fn draw_speed_gauge(edit frame: Frame, row: Int, meeting: Meeting) {
   difference = meeting.faster_by else return draw_captions(edit frame, row, "speed", "")
   side = if difference < 0 { "slow" } else { "fast" }
   draw_captions(edit frame, row, "speed", "{decimal(difference.abs())} m/s {side}")
-  draw_needle(edit frame, row, columns_for(difference, speed_per_column), needle_style(meeting))
+  draw_needle(edit frame, row, speed_offset(difference), needle_style(meeting))
+}
+
+fn is_on_double_line(offset: Int) -> Bool { are_speeds_close(offset * speed_per_column) }
+
+// Returns how many columns the needle is from the middle of the gauge of speed.
+fn speed_offset(difference: Int) -> Int {
+  // **An honest needle.**
+  claim is_on_double_line(result) == (-1500 <= difference <= 1500)
+
+  // And it's less than a column from where the scale would put it.
+  claim (result * speed_per_column - difference).abs() < speed_per_column
+
+  columns_for(difference, speed_per_column)
 }
 
 fn draw_captions(edit frame: Frame, row: Int, name: Str, reading: Str) {

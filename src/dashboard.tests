@@ -114,7 +114,12 @@ test "the reported rides read the speed at which friends pass each other" {
 
 // The double line is the 19 columns in the middle of the screen.
 fn is_needle_on_double_line(speed_gauge: Str) -> Bool {
-  speed_gauge.char_list().find('●') is some(column) and 31 <= column <= 49
+  marks = speed_gauge.char_list()
+  for column, mark in marks {
+    if mark != '●' { expect (mark == '═') == (31 <= column <= 49) }
+  }
+
+  marks.find('●') is some(needle) and 31 <= needle <= 49
 }
 
 test "the reported rides have the needle on the double line just when the speeds are close" {
@@ -195,6 +200,7 @@ test "letters are lit, and named as lined up, just for the friends who go on to 
     }
 
     expect lit_letters(look.frame) == letters
+    expect letters.is_empty() or is_needle_on_double_line(look.lines[6])
   })
 }
 
@@ -241,7 +247,9 @@ test "the speed gauge and the advice go by the closest speeds at which new frien
 
     expect advice_line.contains("Too fast") == (faster_by is some(fast) and fast > 1500)
     expect advice_line.contains("Too slow") == (faster_by is some(slow) and slow < -1500)
-    expect (advice_line.contains("Lined up") or advice_line.contains("The speeds match"))
-      == (faster_by is some(close) and close.abs() <= 1500)
+
+    is_close = faster_by is some(close) and close.abs() <= 1500
+    expect is_needle_on_double_line(gauge) == is_close
+    expect (advice_line.contains("Lined up") or advice_line.contains("speeds match")) == is_close
   })
 }
