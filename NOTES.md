@@ -8,6 +8,7 @@
 5. **A true souvenir.** Every ride ends, with a chart of exactly the riders who reached each other.
 6. **A fair ride.** On every coaster, good braking brings all the friends together, and doing nothing brings none.
 7. **Honest letters.** If I leave the brake alone, the friends whose letters are lit meet on that stretch, and no other new friends do.
+8. **An honest needle.** It's on the double line just when the gauge's difference in speed is within 1.5 m/s, before any rounding. Whenever a letter is lit, it's on the line.
 
 ## Other rules
 - The trains wait for each other at the top of each lift, and leave together. Nobody scores on a lift.

@@ -178,7 +178,9 @@ fn speed_offset(difference: Int) -> Int {
   // And it's less than a column from where the scale would put it.
   claim (result * speed_per_column - difference).abs() < speed_per_column
 
-  columns_for(difference, speed_per_column)
+  nearest = columns_for(difference, speed_per_column)
+  is_rounded_onto_line = is_on_double_line(nearest) and not are_speeds_close(difference)
+  if is_rounded_onto_line { nearest + difference.sign() } else { nearest }
 }
 
 fn draw_captions(edit frame: Frame, row: Int, name: Str, reading: Str) {
