@@ -127,6 +127,13 @@ test "the reported rides have the needle on the double line just when the speeds
   expect is_needle_on_double_line(lines_for(reported_ride(number))[6]) == (2 <= number <= 6)
 }
 
+test "the reported rides join only the riders who go on to slap hands" {
+  (number, marks) =
+    each((2, "×     ×     ×     │     │     │"), (5, "×     ♥     │     │     │     │"))
+  expect lines_for(reported_ride(number))[2..5].map(line => copy line.trim())
+    == ["Flo   Eve   Bob   Abe   Dev   Cy", marks, "Fay   Eli   Dot   Cal   Bea   Ada"]
+}
+
 // A burst of taps near one of a perfect ride's, where friends only just meet or only just miss.
 data Attempt {
   coaster: Coaster,
