@@ -260,3 +260,36 @@ test "the speed gauge and the advice go by the closest speeds at which new frien
     expect (advice_line.contains("Lined up") or advice_line.contains("speeds match")) == is_close
   })
 }
+
+// The column of the middle of a rider's car in the view from above, if it's on the screen.
+fn car_column(line: Str, name: Str) -> Int? {
+  (before, rest) = line.cut_text(name)
+  if rest is none { none } else { before.char_count() + 1 }
+}
+
+test "from above, level riders are joined if they have slapped hands or will, and crossed if not" (
+  attempt: Attempt,
+) {
+  set_time_limit(120s)
+  attempt.for_each_look(look => {
+    seating = look.now.coaster.seating()
+    chart = look.final_chart()
+    marks = look.lines[3].pad_end(80).char_list()
+    var expected = List.filled(80, ' ')
+    for blue in 0..seat_count {
+      column = car_column(look.lines[2], seating.blue_name(blue)) else panic("blue is always shown")
+      for red in 0..seat_count {
+        pair = Pair { red, blue }
+        offset = (car_column(look.lines[4], red_name(red)) else continue) - column
+
+        // Cars that are drawn a column apart may be in reach or just out of it.
+        is_level = offset == 0 or (offset.abs() == 1 and marks[column] != ' ')
+        if not is_level { continue }
+        joined: Char = if seating.are_friends(pair) { '♥' } else { '│' }
+        expected[column] = if chart.has(pair) { joined } else { '×' }
+      }
+    }
+
+    expect marks == expected
+  })
+}
