@@ -9,10 +9,12 @@
 6. **A fair ride.** On every coaster, good braking brings all the friends together, and doing nothing brings none.
 7. **Honest letters.** If I leave the brake alone, the friends whose letters are lit meet on that stretch, and no other new friends do.
 8. **An honest needle.** It's on the double line just when the gauge's difference in speed is within 1.5 m/s, before any rounding. Whenever a letter is lit, it's on the line.
+9. **Honest hearts.** From above, ♥ or │ joins two riders only if they have slapped hands in this ride or will on this stretch.
 
 ## Other rules
 - The trains wait for each other at the top of each lift, and leave together. Nobody scores on a lift.
 - Only the red train has a brake, and it does nothing on a lift or after a stall.
+- From above, riders count as level when their seats are in reach at the gap that's shown. Two who have already slapped hands stay joined whenever they're level, at any speed.
 - One press of Space brakes for 0.12 s. The brake fades out at a walking pace.
 - Less than 1 m of spare energy brings a caution, which comes before the stall warning.
 - A stalled train rocks at double time for 12 s, and then the ride ends.

@@ -84,7 +84,7 @@ fn draw_trains_from_above(edit frame: Frame, row: Int, current: Ride, meeting: M
     for red in 0..seat_count {
       pair = Pair { red, blue: seat }
       if (meeting.first_gap - level_gap(pair)).abs() > arm_reach { continue }
-      (mark, color) = if not has_close_speeds(meeting) {
+      (mark, color) = if not current.chart.has(pair) and not meeting.pairs.has(pair) {
         ("×", palette.faint)
       } else if seating.are_friends(pair) {
         ("♥", palette.pink)
@@ -103,10 +103,6 @@ fn draw_car(edit frame: Frame, middle: Int, row: Int, name: Str, color: Color, h
 
 // How far ahead red has to be for this pair's seats to be level.
 fn level_gap(pair: Pair) -> Int { (pair.red - pair.blue) * seat_spacing }
-
-fn has_close_speeds(meeting: Meeting) -> Bool {
-  meeting.faster_by is some(difference) and are_speeds_close(difference)
-}
 
 // Rounds to the nearest column.
 fn columns_for(amount: Int, per_column: Int) -> Int {
@@ -189,7 +185,8 @@ fn draw_captions(edit frame: Frame, row: Int, name: Str, reading: Str) {
 }
 
 fn needle_style(meeting: Meeting) -> Style {
-  badge(if has_close_speeds(meeting) { palette.green } else { palette.gold })
+  is_close = meeting.faster_by is some(difference) and are_speeds_close(difference)
+  badge(if is_close { palette.green } else { palette.gold })
 }
 
 // A needle that's off the scale stays at the end, and points the way.
