@@ -9,9 +9,10 @@ const instructions: List<Text> = [
   "Where the tracks run side by side, riders slap hands if their seats",
   "are level and their speeds are close. Friends share an initial.",
   "",
-  "Tap Space until the gap gauge lights up a letter, with the speed in",
-  "the green. Speed that you give away is gone until the next lift,",
-  "and too little leaves you rocking in a valley.",
+  "Tap Space until a letter lights up, then leave the brake alone and",
+  "those friends will meet. The needle shows how close their speeds get,",
+  "and the double line is close enough. Speed that you give away is gone",
+  "until the next lift, and too little leaves you rocking in a valley.",
 ]
 
 const height = 21

@@ -133,3 +133,11 @@ test "letters work in either case" {
   player.press(each("q", "Q"))
   expect player.session.has_quit()
 }
+
+test "the menu explains the gauges, with all of it on the smallest screen" {
+  var player = Player.new()
+  screen = player.screen()
+  for words in ["H I G H", "a letter lights up", "double line", "in a valley.", "Midnight Gemini"] {
+    expect screen.contains(words)
+  }
+}
