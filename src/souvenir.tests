@@ -24,3 +24,51 @@ test "each cell says whether its two riders met, and where" {
 test "a stall is remembered" {
   expect text(ridden(:little_dippers, too_many_presses())).contains("Stalled in a valley.")
 }
+
+test "the same braking always gives the same souvenir" {
+  (coaster, score, expected) = each(
+    (
+      Coaster.little_dippers,
+      670,
+      [
+        "· *2 ♥2 · · ·",
+        "· · *2 ♥2 · ·",
+        "♥1 · · *2 *2 ·",
+        "· ♥1 · *2 *2 ·",
+        "· · · · ♥2 *2",
+        "· · · · · ♥2",
+      ],
+    ),
+    (
+      Coaster.camelback_twins,
+      700,
+      [
+        "· · ♥3 *3 · ·",
+        "♥1 · · *3 *3 ·",
+        "*1 ♥1 · · *3 ·",
+        "· *1 *1 · ♥3 *3",
+        "· · *1 *1 · ♥3",
+        "· · · ♥1 · ·",
+      ],
+    ),
+    (
+      Coaster.midnight_gemini,
+      840,
+      [
+        "*1 ♥1 *4 *4 · ·",
+        "*3 *1 *1 ♥4 *4 ·",
+        "*2 *3 *1 *1 *4 ♥4",
+        "♥2 *2 *3 *1 *1 *4",
+        "· *2 ♥2 *3 *1 *1",
+        "· · *2 *2 ♥3 *1",
+      ],
+    ),
+  )
+  finished = ridden(coaster, perfect_presses(coaster))
+  printed = text(finished)
+  for red, line in printed.lines()[4..10] {
+    expect line.words().list()[2..8].join(" ") == expected[red]
+  }
+
+  expect finished.score() == score
+}
