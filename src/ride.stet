@@ -96,4 +96,8 @@ pub fn Ride.tick(edit self) {
   record_slaps(edit @chart, @course.stretches, passing(@red), passing(@blue), @ticks)
 }
 
-fn passing(mover: Train) -> Passing { Passing { tie: mover.tie, velocity: mover.velocity() } }
+fn passing(mover: Train) -> Passing {
+  claim result.tie == mover.tie and result.velocity == mover.velocity()
+
+  Passing { tie: mover.tie, velocity: mover.velocity() }
+}

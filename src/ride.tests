@@ -53,10 +53,22 @@ data Hold { start: RideTick, ticks: HoldTicks }
 type RideTick = Int where 0 <= it <= 2600
 type HoldTicks = Int where 1 <= it <= 80
 
+// In meters per second, from the textbook's v² = 2gh. The game counts whole millimeters a second.
+fn textbook_velocity(mover: Train) -> F64 {
+  fall = F64(mover.energy - mover.track.ties[mover.tie].height) / 1000.0
+  speed = ((2.0 * 9.81 * fall).sqrt() * 1000.0 + 0.000_001).floor() / 1000.0
+  match mover.motion {
+    :waiting => 0.0
+    :rocking(:backward) => -speed
+    :on_chain | :coasting | :rocking(:forward) => speed
+  }
+}
+
 // SPEC.md's rule, worked out in meters, with none of the game's own code.
 fn touching_pairs(current: Ride) -> List<Pair> {
   var pairs = List<Pair>()
-  if (current.red.velocity() - current.blue.velocity()).abs() > 1500 { return pairs }
+  faster_by = textbook_velocity(current.red) - textbook_velocity(current.blue)
+  if faster_by.abs() > 1.5005 { return pairs }
   for red in 0..6 {
     for blue in 0..6 {
       red_place = F64(current.red.tie) / 10.0 + 3.0 * (2.5 - F64(red))

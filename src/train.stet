@@ -60,6 +60,16 @@ pub fn Train.energy_of_motion(self) -> Int { @energy - @track.ties[@tie].height 
 
 // In millimeters per second. It's negative while the train rolls backward.
 pub fn Train.velocity(self) -> Int {
+  // **In reach** rests on this. A moving train has the speed of a free fall from the height of its
+  // energy down to its track, which is v² = 2gh, rounded down.
+  claim if @motion is not :waiting {
+    fall = @energy - @track.ties[@tie].height
+    result * result <= 2 * 9810 * fall < (result.abs() + 1) * (result.abs() + 1)
+  }
+
+  claim (result == 0) == (@motion is :waiting)
+  claim (result < 0) == (@motion is :rocking(:backward))
+
   speed = (2 * gravity * @energy_of_motion()).isqrt()
   match @motion {
     :waiting => 0
