@@ -32,7 +32,9 @@ pub fn Chart.friends_met(self, seating: Seating) -> Size {
 
 pub fn Chart.score(self, seating: Seating) -> Int {
   // **Once.** Each pair on the chart counts once, and nothing else counts.
-  claim result == @slaps.sum(slap => if seating.are_friends(slap.pair) { 100 } else { 10 })
+  claim result == @slaps.sum(slap => {
+    if seating.friends[slap.pair.blue] == slap.pair.red { 100 } else { 10 }
+  })
 
   @slaps.sum(slap => points_for(seating, slap.pair))
 }

@@ -14,14 +14,22 @@ pub data Passing { tie: Size, velocity: Int }
 
 // The rule, with its own numbers: seats are 3 m apart, a reach is 0.6 m, and speeds have to be
 // within 1.5 m/s.
-pub spec fn can_touch(stretches: [Stretch], red: Passing, blue: Passing, pair: Pair) -> Bool {
+pub spec fn can_touch_on(stretch: Stretch, red: Passing, blue: Passing, pair: Pair) -> Bool {
   red_seat = red.tie + 75 - 30 * pair.red
   blue_seat = blue.tie + 75 - 30 * pair.blue
   -6 <= red_seat - blue_seat <= 6
     and -1500 <= red.velocity - blue.velocity <= 1500
-    and any stretch in stretches {
-      stretch.start <= red_seat < stretch.end and stretch.start <= blue_seat < stretch.end
-    }
+    and stretch.start <= red_seat < stretch.end
+    and stretch.start <= blue_seat < stretch.end
+}
+
+pub spec fn can_touch(stretches: [Stretch], red: Passing, blue: Passing, pair: Pair) -> Bool {
+  any stretch in stretches { can_touch_on(stretch, red, blue, pair) }
+}
+
+// The slap's two riders can touch, on the stretch that it names.
+pub spec fn happens_at(slap: Slap, stretches: [Stretch], red: Passing, blue: Passing) -> Bool {
+  slap.stretch < stretches.size and can_touch_on(stretches[slap.stretch], red, blue, slap.pair)
 }
 
 pub fn are_speeds_close(difference: Int) -> Bool { difference.abs() <= max_speed_difference }
@@ -29,6 +37,9 @@ pub fn are_speeds_close(difference: Int) -> Bool { difference.abs() <= max_speed
 // Returns the stretch on which these two riders are touching, if they are.
 fn touching_on(stretches: [Stretch], red: Passing, blue: Passing, pair: Pair) -> Size? {
   claim (result is not none) == can_touch(stretches, red, blue, pair)
+  claim if result is some(at) {
+    at < stretches.size and can_touch_on(stretches[at], red, blue, pair)
+  }
 
   if not are_speeds_close(red.velocity - blue.velocity) { return none }
   alongside_on(stretches, red.tie, blue.tie, pair)
@@ -57,6 +68,11 @@ pub fn record_slaps(
 
   // **Once.** What was on the chart stays as it was.
   claim (old chart).slaps.is_prefix_of(chart.slaps)
+
+  // **A true souvenir.** Each new slap says where and when it happened.
+  claim every at in (old chart).slaps.size..chart.slaps.size {
+    chart.slaps[at].tick == tick and happens_at(chart.slaps[at], stretches, red, blue)
+  }
 
   for red_seat in 0..seat_count {
     for blue_seat in 0..seat_count {

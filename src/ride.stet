@@ -2,7 +2,7 @@
 import ./chart { Chart }
 import ./course { Course }
 import ./park { Coaster }
-import ./reach { Passing, can_touch, record_slaps }
+import ./reach { Passing, can_touch, happens_at, record_slaps }
 import ./riders { Pair, Seat }
 import ./train { Train, is_stalling, ticks_per_second }
 
@@ -60,6 +60,12 @@ pub fn Ride.tick(edit self) {
   claim every pair: Pair {
     is_touching = can_touch(@course.stretches, passing(@red), passing(@blue), pair)
     @chart.has(pair) == ((old @chart).has(pair) or is_touching)
+  }
+
+  // **A true souvenir.** Each new slap says where and when it happened.
+  claim every at in (old @chart).slaps.size..@chart.slaps.size {
+    slap = @chart.slaps[at]
+    slap.tick == @ticks and happens_at(slap, @course.stretches, passing(@red), passing(@blue))
   }
 
   // **No free speed.**

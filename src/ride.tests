@@ -1,3 +1,4 @@
+import ./chart { Slap }
 import ./helpers { perfect_presses, presses, ridden, tick_pressing, too_many_presses }
 
 test "good braking brings all six pairs of friends together, and gets home" {
@@ -65,33 +66,35 @@ fn textbook_velocity(mover: Train) -> F64 {
 }
 
 // SPEC.md's rule, worked out in meters, with none of the game's own code.
-fn touching_pairs(current: Ride) -> List<Pair> {
-  var pairs = List<Pair>()
+fn slaps_now(current: Ride) -> List<Slap> {
+  var slaps = List<Slap>()
   faster_by = textbook_velocity(current.red) - textbook_velocity(current.blue)
-  if faster_by.abs() > 1.5005 { return pairs }
+  if faster_by.abs() > 1.5005 { return slaps }
   for red in 0..6 {
     for blue in 0..6 {
       red_place = F64(current.red.tie) / 10.0 + 3.0 * (2.5 - F64(red))
       blue_place = F64(current.blue.tie) / 10.0 + 3.0 * (2.5 - F64(blue))
       if (red_place - blue_place).abs() > 0.65 { continue }
-      is_side_by_side = current.course.stretches.any(stretch => {
+      beside = current.course.stretches.find_where(stretch => {
         F64(stretch.start) / 10.0 - 0.05 < min(red_place, blue_place)
           and max(red_place, blue_place) < F64(stretch.end) / 10.0 - 0.05
       })
 
-      if is_side_by_side { pairs.push(Pair { red, blue }) }
+      if beside is some(stretch) {
+        slaps.push(Slap { pair: Pair { red, blue }, stretch, tick: current.ticks })
+      }
     }
   }
 
-  pairs
+  slaps
 }
 
-test "any ride ends, stalls just if warned, and charts who touched" (
+test "any ride ends, stalls just if warned, and charts who touched, where and when" (
   coaster: Coaster,
   holds: [Hold; 3],
 ) {
   set_time_limit(120s)
-  var current = Ride.new(coaster), touched = List<Pair>(), was_warned = false
+  var current = Ride.new(coaster), touched = List<Slap>(), was_warned = false
   while not current.is_over() {
     expect current.ticks < 5 * 60 * ticks_per_second
     if holds.any(hold => hold.start <= current.ticks < hold.start + hold.ticks) {
@@ -99,10 +102,13 @@ test "any ride ends, stalls just if warned, and charts who touched" (
     }
 
     current.tick()
-    for pair in touching_pairs(current) { touched.push_unique(pair) }
+    for slap in slaps_now(current) {
+      if not touched.any(earlier => earlier.pair == slap.pair) { touched.push(slap) }
+    }
+
     if current.ticks % 25 == 0 and current.red.has_stall_warning() { was_warned = true }
   }
 
-  expect current.chart.slaps.map(slap => slap.pair) == touched
+  expect current.chart.slaps == touched
   expect current.red.is_home() == not was_warned
 }

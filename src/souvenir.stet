@@ -14,6 +14,15 @@ fn mark_for(finished: Ride, pair: Pair) -> Mark {
   // **A true souvenir.** A pair is marked as having met just when it's on the ride's chart.
   claim (result is :friends_met(_) | :strangers_met(_)) == finished.chart.has(pair)
 
+  // It's marked as friends just when the seating says so, and with the stretch of its own slap.
+  claim (result is :friends_met(_) | :friends_missed)
+    == (finished.coaster.seating().friends[pair.blue] == pair.red)
+  claim if result is :friends_met(stretch) | :strangers_met(stretch) {
+    every slap in finished.chart.slaps {
+      if slap.pair == pair { slap.stretch == stretch }
+    }
+  }
+
   are_friends = finished.coaster.seating().are_friends(pair)
   match finished.chart.slap_of(pair) {
     some(slap) if are_friends => :friends_met(slap.stretch)

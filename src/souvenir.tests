@@ -21,6 +21,22 @@ test "each cell says whether its two riders met, and where" {
   }
 }
 
+test verdict {
+  0 => "Maybe wave next time."
+  1 => "A fine start."
+  2 => "A fine start."
+  3 => "Sore palms all round."
+  4 => "Sore palms all round."
+  5 => "So close!"
+  6 => "A perfect ride!"
+}
+
+test "it adds up the friends, the others and the points" {
+  printed = text(ridden(:little_dippers, perfect_presses(:little_dippers)))
+  expect printed.contains("6 of 6 friends, and 7 others")
+  expect printed.contains("670 points. A perfect ride!")
+}
+
 test "a stall is remembered" {
   expect text(ridden(:little_dippers, too_many_presses())).contains("Stalled in a valley.")
 }
