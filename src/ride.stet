@@ -4,7 +4,7 @@ import ./course { Course }
 import ./park { Coaster }
 import ./reach { Passing, can_touch, happens_at, record_slaps }
 import ./riders { Pair, Seat }
-import ./train { Train, is_stalling, ticks_per_second }
+import ./train { Train, coasts_freely, gains_only_on_chain, is_stalling, ticks_per_second }
 
 // A terminal doesn't say when a key is let go, so each press brakes for this many ticks. That
 // bridges the gaps between the repeats of a key that's held.
@@ -23,6 +23,8 @@ pub type Ride {
   brake_ticks_left: Size = 0,
   ticks_rocked: Size = 0,
 }
+  // Each train is on its own track.
+  claim identical(@red.track, @course.red) and identical(@blue.track, @course.blue)
 
 pub fn Ride.new(coaster: Coaster) -> Ride {
   course = coaster.course()
@@ -68,9 +70,10 @@ pub fn Ride.tick(edit self) {
     slap.tick == @ticks and happens_at(slap, @course.stretches, passing(@red), passing(@blue))
   }
 
-  // **No free speed.**
-  claim @red.energy <= old @red.energy
-    or (@red.is_on_lift() and @red.track.ties[@red.tie].has_chain)
+  // **No free speed,** for either train. And only red's brake takes any away.
+  claim gains_only_on_chain(old @red, @red) and gains_only_on_chain(old @blue, @blue)
+  claim coasts_freely(old @blue, @blue)
+  claim if not (old self).is_braking() { coasts_freely(old @red, @red) }
 
   // **An honest warning.** With the brake off, a coasting train isn't warned if it wasn't before.
   // And nothing clears a warning.

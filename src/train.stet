@@ -28,6 +28,9 @@ pub type Motion =
   // It has stalled, and never recovers.
   | rocking(Direction)
 
+// Millimeters along the track, short of the next tie.
+type Travel = Int where 0 <= it < tie_spacing
+
 // A train moves as one point, which is its middle.
 pub type Train {
   pub readonly track: Frozen<Track>,
@@ -35,8 +38,8 @@ pub type Train {
   // Its height and its energy of motion together.
   pub readonly energy: Int,
   pub readonly motion: Motion,
-  // Millimeters traveled since it reached `tie`.
-  travel: Size = 0,
+  // How far it has gone since it reached `tie`.
+  travel: Travel = 0,
 }
   claim @tie < @track.ties.size
   // A train is never higher than its energy could take it.
@@ -103,6 +106,9 @@ pub fn Train.brake(edit self) {
   claim @energy <= old @energy
   claim identical(self, Train { ..old self, energy: @energy })
 
+  // It does nothing on a lift or after a stall.
+  claim if @motion is not :coasting { @energy == old @energy }
+
   // It does work, at any speed above 2 m/s.
   claim if @motion is :coasting and (old self).energy_of_motion() >= 200 { @energy < old @energy }
 
@@ -119,10 +125,23 @@ pub fn Train.release(edit self) {
   if @motion is :waiting and not @is_home() { @motion = :coasting }
 }
 
+pub spec fn gains_only_on_chain(before: Train, after: Train) -> Bool {
+  after.energy <= before.energy or (after.is_on_lift() and after.track.ties[after.tie].has_chain)
+}
+
+// A train that coasts for a whole tick, which is a 25th of a second, goes as far as its speed says
+// and loses nothing but drag.
+pub spec fn coasts_freely(before: Train, after: Train) -> Bool {
+  if before.motion is not :coasting or after.motion is not :coasting { return true }
+  ties = after.tie - before.tie
+  100 * ties + after.travel - before.travel == before.velocity() / 25
+    and after.energy == before.energy - ties * before.track.drag
+}
+
 // Moves the train for one tick.
 pub fn Train.roll(edit self) {
   // **No free speed.** Only a lift adds energy.
-  claim @energy <= old @energy or (@is_on_lift() and @track.ties[@tie].has_chain)
+  claim gains_only_on_chain(old self, self) and coasts_freely(old self, self)
   claim identical(@track, old @track)
 
   // **An honest warning.** Rolling doesn't raise it or clear it. So a train stalls only if it was
@@ -130,10 +149,16 @@ pub fn Train.roll(edit self) {
   claim is_stalling(self) == is_stalling(old self)
   claim if @is_stalled() { is_stalling(old self) }
   claim if is_stalling(old self) { not @is_on_lift() }
+  claim if (old self).is_stalled() { @is_stalled() }
 
-  @travel += @velocity().abs() / ticks_per_second
-  while @travel >= tie_spacing {
-    @travel -= tie_spacing
+  distance = @travel + @velocity().abs() / ticks_per_second
+  @travel = distance % tie_spacing
+  for steps in 0..distance / tie_spacing {
+    invariant gains_only_on_chain(old self, self) and is_stalling(self) == is_stalling(old self)
+    invariant if @motion is :coasting {
+      @tie == old @tie + steps and @energy == old @energy - steps * @track.drag
+    }
+
     @step()
   }
 }

@@ -116,3 +116,9 @@ test "the warning foretells a stall on any hills" (
   while train.motion is :coasting { train.roll() }
   expect train.is_stalled() == was_warned
 }
+
+test "the brake fades out at a walking pace" {
+  var train = released_on(one_hill(5000))
+  for _ in 0..1000 { train.brake() }
+  expect 1400 < train.velocity() < 1600
+}
