@@ -1,6 +1,7 @@
 // The two tracks of a twin coaster, and the stretches where they run side by side.
 //
 // Both tracks have the same ties, so a tie's number is a place on either one. The player rides red.
+import ./riders { seat_tie }
 import ./track { Height, Tie, Track, ties_per_meter }
 
 // The red track is the smoother one, so red has speed to give away all through a ride.
@@ -24,6 +25,24 @@ pub data Stretch { start: Size, end: Size }
 pub fn Stretch.has(self, tie: Int) -> Bool { @start <= tie < @end }
 
 pub data Course { red: Frozen<Track>, blue: Frozen<Track>, stretches: List<Stretch> }
+
+// A layout that has all that the rules of a ride rely on.
+pub type SoundCourse = Course where it.is_sound()
+
+pub fn Course.is_sound(self) -> Bool {
+  @stretches.all(stretch => is_clear_of_chains(stretch, @red))
+    and @stretches.all(stretch => is_clear_of_chains(stretch, @blue))
+}
+
+// A train that has any seat on the stretch is neither on a chain nor at the end of its track.
+fn is_clear_of_chains(stretch: Stretch, rails: Track) -> Bool {
+  half_train = seat_tie(0, 0)
+  half_train <= stretch.start < stretch.end
+    and stretch.end + half_train < rails.ties.size
+    and every tie in stretch.start - half_train..stretch.end + half_train {
+      not rails.ties[tie].has_chain
+    }
+}
 
 // Lays both tracks, from a platform at ground level.
 pub fn Course.new(sections: [Section]) -> Course {
@@ -81,4 +100,16 @@ test "each track follows its own heights, and a stretch is found where it was la
   expect [100, 101, 350, 351].map(tie => course.red.ties[tie].has_chain)
     == [true, false, false, true]
   expect course.stretches == [Stretch { start: 301, end: 351 }]
+}
+
+test "a stretch that's within half a train of a chain isn't sound" {
+  (before, after) = (each(7, 8), each(7, 8))
+  course = Course.new([
+    :lift(10, 8, 8),
+    :hills(before, 7, 7),
+    :side_by_side(5),
+    :hills(after, 5, 5),
+    :station(1),
+  ])
+  expect course.is_sound() == (before == 8 and after == 8)
 }

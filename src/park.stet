@@ -1,7 +1,7 @@
 // The coasters that the player can choose from.
 //
 // The hills are tuned so that red, left alone, comes to each stretch early and too fast.
-import ./course { Course, Section }
+import ./course { Course, Section, SoundCourse }
 import ./riders { Seat, Seating, seat_count }
 
 pub table Coaster | title: Str        | blurb: Str {
@@ -20,12 +20,15 @@ pub fn Coaster.seating(self) -> Seating {
   Seating { friends }
 }
 
-pub fn Coaster.course(self) -> Course {
-  Course.new(match self {
+// Its soundness is checked on every call.
+pub fn Coaster.course(self) -> SoundCourse {
+  course = Course.new(match self {
     :little_dippers => little_dippers
     :camelback_twins => camelback_twins
     :midnight_gemini => midnight_gemini
   })
+
+  SoundCourse(course)
 }
 
 const little_dippers: List<Section> = [

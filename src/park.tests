@@ -1,5 +1,7 @@
 import ./train { Train }
 
+test "every coaster is sound" { expect each(Coaster.all).course().is_sound() }
+
 test "the tracks are level with each other on every stretch, and take different hills to it" {
   course = each(Coaster.all).course()
   expect course.stretches.size >= 3

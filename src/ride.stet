@@ -1,6 +1,6 @@
 // One ride, from the station and back: two trains, the player's brake and the chart.
 import ./chart { Chart }
-import ./course { Course }
+import ./course { SoundCourse }
 import ./park { Coaster }
 import ./reach { Passing, can_touch, happens_at, record_slaps }
 import ./riders { Pair, Seat }
@@ -15,7 +15,7 @@ const rocking_ticks = 12 * ticks_per_second
 
 pub type Ride {
   pub readonly coaster: Coaster,
-  pub readonly course: Course,
+  pub readonly course: SoundCourse,
   pub readonly red: Train,
   pub readonly blue: Train,
   pub readonly chart: Chart = Chart.new(),
@@ -69,6 +69,9 @@ pub fn Ride.tick(edit self) {
     slap = @chart.slaps[at]
     slap.tick == @ticks and happens_at(slap, @course.stretches, passing(@red), passing(@blue))
   }
+
+  // Nobody scores on a lift.
+  claim if @red.is_on_lift() or @blue.is_on_lift() { @chart.slaps == old @chart.slaps }
 
   // **No free speed,** for either train. And only red's brake takes any away.
   claim gains_only_on_chain(old @red, @red) and gains_only_on_chain(old @blue, @blue)

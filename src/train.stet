@@ -44,10 +44,14 @@ pub type Train {
   claim @tie < @track.ties.size
   // A train is never higher than its energy could take it.
   claim @energy > @track.ties[@tie].height
+  // Only a chain or the end of the track holds a train.
+  claim if @motion is :on_chain | :waiting {
+    @track.ties[@tie].has_chain or @tie + 1 == @track.ties.size
+  }
 
 // Returns a train that the chain has hold of, at this tie.
 pub fn Train.new(take track: Frozen<Track>, tie: Size) -> Train {
-  require tie < track.ties.size
+  require tie < track.ties.size and track.ties[tie].has_chain
 
   energy = track.ties[tie].height + chain_energy
   Train { track, tie, energy, motion: :on_chain }
@@ -175,6 +179,8 @@ fn Train.step(edit self) {
 }
 
 fn Train.follow_chain(edit self) {
+  require @motion is :on_chain or not @track.is_free_after(@tie)
+
   if @track.ties.get(@tie + 1) is some(next) and next.has_chain {
     (@tie, @energy, @motion) = (@tie + 1, next.height + chain_energy, :on_chain)
   } else {
@@ -183,7 +189,7 @@ fn Train.follow_chain(edit self) {
 }
 
 fn Train.coast(edit self) {
-  require @tie + 1 < @track.ties.size
+  require @motion is :coasting and @tie + 1 < @track.ties.size
 
   if @energy - @track.drag > @track.ties[@tie + 1].height {
     (@tie, @energy) = (@tie + 1, @energy - @track.drag)
@@ -193,6 +199,8 @@ fn Train.coast(edit self) {
 }
 
 fn Train.rock(edit self, direction: Direction) {
+  require @is_stalled()
+
   (target, opposite) = match direction {
     :forward => (@tie + 1, Direction.backward)
     :backward => (@tie - 1, Direction.forward)
