@@ -3,6 +3,7 @@
 // Both tracks have the same ties, so a tie's number is a place on either one. The player rides red.
 import ./riders { seat_tie }
 import ./track { Height, Tie, Track, ties_per_meter }
+import ./train { are_lifts_high_enough }
 
 // The red track is the smoother one, so red has speed to give away all through a ride.
 const red_drag = 1
@@ -30,7 +31,10 @@ pub data Course { red: Frozen<Track>, blue: Frozen<Track>, stretches: List<Stret
 pub type SoundCourse = Course where it.is_sound()
 
 pub fn Course.is_sound(self) -> Bool {
-  @stretches.all(stretch => is_clear_of_chains(stretch, @red))
+  // If blue stalled, red would wait for it at the next lift forever.
+  are_lifts_high_enough(@red)
+    and are_lifts_high_enough(@blue)
+    and @stretches.all(stretch => is_clear_of_chains(stretch, @red))
     and @stretches.all(stretch => is_clear_of_chains(stretch, @blue))
 }
 
@@ -112,4 +116,10 @@ test "a stretch that's within half a train of a chain isn't sound" {
     :station(1),
   ])
   expect course.is_sound() == (before == 8 and after == 8)
+}
+
+test "a hill that either train can't coast over isn't sound" {
+  (red, blue) = (each(10, 11), each(10, 11))
+  course = Course.new([:lift(10, 8, 8), :hills(10, red, blue), :station(1)])
+  expect course.is_sound() == (red == 10 and blue == 10)
 }

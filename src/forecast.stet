@@ -89,6 +89,8 @@ fn Future.run_until(edit self, is_there: fn(Ride) -> Bool) {
 }
 
 fn Future.tick(edit self) {
+  proved require not @ride.is_over()
+
   @ride.tick()
   if not are_new_friends_alongside(@ride, @from.chart) { return }
 

@@ -4,7 +4,9 @@ import ./course { SoundCourse }
 import ./park { Coaster }
 import ./reach { Passing, can_touch, happens_at, record_slaps }
 import ./riders { Pair, Seat }
-import ./train { Train, coasts_freely, gains_only_on_chain, is_stalling, ticks_per_second }
+import ./train {
+  Train, coasts_freely, gains_only_on_chain, is_stalling, ticks_per_second, ticks_to_roll,
+}
 
 // A terminal doesn't say when a key is let go, so each press brakes for this many ticks. That
 // bridges the gaps between the repeats of a key that's held.
@@ -25,6 +27,16 @@ pub type Ride {
 }
   // Each train is on its own track.
   claim identical(@red.track, @course.red) and identical(@blue.track, @course.blue)
+  // Blue never stalls, and only a stall cuts a ride short.
+  claim not is_stalling(@blue)
+  claim @ticks_rocked <= rocking_ticks and (@ticks_rocked == 0 or @red.is_stalled())
+  // **Every ride ends.** However it's braked, the length of its tracks limits its ticks.
+  claim @ticks + ticks_left(self) <= 40 * (@course.red.ties.size + @course.blue.ties.size + 1) + 300
+
+// A ride is over after this many more ticks, at most.
+pub spec fn ticks_left(ride: Ride) -> Int {
+  ticks_to_roll(ride.red) + ticks_to_roll(ride.blue) + rocking_ticks - ride.ticks_rocked
+}
 
 pub fn Ride.new(coaster: Coaster) -> Ride {
   course = coaster.course()
@@ -54,7 +66,13 @@ pub fn Ride.has_met_friend(self, red_seat: Seat) -> Bool {
 }
 
 pub fn Ride.tick(edit self) {
-  claim @coaster == old @coaster and identical(@course, old @course)
+  proved require not @is_over()
+  claim @coaster == old @coaster and identical(@course, old @course) and @ticks == old @ticks + 1
+
+  // **Every ride ends.**
+  claim terminates
+  claim never panics
+  claim 0 <= ticks_left(self) < ticks_left(old self)
 
   // **Once** and **in reach.** The chart keeps what it had, and gains exactly the pairs that can
   // touch where the trains are now.
@@ -78,12 +96,8 @@ pub fn Ride.tick(edit self) {
   claim coasts_freely(old @blue, @blue)
   claim if not (old self).is_braking() { coasts_freely(old @red, @red) }
 
-  // **An honest warning.** With the brake off, a coasting train isn't warned if it wasn't before.
-  // And nothing clears a warning.
-  claim if old @red.motion is :coasting and not (old self).is_braking() {
-    is_stalling(@red) == is_stalling(old @red)
-  }
-
+  // **An honest warning.** Only braking raises it, and nothing clears it.
+  claim if not (old self).is_braking() { is_stalling(@red) == is_stalling(old @red) }
   claim if is_stalling(old @red) { is_stalling(@red) }
 
   if @is_braking() { @red.brake() }

@@ -44,9 +44,11 @@ pub type Train {
   claim @tie < @track.ties.size
   // A train is never higher than its energy could take it.
   claim @energy > @track.ties[@tie].height
-  // Only a chain or the end of the track holds a train.
-  claim if @motion is :on_chain | :waiting {
-    @track.ties[@tie].has_chain or @tie + 1 == @track.ties.size
+  // Nor has it more than a chain could give it on the highest track.
+  claim @energy <= 100_000 + chain_energy
+  // Until it's home, a train on a lift is on a chain, and has the chain's speed to leave with.
+  claim if @motion is :on_chain or (@motion is :waiting and @tie + 1 < @track.ties.size) {
+    @track.ties[@tie].has_chain and @energy == @track.ties[@tie].height + chain_energy
   }
 
 // Returns a train that the chain has hold of, at this tie.
@@ -104,6 +106,20 @@ pub spec fn is_stalling(train: Train) -> Bool {
   }
 }
 
+// Returns whether each lift gives a train enough energy to coast to the next.
+pub fn are_lifts_high_enough(rails: Track) -> Bool {
+  every at, tie in rails.ties {
+    not tie.has_chain or tie.height + chain_energy > rails.energy_needed(at)
+  }
+}
+
+// A train is home or has stalled after this many ticks of rolling, at most. It takes up to two
+// steps for each tie, and at its slowest, which is 5 mm a tick, a step takes 20 ticks.
+pub spec fn ticks_to_roll(train: Train) -> Int {
+  steps = 2 * (train.track.ties.size - train.tie) + if train.motion is :on_chain { 1 } else { 0 }
+  if train.is_home() or train.is_stalled() { 0 } else { 20 * steps - train.travel / 5 }
+}
+
 // Applies the brake for one tick. It only acts on a coasting train.
 pub fn Train.brake(edit self) {
   // **No free speed.** Braking never adds energy, and changes nothing else.
@@ -125,6 +141,9 @@ pub fn Train.brake(edit self) {
 // Lets a train that's waiting at the top of a lift go.
 pub fn Train.release(edit self) {
   claim identical(self, Train { ..old self, motion: @motion })
+
+  // **An honest warning.** No train leaves a lift with one, if the lifts are high enough.
+  claim if are_lifts_high_enough(@track) { is_stalling(self) == is_stalling(old self) }
 
   if @motion is :waiting and not @is_home() { @motion = :coasting }
 }
@@ -155,12 +174,22 @@ pub fn Train.roll(edit self) {
   claim if is_stalling(old self) { not @is_on_lift() }
   claim if (old self).is_stalled() { @is_stalled() }
 
+  // **Every ride ends.** A train that has neither stalled nor stopped to wait gets closer to home.
+  claim if old @motion is :on_chain | :coasting { ticks_to_roll(self) < ticks_to_roll(old self) }
+  claim if old @motion is :waiting { identical(self, old self) }
+
   distance = @travel + @velocity().abs() / ticks_per_second
   @travel = distance % tie_spacing
   for steps in 0..distance / tie_spacing {
     invariant gains_only_on_chain(old self, self) and is_stalling(self) == is_stalling(old self)
     invariant if @motion is :coasting {
       @tie == old @tie + steps and @energy == old @energy - steps * @track.drag
+    }
+
+    invariant if steps == 0 {
+      identical(self, Train { ..old self, travel: @travel })
+    } else {
+      old @motion is :rocking(_) or ticks_to_roll(self) < ticks_to_roll(old self)
     }
 
     @step()
