@@ -3,7 +3,7 @@
 // Both tracks have the same ties, so a tie's number is a place on either one. The player rides red.
 import ./riders { seat_tie }
 import ./track { Height, Tie, Track, ties_per_meter }
-import ./train { are_lifts_high_enough }
+import ./train { are_lifts_high_enough, max_ties_per_tick }
 
 // The red track is the smoother one, so red has speed to give away all through a ride.
 const red_drag = 1
@@ -11,6 +11,9 @@ const blue_drag = 2
 
 // A stretch falls by this many millimeters. That's steeper than drag, so nobody stalls on one.
 const stretch_fall = 1000
+
+// The ties from the middle of a train to its first seat, or its last.
+const half_train = seat_tie(0, 0)
 
 // A piece of a layout. It's `length` meters long, and ends at the heights `red` and `blue`, also in
 // meters.
@@ -36,11 +39,18 @@ pub fn Course.is_sound(self) -> Bool {
     and are_lifts_high_enough(@blue)
     and @stretches.all(stretch => is_clear_of_chains(stretch, @red))
     and @stretches.all(stretch => is_clear_of_chains(stretch, @blue))
+    and are_far_apart(@stretches)
+}
+
+// The stretches are in order, and a train has left each one a tick before it comes to the next.
+fn are_far_apart(stretches: [Stretch]) -> Bool {
+  every at, later in stretches {
+    stretches[..at].all(stretch => stretch.end + 2 * half_train + max_ties_per_tick <= later.start)
+  }
 }
 
 // A train that has any seat on the stretch is neither on a chain nor at the end of its track.
 fn is_clear_of_chains(stretch: Stretch, rails: Track) -> Bool {
-  half_train = seat_tie(0, 0)
   half_train <= stretch.start < stretch.end
     and stretch.end + half_train < rails.ties.size
     and every tie in stretch.start - half_train..stretch.end + half_train {
@@ -122,4 +132,18 @@ test "a hill that either train can't coast over isn't sound" {
   (red, blue) = (each(10, 11), each(10, 11))
   course = Course.new([:lift(10, 8, 8), :hills(10, red, blue), :station(1)])
   expect course.is_sound() == (red == 10 and blue == 10)
+}
+
+test "stretches that a train could pass between in one tick aren't sound" {
+  between = each(16, 17)
+  course = Course.new([
+    :lift(10, 8, 8),
+    :hills(10, 7, 7),
+    :side_by_side(5),
+    :hills(between, 5, 5),
+    :side_by_side(5),
+    :hills(10, 3, 3),
+    :station(1),
+  ])
+  expect course.is_sound() == (between == 17)
 }

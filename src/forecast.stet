@@ -1,11 +1,15 @@
 // What will happen at the next stretch if the player leaves the brake alone from now on.
 //
 // It's found by running a copy of the ride, so it can't disagree with the rules.
+part proofs/forecast
+
 import ./chart { Chart }
 import ./course { Stretch }
+import ./hands_off { leads_to, one_future, only_goes_on }
 import ./reach { alongside_on }
-import ./ride { Ride }
+import ./ride { Ride, ticks_left }
 import ./riders { Pair, seat_count, seat_tie }
+import ./train { max_ties_per_tick }
 
 pub type Outlook =
   | meeting(Meeting)
@@ -31,7 +35,58 @@ pub data Meeting {
   pairs: List<Pair>,
 }
 
+// Red's last seat is beyond the stretch.
+spec fn is_past(at: Ride, stretch: Stretch) -> Bool { at.red.tie - 75 >= stretch.end }
+
+// With the brake left alone, `now` becomes `later`, where red is past the stretch at this position
+// in the course's list, and hasn't stalled.
+spec fn gets_past(now: Ride, later: Ride, index: Size) -> Bool {
+  stretch = now.course.stretches.get(index) else return false
+  leads_to(now, later) and is_past(later, stretch) and not later.red.is_stalled()
+}
+
+// Red is off its lift, and there's another between it and the stretch at this position.
+spec fn is_lift_first(now: Ride, index: Size) -> Bool {
+  stretch = now.course.stretches.get(index) else return false
+  not now.red.is_on_lift()
+    and any at, tie in now.red.track.ties { now.red.tie <= at < stretch.start and tie.has_chain }
+}
+
+// Whenever red is past its stretch, the meeting lists exactly the new pairs who have met there.
+spec fn will_come_true(meeting: Meeting, now: Ride) -> Bool {
+  every later: Ride {
+    if gets_past(now, later, meeting.stretch) { lists_who_met(meeting, now.chart, later.chart) }
+  }
+}
+
+spec fn lists_who_met(meeting: Meeting, before: Chart, after: Chart) -> Bool {
+  every pair: Pair {
+    has_met_there = any slap in after.slaps {
+      slap.pair == pair and slap.stretch == meeting.stretch
+    }
+
+    meeting.pairs.has(pair) == (has_met_there and not before.has(pair))
+  }
+}
+
 pub fn outlook(current: Ride) -> Outlook {
+  claim terminates
+
+  // It's about the first stretch that red isn't past, unless a lift comes before that.
+  spec ahead = current.course.stretches.find_where(stretch => not is_past(current, stretch))
+  claim (result is :home) == (ahead is none)
+  claim if ahead is some(at) { (result is :lift) == is_lift_first(current, at) }
+
+  // It foretells a meeting there if red will get past it, and a stall if not.
+  claim if ahead is some(at) and result is not :lift {
+    (result is :meeting(_)) == any later: Ride { gets_past(current, later, at) }
+  }
+
+  // **Honest letters** and **honest hearts.** The meeting comes true.
+  claim if result is :meeting(meeting) {
+    ahead == meeting.stretch and will_come_true(meeting, current)
+  }
+
   // **An honest needle.** If it foretells that friends meet, it gives a speed within 1.5 m/s.
   claim if result is :meeting(meeting) {
     every pair in meeting.pairs {
@@ -47,7 +102,7 @@ pub fn outlook(current: Ride) -> Outlook {
   ties_before = current.red.track.ties[min(current.red.tie, stretch.start)..stretch.start]
   if not current.red.is_on_lift() and ties_before.any(tie => tie.has_chain) { return :lift }
 
-  var future = Future { from: current, ride: copy current }
+  var future = Future { from: current, stretch, ride: copy current }
   future.run_until(at => {
     min(at.red.tie, at.blue.tie) >= stretch.start or at.red.tie >= stretch.end
   })
@@ -60,22 +115,34 @@ pub fn outlook(current: Ride) -> Outlook {
   last_gap = gap(future.ride)
 
   future.run_until(at => has_left(at, stretch))
+  proof shows_if_red_gets_past(future, index)
   if future.ride.red.is_stalled() { return :stall }
 
   faster_by = future.closest else on_arrival
   pairs = future.ride.chart.slaps[current.chart.slaps.size..].map(slap => slap.pair)
-  :meeting(Meeting { stretch: index, ticks_away, first_gap, last_gap, faster_by, pairs })
+  meeting = Meeting { stretch: index, ticks_away, first_gap, last_gap, faster_by, pairs }
+  proof comes_true(future, meeting)
+  :meeting(meeting)
 }
 
-// A copy of a ride that's being run ahead.
+// A copy of a ride that's being run ahead, until red has left a stretch or stalled.
 type Future {
   from: read Ride,
+  stretch: Stretch,
   ride: Ride,
   // The smallest difference in speed so far at which friends who hadn't met in `from` were
   // alongside.
   closest: Int? = none,
 }
   claim @ride.coaster == @from.coaster and @from.chart.slaps.is_prefix_of(@ride.chart.slaps)
+  claim leads_to(@from, @ride)
+  // It hasn't run a tick too far.
+  claim every sooner: Ride {
+    if leads_to(@from, sooner) and sooner.ticks < @ride.ticks {
+      not is_past(sooner, @stretch) and not sooner.red.is_stalled()
+    }
+  }
+  claim @ride.red.is_stalled() or @ride.red.tie - 75 < @stretch.end + max_ties_per_tick
   // No friends have met unnoticed.
   claim every pair: Pair {
     is_new = @ride.chart.has(pair) and not @from.chart.has(pair)
@@ -84,12 +151,21 @@ type Future {
     }
   }
 
+fn Future.is_done(self) -> Bool {
+  has_left(@ride, @stretch) or @ride.red.is_stalled() or @ride.is_over()
+}
+
 fn Future.run_until(edit self, is_there: fn(Ride) -> Bool) {
-  while not is_there(@ride) and not @ride.red.is_stalled() and not @ride.is_over() { @tick() }
+  while not is_there(@ride) and not @is_done() {
+    decreases ticks_left(@ride)
+
+    @tick()
+  }
 }
 
 fn Future.tick(edit self) {
-  proved require not @ride.is_over()
+  proved require not @is_done()
+  claim identical(@from, old @from) and @stretch == old @stretch
 
   @ride.tick()
   if not are_new_friends_alongside(@ride, @from.chart) { return }

@@ -5,7 +5,8 @@ import ./park { Coaster }
 import ./reach { Passing, can_touch, happens_at, record_slaps }
 import ./riders { Pair, Seat }
 import ./train {
-  Train, coasts_freely, gains_only_on_chain, is_stalling, ticks_per_second, ticks_to_roll,
+  Train, coasts_freely, gains_only_on_chain, is_stalling, moves_forward, ticks_per_second,
+  ticks_to_roll,
 }
 
 // A terminal doesn't say when a key is let go, so each press brakes for this many ticks. That
@@ -73,6 +74,7 @@ pub fn Ride.tick(edit self) {
   claim terminates
   claim never panics
   claim 0 <= ticks_left(self) < ticks_left(old self)
+  claim moves_forward(old @red, @red)
 
   // **Once** and **in reach.** The chart keeps what it had, and gains exactly the pairs that can
   // touch where the trains are now.

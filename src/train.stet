@@ -18,6 +18,9 @@ const brake_share = 120
 // watches.
 const rocking_drag = 6
 
+// No train is fast enough to pass more ties than this in one tick.
+pub const max_ties_per_tick = 18
+
 pub type Direction = forward | backward
 
 pub type Motion =
@@ -161,6 +164,11 @@ pub spec fn coasts_freely(before: Train, after: Train) -> Bool {
     and after.energy == before.energy - ties * before.track.drag
 }
 
+pub spec fn moves_forward(before: Train, after: Train) -> Bool {
+  after.is_stalled()
+    or (not before.is_stalled() and 0 <= after.tie - before.tie <= max_ties_per_tick)
+}
+
 // Moves the train for one tick.
 pub fn Train.roll(edit self) {
   // **No free speed.** Only a lift adds energy.
@@ -177,6 +185,7 @@ pub fn Train.roll(edit self) {
   // **Every ride ends.** A train that has neither stalled nor stopped to wait gets closer to home.
   claim if old @motion is :on_chain | :coasting { ticks_to_roll(self) < ticks_to_roll(old self) }
   claim if old @motion is :waiting { identical(self, old self) }
+  claim moves_forward(old self, self)
 
   distance = @travel + @velocity().abs() / ticks_per_second
   @travel = distance % tie_spacing
@@ -186,6 +195,7 @@ pub fn Train.roll(edit self) {
       @tie == old @tie + steps and @energy == old @energy - steps * @track.drag
     }
 
+    invariant @is_stalled() or 0 <= @tie - old @tie <= steps
     invariant if steps == 0 {
       identical(self, Train { ..old self, travel: @travel })
     } else {
