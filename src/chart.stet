@@ -15,7 +15,12 @@ pub type Chart { pub readonly slaps: List<Slap> = [] }
 
 pub fn Chart.new() -> Chart { Chart {} }
 
-pub fn Chart.has(self, pair: Pair) -> Bool { @slaps.any(slap => slap.pair == pair) }
+pub fn Chart.has(self, pair: Pair) -> Bool {
+  // Most claims about the chart are in terms of this.
+  claim result == any slap in @slaps { slap.pair.red == pair.red and slap.pair.blue == pair.blue }
+
+  @slaps.any(slap => slap.pair == pair)
+}
 
 pub fn Chart.slap_of(self, pair: Pair) -> Slap? { @slaps.first_where(slap => slap.pair == pair) }
 
@@ -27,6 +32,8 @@ pub fn Chart.record(edit self, slap: Slap) {
 }
 
 pub fn Chart.friends_met(self, seating: Seating) -> Size {
+  claim result == @slaps.count(slap => seating.friends[slap.pair.blue] == slap.pair.red)
+
   @slaps.count(slap => seating.are_friends(slap.pair))
 }
 

@@ -40,6 +40,9 @@ pub spec fn ticks_left(ride: Ride) -> Int {
 }
 
 pub fn Ride.new(coaster: Coaster) -> Ride {
+  claim result.coaster == coaster and result.chart.slaps.is_empty()
+  claim result.ticks == 0 and result.brake_ticks_left == 0 and not result.is_over()
+
   course = coaster.course()
   Ride { coaster, red: Train.new(course.red, 0), blue: Train.new(course.blue, 0), course }
 }
@@ -47,16 +50,36 @@ pub fn Ride.new(coaster: Coaster) -> Ride {
 pub fn Ride.squeeze_brake(edit self) {
   claim identical(self, Ride { ..old self, brake_ticks_left: @brake_ticks_left })
 
+  // One press brakes for 0.12 s.
+  claim @brake_ticks_left == 3
+
   @brake_ticks_left = squeeze_ticks
 }
 
-pub fn Ride.is_braking(self) -> Bool { @brake_ticks_left > 0 and @red.motion is :coasting }
+pub fn Ride.is_braking(self) -> Bool {
+  claim if result { @brake_ticks_left > 0 }
+
+  @brake_ticks_left > 0 and @red.motion is :coasting
+}
 
 pub fn Ride.is_over(self) -> Bool {
+  // No ride ends early. Both trains have gone the whole way, or red has rocked for 12 s.
+  spec have_arrived =
+    @red.tie + 1 == @course.red.ties.size and @blue.tie + 1 == @course.blue.ties.size
+  claim if result {
+    have_arrived or (@red.motion is :rocking(_) and @ticks_rocked == 12 * 25)
+  }
+
   (@red.is_home() and @blue.is_home()) or @ticks_rocked >= rocking_ticks
 }
 
-pub fn Ride.score(self) -> Int { @chart.score(@coaster.seating()) }
+pub fn Ride.score(self) -> Int {
+  claim result == @chart.slaps.sum(slap => {
+    if @coaster.seating().friends[slap.pair.blue] == slap.pair.red { 100 } else { 10 }
+  })
+
+  @chart.score(@coaster.seating())
+}
 
 pub fn Ride.friends_met(self) -> Size { @chart.friends_met(@coaster.seating()) }
 
@@ -97,6 +120,22 @@ pub fn Ride.tick(edit self) {
   claim gains_only_on_chain(old @red, @red) and gains_only_on_chain(old @blue, @blue)
   claim coasts_freely(old @blue, @blue)
   claim if not (old self).is_braking() { coasts_freely(old @red, @red) }
+
+  // A press wears off, and until it has, it slows a coasting train by more than drag would.
+  claim @brake_ticks_left == max(old @brake_ticks_left - 1, 0)
+  claim if old @brake_ticks_left > 0 and old @red.motion is :coasting and @red.motion is :coasting {
+    after_drag = old @red.energy - (@red.tie - old @red.tie) * @red.track.drag
+    (old @red).energy_of_motion() < 200 or @red.energy < after_drag
+  }
+
+  // The trains leave a lift together.
+  claim if old @red.motion is :waiting and old @blue.motion is not :waiting {
+    identical(@red, old @red)
+  }
+
+  claim if old @blue.motion is :waiting and old @red.motion is not :waiting {
+    identical(@blue, old @blue)
+  }
 
   // **An honest warning.** Only braking raises it, and nothing clears it.
   claim if not (old self).is_braking() { is_stalling(@red) == is_stalling(old @red) }

@@ -144,6 +144,8 @@ pub fn Train.brake(edit self) {
 // Lets a train that's waiting at the top of a lift go.
 pub fn Train.release(edit self) {
   claim identical(self, Train { ..old self, motion: @motion })
+  spec is_at_top = old @motion is :waiting and not (old self).is_home()
+  claim @motion == if is_at_top { Motion.coasting } else { old @motion }
 
   // **An honest warning.** No train leaves a lift with one, if the lifts are high enough.
   claim if are_lifts_high_enough(@track) { is_stalling(self) == is_stalling(old self) }
