@@ -36,12 +36,9 @@ fn show_menu(edit app: App) {
 
   if ui.is_pressed(:up) { app.move_selection(-1) }
   if ui.is_pressed(:down) { app.move_selection(1) }
-  if ui.is_pressed(:enter) { app.start_ride() }
+  if ui.is_pressed(:enter) { app.start_ride(app.selected) }
   for index, digit in "123".char_list() {
-    if ui.is_pressed(:char(digit)) {
-      app.selected = Coaster.all[index]
-      app.start_ride()
-    }
+    if ui.is_pressed(:char(digit)) { app.start_ride(Coaster.all[index]) }
   }
 }
 
@@ -49,10 +46,10 @@ fn show_menu(edit app: App) {
 fn handle_ride_keys(edit app: App) {
   if app.is_running() and ui.every("tick", 1s / ticks_per_second) { app.tick() }
   if ui.is_pressed(:char(' ')) { app.brake() }
-  if is_letter_pressed('P') { app.is_paused = not app.is_paused }
+  if is_letter_pressed('P') { app.toggle_pause() }
   if ui.is_pressed(:enter) { app.skip_rocking() }
-  if is_letter_pressed('R') { app.start_ride() }
-  if is_letter_pressed('M') { app.ride = none }
+  if is_letter_pressed('R') { app.start_ride(app.selected) }
+  if is_letter_pressed('M') { app.leave_ride() }
 }
 
 fn show_ride(current: Ride, is_paused: Bool) {

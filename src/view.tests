@@ -31,6 +31,14 @@ fn Player.wait(edit self, ticks: Int) {
   }
 }
 
+// This doesn't draw, so it's much quicker than `wait`. It returns the ride's new count of ticks.
+fn Player.tick_pressing(edit self, press_ticks: [Int]) -> Int {
+  ticks = @app.ride?.ticks else panic("there's no ride")
+  if press_ticks.has(ticks) { @app.brake() }
+  @app.tick()
+  ticks + 1
+}
+
 test "both trains start in the station, with their front cars on the foot of the lift" {
   var player = Player.riding()
   expect player.screen().contains("▐F▌▐E▌▐D▌▐C▌▐B▌") and player.screen().contains("▐A▌")
@@ -94,11 +102,8 @@ test "Space does nothing while the game is paused" {
 test "the menu keeps the best score of the rides that were finished" {
   var player = Player.new()
   for press_ticks in [perfect_presses(:little_dippers), too_many_presses()] {
-    player.app.start_ride()
-    while player.app.is_running() {
-      if player.app.ride is some(current) and press_ticks.has(current.ticks) { player.app.brake() }
-      player.app.tick()
-    }
+    player.app.start_ride(:little_dippers)
+    while player.app.is_running() { _ = player.tick_pressing(press_ticks) }
   }
 
   player.press("m2m")
@@ -110,18 +115,18 @@ test "every part of every ride can be drawn, on a screen of any size" {
   set_time_limit(120s)
   coaster = each(Coaster.all)
   press_ticks = each(perfect_presses(coaster), too_many_presses())
-  var player = Player.new(), current = Ride.new(coaster)
+  var player = Player.new()
   sizes = [(0, 0), (1, 1), (7, 12), (40, 10), (80, 24), (79, 3), (250, 70)]
   for size in sizes {
     player.session.resize(size)
     _ = player.screen()
   }
 
-  while not current.is_over() {
-    helpers.tick_pressing(edit current, press_ticks)
+  player.app.start_ride(coaster)
+  while player.app.is_running() {
+    ticks = player.tick_pressing(press_ticks)
     for index, size in sizes {
-      if current.ticks % 70 != 10 * index and not current.is_over() { continue }
-      player.app.ride = current
+      if ticks % 70 != 10 * index and player.app.is_running() { continue }
       player.session.resize(size)
       expect player.screen().contains("Q quit") or size.0 < 80
     }
