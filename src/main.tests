@@ -50,3 +50,13 @@ test "the keys of a perfect ride earn its souvenir, which is left in the termina
     souvenir.text(ridden(:little_dippers, perfect_presses(:little_dippers))) + "\n"
   )
 }
+
+test "quitting in the middle of a ride prints the souvenir of the one before" {
+  run_as_written()  // A late or lost key would make it a different ride.
+  set_time_limit(120s)
+  Stdin.after(1s, "1")
+  Stdin.after(90s, "m2")
+  Stdin.after(95s, "q")
+  expect main() == 0
+  expect Stdout.out.ends_with(souvenir.text(ridden(:little_dippers, [])) + "\n")
+}

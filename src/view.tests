@@ -146,3 +146,118 @@ test "the menu explains the gauges, with all of it on the smallest screen" {
     expect screen.contains(words)
   }
 }
+
+table Key | typed: Str {
+  up      | "\x1b[A"
+  down    | "\x1b[B"
+  enter   | "\r"
+  one     | "1"
+  two     | "2"
+  three   | "3"
+  space   | " "
+  pause   | "p"
+  restart | "r"
+  menu    | "m"
+}
+
+type Step = press(Key) | wait | ride_on(Braking, Until)
+type Braking = well | too_much | not_at_all
+type Until = stall_or_ten_seconds | stall_or_end | end
+type Steps = List<Step> where it.size <= 24
+
+// README.md's table of keys, with none of App's code.
+type Model {
+  position: Int = 0,
+  ride: Ride? = none,
+  is_paused: Bool = false,
+  finished: List<Ride> = [],
+}
+
+fn Model.running(self) -> Ride? {
+  current = try @ride
+  if @is_paused or current.is_over() { none } else { current }
+}
+
+fn Model.start(edit self, position: Int) {
+  (@position, @ride, @is_paused) = (position, Ride.new(Coaster.all[position]), false)
+}
+
+fn Model.tick(edit self) {
+  var current = @running() else return
+  current.tick()
+  if current.is_over() { @finished.push(current) }
+  @ride = current
+}
+
+fn Model.press(edit self, key: Key) {
+  is_in_menu = @ride is none
+  match key {
+    :up if is_in_menu => @position = (@position + 2) % 3
+    :down if is_in_menu => @position = (@position + 1) % 3
+    :enter if is_in_menu => @start(@position)
+    :one | :two | :three if is_in_menu => @start(Int(key) - Int(Key.one))
+    :enter => while @running() is some(current) and current.red.is_stalled() { @tick() }
+    :space if @running() is not none => if edit @ride is some(current) { current.squeeze_brake() }
+    :pause if not is_in_menu => @is_paused = not @is_paused
+    :restart if @ride is some(current) => @start(Int(current.coaster))
+    :menu => @ride = none
+    else => {}
+  }
+}
+
+fn ride_on(edit player: Player, edit model: Model, braking: Braking, until: Until) {
+  coaster = model.ride?.coaster else return
+  press_ticks: List<Int> = match braking {
+    :well => perfect_presses(coaster)
+    :too_much => too_many_presses()
+    :not_at_all => []
+  }
+
+  for _ in 0..if until is :stall_or_ten_seconds { 250 } else { 10_000 } {
+    current = model.running() else return
+    if current.red.is_stalled() and until is not :end { return }
+    if press_ticks.has(current.ticks) { model.press(:space) }
+    model.tick()
+    _ = player.tick_pressing(press_ticks)
+  }
+}
+
+fn expect_agreement(edit player: Player, model: Model) {
+  screen = player.screen()
+  expect player.app.ride == model.ride and player.app.last_finished == model.finished.last()
+  expect screen.contains("SOUVENIR") == (model.ride?.is_over() == some(true))
+  if model.ride is some(current) {
+    expect screen.contains("PAUSED") == (model.is_paused and not current.is_over())
+    return
+  }
+
+  for position, coaster in Coaster.all {
+    line = screen.lines().first_where(line => line.contains(coaster.title)) else panic("not listed")
+    scores = model.finished.filter(done => done.coaster == coaster).map(done => done.score())
+    ending = if scores.max() is some(best) { " best {best}" } else { copy coaster.title }
+    expect line.trim_end().ends_with(ending)
+    expect line.contains(">") == (position == model.position)
+  }
+}
+
+test "any keys, at any point of a ride, do what a plain model does" (first: Coaster, steps: Steps) {
+  set_time_limit(120s)
+  var player = Player.new(), model = Model {}
+  player.press("{Int(first) + 1}")
+  model.start(Int(first))
+  for step in steps + [:press(:menu)] {
+    match step {
+      :press(key) => {
+        player.press(key.typed)
+        model.press(key)
+      }
+      :wait => {
+        player.wait(1)
+        model.tick()
+      }
+      :ride_on(braking, until) => ride_on(edit player, edit model, braking, until)
+    }
+
+    expect_agreement(edit player, model)
+  }
+}
