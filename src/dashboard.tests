@@ -1,3 +1,4 @@
+import random
 import ./chart { Chart }
 import ./course { Stretch }
 import ./helpers { perfect_presses, presses, ridden, too_many_presses }
@@ -157,13 +158,16 @@ type Look {
   later: [Ride],
 }
 
-// Looks at the dashboard from the last tap until red is past the next stretch: once a second on
-// the way, and at every tick once its front is nearly there.
 fn Attempt.for_each_look(self, check: fn(Look)) {
   perfect = perfect_presses(@coaster)
   start = perfect[Int(@near_press) % perfect.size] + @shift
   earlier = perfect.filter(tick => @has_ridden_well_so_far and tick < start)
-  var current = ridden(@coaster, earlier + presses(start, @taps), stop_tick: start + 5 * @taps)
+  look_ahead(ridden(@coaster, earlier + presses(start, @taps), stop_tick: start + 5 * @taps), check)
+}
+
+// Looks at the dashboard from now until red is past the next stretch: once a second on the way, and
+// at every tick once its front is nearly there.
+fn look_ahead(take current: Ride, check: fn(Look)) {
   stretch = current.course.stretches.find_where(next => current.red.tie - 75 < next.end) else return
   Stretch { start: first_tie, end } = current.course.stretches[stretch]
 
@@ -178,8 +182,17 @@ fn Attempt.for_each_look(self, check: fn(Look)) {
     if index % 25 != 0 and now.red.tie < first_tie - 100 { continue }
     frame = frame_for(now)
     lines = lines_of(frame)
-    if not lines[1].contains("Stretch {stretch + 1} of") { continue }
-    check(Look { frame, lines, now, stretch, later: states[index + 1..] })
+    later = states[index + 1..]
+
+    // The gauges may be missing only if a lift or a stall comes first, and then nobody misses out.
+    is_lift_first = not now.red.is_on_lift() and later.any(state => state.red.is_on_lift())
+    has_gauges = not is_lift_first and not current.red.is_stalled()
+    expect lines[1].contains("Stretch {stretch + 1} of") == has_gauges
+    if has_gauges {
+      check(Look { frame, lines, now, stretch, later })
+    } else if not is_lift_first {
+      expect current.chart.slaps == now.chart.slaps
+    }
   }
 }
 
@@ -192,23 +205,25 @@ fn Look.unmet_friends(self) -> List<Pair> {
   pairs.filter(pair => not @now.chart.has(pair)).sorted_by(pair => pair.red)
 }
 
+fn expect_honest_letters(look: Look) {
+  chart = look.final_chart()
+  var letters = ""
+  for pair in look.unmet_friends() {
+    will_meet = chart.slap_of(pair)?.stretch == look.stretch
+    if will_meet { letters.add(red_name(pair.red)[..1]) }
+    expect look.lines[5].contains(red_name(pair.red)[..1])
+    expect look.lines[7].contains(red_name(pair.red)) == will_meet
+  }
+
+  expect lit_letters(look.frame) == letters
+  expect letters.is_empty() or is_needle_on_double_line(look.lines[6])
+}
+
 test "letters are lit, and named as lined up, just for the friends who go on to meet" (
   attempt: Attempt,
 ) {
   set_time_limit(120s)
-  attempt.for_each_look(look => {
-    chart = look.final_chart()
-    var letters = ""
-    for pair in look.unmet_friends() {
-      will_meet = chart.slap_of(pair)?.stretch == look.stretch
-      if will_meet { letters.add(red_name(pair.red)[..1]) }
-      expect look.lines[5].contains(red_name(pair.red)[..1])
-      expect look.lines[7].contains(red_name(pair.red)) == will_meet
-    }
-
-    expect lit_letters(look.frame) == letters
-    expect letters.is_empty() or is_needle_on_double_line(look.lines[6])
-  })
+  attempt.for_each_look(expect_honest_letters)
 }
 
 // The difference in speed that the gauge should read, worked out with none of the forecast's code.
@@ -238,27 +253,29 @@ fn Look.faster_by(self) -> Int? {
   together.red.velocity() - together.blue.velocity()
 }
 
+fn expect_honest_needle(look: Look) {
+  (gauge, advice_line) = (look.lines[6], look.lines[7])
+  faster_by = look.faster_by()
+  if faster_by is some(difference) {
+    side = if difference < 0 { "slow" } else { "fast" }
+    expect gauge.ends_with("  {(F64(difference.abs()) / 1000.0).to_fixed(1)} m/s {side}")
+  } else {
+    expect gauge.ends_with("─") and not gauge.contains("●")
+  }
+
+  expect advice_line.contains("Too fast") == (faster_by is some(fast) and fast > 1500)
+  expect advice_line.contains("Too slow") == (faster_by is some(slow) and slow < -1500)
+
+  is_close = faster_by is some(close) and close.abs() <= 1500
+  expect is_needle_on_double_line(gauge) == is_close
+  expect (advice_line.contains("Lined up") or advice_line.contains("speeds match")) == is_close
+}
+
 test "the speed gauge and the advice go by the closest speeds at which new friends pass" (
   attempt: Attempt,
 ) {
   set_time_limit(120s)
-  attempt.for_each_look(look => {
-    (gauge, advice_line) = (look.lines[6], look.lines[7])
-    faster_by = look.faster_by()
-    if faster_by is some(difference) {
-      side = if difference < 0 { "slow" } else { "fast" }
-      expect gauge.ends_with("  {(F64(difference.abs()) / 1000.0).to_fixed(1)} m/s {side}")
-    } else {
-      expect gauge.ends_with("─") and not gauge.contains("●")
-    }
-
-    expect advice_line.contains("Too fast") == (faster_by is some(fast) and fast > 1500)
-    expect advice_line.contains("Too slow") == (faster_by is some(slow) and slow < -1500)
-
-    is_close = faster_by is some(close) and close.abs() <= 1500
-    expect is_needle_on_double_line(gauge) == is_close
-    expect (advice_line.contains("Lined up") or advice_line.contains("speeds match")) == is_close
-  })
+  attempt.for_each_look(expect_honest_needle)
 }
 
 // The column of the middle of a rider's car in the view from above, if it's on the screen.
@@ -267,29 +284,81 @@ fn car_column(line: Str, name: Str) -> Int? {
   if rest is none { none } else { before.char_count() + 1 }
 }
 
+fn expect_honest_hearts(look: Look) {
+  seating = look.now.coaster.seating()
+  chart = look.final_chart()
+  marks = look.lines[3].pad_end(80).char_list()
+  var expected = List.filled(80, ' ')
+  for blue in 0..seat_count {
+    column = car_column(look.lines[2], seating.blue_name(blue)) else panic("blue is always shown")
+    for red in 0..seat_count {
+      pair = Pair { red, blue }
+      offset = (car_column(look.lines[4], red_name(red)) else continue) - column
+
+      // Cars that are drawn a column apart may be in reach or just out of it.
+      is_level = offset == 0 or (offset.abs() == 1 and marks[column] != ' ')
+      if not is_level { continue }
+      joined: Char = if seating.are_friends(pair) { '♥' } else { '│' }
+      expected[column] = if chart.has(pair) { joined } else { '×' }
+    }
+  }
+
+  expect marks == expected
+}
+
 test "from above, level riders are joined if they have slapped hands or will, and crossed if not" (
   attempt: Attempt,
 ) {
   set_time_limit(120s)
-  attempt.for_each_look(look => {
-    seating = look.now.coaster.seating()
-    chart = look.final_chart()
-    marks = look.lines[3].pad_end(80).char_list()
-    var expected = List.filled(80, ' ')
-    for blue in 0..seat_count {
-      column = car_column(look.lines[2], seating.blue_name(blue)) else panic("blue is always shown")
-      for red in 0..seat_count {
-        pair = Pair { red, blue }
-        offset = (car_column(look.lines[4], red_name(red)) else continue) - column
+  attempt.for_each_look(expect_honest_hearts)
+}
 
-        // Cars that are drawn a column apart may be in reach or just out of it.
-        is_level = offset == 0 or (offset.abs() == 1 and marks[column] != ' ')
-        if not is_level { continue }
-        joined: Char = if seating.are_friends(pair) { '♥' } else { '│' }
-        expected[column] = if chart.has(pair) { joined } else { '×' }
-      }
-    }
+// Bursts of taps anywhere in a ride, stopped at any tick, even in the middle of a press.
+fn any_ride(coaster: Coaster, seed: u64) -> Ride {
+  var rng = random.new(seed)
+  stop_tick = rng.below(2400)
+  var press_ticks = perfect_presses(coaster).filter(_ => rng.below(4) > 0)
+  if rng.below(2) == 0 { press_ticks.clear() }
+  for _ in 0..rng.below(5) {
+    press_ticks += presses(stop_tick - rng.below(400), rng.below(16))
+  }
 
-    expect marks == expected
+  var current = ridden(coaster, press_ticks, stop_tick)
+  if rng.below(2) == 0 { current.squeeze_brake() }
+  current
+}
+
+test "the gauges are honest after any braking" (coaster: Coaster, seed: u64) {
+  set_time_limit(120s)
+  look_ahead(any_ride(coaster, seed), look => {
+    expect_honest_letters(look)
+    expect_honest_needle(look)
+    expect_honest_hearts(look)
   })
+}
+
+test "the warning, the caution and the advice agree with the hills ahead" (
+  coaster: Coaster,
+  seed: u64,
+) {
+  var current = any_ride(coaster, seed)
+  while current.is_braking() and not current.is_over() { current.tick() }
+  if current.red.motion is not :coasting { return }
+  lines = lines_for(current)
+
+  // The least energy of motion that it would have on the way to the next chain.
+  ties = current.red.track.ties[current.red.tie + 1..]
+  free_ties = ties.find_where(tie => tie.has_chain) else panic("a track ends in a station")
+  spare = List.filled_by(free_ties, at => current.red.energy - (at + 1) - ties[at].height).min()
+  expect lines[8].contains("Close to a stall") == (spare is some(least) and 0 < least < 1000)
+
+  while current.red.motion is :coasting { current.tick() }
+  expect lines[8].contains("STALL WARNING") == current.red.is_stalled()
+  says_all_is_well = lines[4].contains("Keep your speed") or lines[4].contains("Coast home")
+  expect not (says_all_is_well and current.red.is_stalled())
+}
+
+test "it says when braking after the last stretch before a lift was too much" {
+  lines = lines_for(ridden(:midnight_gemini, presses(480, 20), stop_tick: 590))
+  expect lines[4].contains("That was too much brake.") and lines[8].contains("STALL WARNING")
 }

@@ -102,6 +102,9 @@ test "any ride ends, stalls just if warned, and charts who touched, where and wh
     }
 
     current.tick()
+
+    // The forecast stops at a stall, and so does its proof.
+    expect not current.red.is_stalled() or slaps_now(current).is_empty()
     for slap in slaps_now(current) {
       if not touched.any(earlier => earlier.pair == slap.pair) { touched.push(slap) }
     }
