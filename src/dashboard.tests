@@ -313,6 +313,48 @@ test "from above, level riders are joined if they have slapped hands or will, an
   attempt.for_each_look(expect_honest_hearts)
 }
 
+fn expect_hearts_on_cars_of_friends_who_met(look: Look) {
+  seating = look.now.coaster.seating()
+  for blue, red in seating.friends {
+    has_met = look.now.chart.has(Pair { red, blue })
+    expect look.lines[2].contains("♥{seating.blue_name(blue)}") == has_met
+
+    // The edge of the screen can cut off a red car's heart.
+    if car_column(look.lines[4], red_name(red)) is some(column) and column >= 2 {
+      expect look.lines[4].contains("♥{red_name(red)}") == has_met
+    }
+  }
+}
+
+// The band runs from the gap as the trains come to the stretch to the gap as the first one leaves.
+fn expect_honest_gap(look: Look) {
+  Stretch { start, end } = look.now.course.stretches[look.stretch]
+  ties = [(look.now.red.tie, look.now.blue.tie)] + look.later.map(at => (at.red.tie, at.blue.tie))
+  arriving = ties.find_where(((red, blue)) => min(red, blue) >= start or red >= end)
+    else panic("red gets past the stretch")
+  (first_red, first_blue) = ties[arriving]
+  (last_red, last_blue) = ties[arriving..].first_where(((red, blue)) => max(red, blue) >= end)
+    else panic("red gets past the stretch")
+
+  // A column is half a meter, and the needle stays on the gauge.
+  first = 40 + (first_red - first_blue + 2).floor_div(5)
+  last = 40 + (last_red - last_blue + 2).floor_div(5)
+  cells = look.frame.runs()[5]
+    .flat_map(run => run.text.char_list().map(char => (char, run.style.reverse)))
+  for column in 16..=64 {
+    (char, is_lit) = cells[column]
+    if char == '─' {
+      expect is_lit == (min(first, last) <= column <= max(first, last))
+    }
+
+    if char == '●' { expect column == first }
+  }
+
+  if look.lines[7].contains("Far ") {
+    expect look.lines[7].contains("Far ahead") == (first_red > first_blue)
+  }
+}
+
 // Bursts of taps anywhere in a ride, stopped at any tick, even in the middle of a press.
 fn any_ride(coaster: Coaster, seed: u64) -> Ride {
   var rng = random.new(seed)
@@ -334,6 +376,8 @@ test "the gauges are honest after any braking" (coaster: Coaster, seed: u64) {
     expect_honest_letters(look)
     expect_honest_needle(look)
     expect_honest_hearts(look)
+    expect_hearts_on_cars_of_friends_who_met(look)
+    expect_honest_gap(look)
   })
 }
 

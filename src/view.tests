@@ -111,6 +111,12 @@ test "the menu keeps the best score of the rides that were finished" {
   expect player.screen().count("best") == 1
 }
 
+test "the top line counts the friends who have met, and the score" {
+  var player = Player.riding()
+  while player.tick_pressing(helpers.presses(180, 9)) < 540 {}
+  expect player.screen().lines()[0].contains("Friends ♥·····   Score 190")
+}
+
 test "every part of every ride can be drawn, on a screen of any size" {
   set_time_limit(120s)
   coaster = each(Coaster.all)
