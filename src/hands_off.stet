@@ -27,16 +27,8 @@ pub proof fn one_future(now: Ride, sooner: Ride, later: Ride) {
   decreases later.ticks
 
   if sooner.ticks < later.ticks and after_ticks(now, later.ticks - now.ticks - 1) is some(before) {
-    ticks_add_up(now, later.ticks - now.ticks - 1)
     one_future(now, sooner, before)
   }
-}
-
-proof fn ticks_add_up(now: Ride, ticks: Int) {
-  require ticks >= 0
-  claim if after_ticks(now, ticks) is some(later) { later.ticks == now.ticks + ticks }
-
-  if ticks > 0 { ticks_add_up(now, ticks - 1) }
 }
 
 // Nothing is undone, and until it stalls, red scores only on the stretches that it goes along.
@@ -54,7 +46,6 @@ pub proof fn only_goes_on(now: Ride, later: Ride) {
   decreases later.ticks
 
   if now.ticks < later.ticks and after_ticks(now, later.ticks - now.ticks - 1) is some(before) {
-    ticks_add_up(now, later.ticks - now.ticks - 1)
     only_goes_on(now, before)
   }
 }

@@ -192,12 +192,10 @@ pub fn Train.roll(edit self) {
   distance = @travel + @velocity().abs() / ticks_per_second
   @travel = distance % tie_spacing
   for steps in 0..distance / tie_spacing {
-    invariant gains_only_on_chain(old self, self) and is_stalling(self) == is_stalling(old self)
     invariant if @motion is :coasting {
       @tie == old @tie + steps and @energy == old @energy - steps * @track.drag
     }
 
-    invariant @is_stalled() or 0 <= @tie - old @tie <= steps
     invariant if steps == 0 {
       identical(self, Train { ..old self, travel: @travel })
     } else {
