@@ -32,14 +32,24 @@ Seats have to be within 0.6 m of each other, and speeds within 1.5 m/s. Friends 
 
 ## What's proved
 - **A pair scores once.** No pair is on the chart twice, a tick never removes or changes a slap, and the score is the sum of the chart's pairs.
-- **A pair scores just when it's in reach.** Each tick adds exactly the new pairs whose seats are within 0.6 m on one stretch, at speeds within 1.5 m/s. Working out a speed from a train's energy is only tested.
-- **Braking never adds energy,** and a train gains energy only on a chain.
-- **The stall warning is exact.** A coasting train that has no warning doesn't stall or get one before the next lift, unless it brakes. A train that has one keeps it, and never reaches a lift.
-- **The needle doesn't deny a high five.** If the forecast says that friends will meet, its difference in speed is within 1.5 m/s. The column that's worked out for the needle is on the double line just when the difference is within 1.5 m/s. That the forecast comes true, that its difference is the smallest, and what's drawn from it are only tested.
-- **The souvenir's mark for a pair** says that they met just when they're on the chart. Putting the marks in rows and columns is only tested.
+- **A pair scores just when it's in reach.** Each tick adds exactly the new pairs whose seats are then within 0.6 m on one stretch, at speeds within 1.5 m/s. A moving train's speed is √(2gh) for its energy of motion, and a coasting train goes as far as that speed says. Nobody scores while either train is on a lift.
+- **Braking never adds energy,** and neither train gains any except on a chain. A coasting train that isn't braked loses only drag, and blue is never braked.
+- **The stall warning is exact.** Only braking raises it, and red never stalls without it. A train that has one keeps it, and never reaches a lift. Blue never stalls.
+- **Every ride ends,** however it's braked, and no tick of it can crash. It ends only with both trains at the end of their tracks, or after 12 s of rocking. The proof's limit on its length is hours, so that it takes under five minutes is only tested.
+- **The forecast comes true.** Unless a lift comes first, it foretells a meeting at the next stretch just when red, left alone, will get past that without stalling. It lists exactly the new pairs who meet there. The proof stops at a stall: that a stalled train scores nothing, even if it rolls back to a stretch, is only tested.
+- **The needle doesn't deny a high five.** If the forecast says that friends will meet, its difference in speed is within 1.5 m/s. The column that's worked out for the needle is on the double line just when the difference is within 1.5 m/s. That the difference is the smallest is only tested.
+- **The souvenir's mark for a pair** says whether they met, whether they're friends, and on which stretch they touched. Putting the marks in rows and columns is only tested.
+- **The game around a ride keeps to its rules.** A tick or a press changes nothing while it's paused. Skipping a stalled ride ends it just as waiting would. The last souvenir and the best scores change only as a ride ends, to that ride and to the higher score. Which key does what is only tested.
+
+## What's checked at run time
+The proofs take for granted that a layout is sound: each lift is high enough for the hills after it, and each stretch is well clear of the chains and of other stretches. That's checked whenever a ride starts, and tested for all three coasters. Outside a tick, arithmetic and indexes that the compiler can't prove safe are checked as they run.
 
 ## What's only tested
-That every ride ends, that all six pairs of friends can meet on each coaster and none do without braking, the coasters' layouts, the rest of the forecast, the keys and everything that's drawn, including the warning. The gauges are compared with what then happens, on generated rides. Arithmetic and indexes that the compiler can't prove safe are checked at run time.
+- That all six pairs of friends can meet on each coaster, and none do without braking.
+- The coasters' hills and seating, and how hard the brake bites.
+- The forecast's gaps and its time to go.
+- Everything that's drawn, including the lit letters, the hearts and the warning. The dashboard is compared with what then happens, on rides with generated braking.
+- The keys, which are compared with a plain model, and what's printed on quitting.
 
 ## The code
 | In src/ | |
@@ -48,5 +58,6 @@ That every ride ends, that all six pairs of friends can meet on each coaster and
 | course, park | Twin tracks, and the three coasters |
 | riders, reach, chart | Seats, who can touch, and the score |
 | ride, forecast | One ride, and a copy of it that's run ahead |
+| hands_off, proofs/ | What becomes of a ride that's left alone, for the proofs |
 | app, view, main | The state around a ride, the keys and the terminal |
 | menu, scene, dashboard, souvenir, dots, palette | Drawing |
