@@ -406,3 +406,21 @@ test "it says when braking after the last stretch before a lift was too much" {
   lines = lines_for(ridden(:midnight_gemini, presses(480, 20), stop_tick: 590))
   expect lines[4].contains("That was too much brake.") and lines[8].contains("STALL WARNING")
 }
+
+test "the warning comes on with the tap that's one too many" {
+  (coaster, first_tick, safe_taps) = each(
+    (Coaster.little_dippers, 195, 41),
+    (Coaster.little_dippers, 1900, 26),
+    (Coaster.midnight_gemini, 480, 11),
+  )
+  var current = ridden(coaster, presses(first_tick, safe_taps), first_tick + 5 * safe_taps)
+  expect lines_for(current)[8].contains("Close to a stall")
+
+  current.squeeze_brake()
+  while not current.red.is_stalled() {
+    lines = lines_for(current)
+    expect lines[8].contains("STALL WARNING")
+    expect lines[4].contains(if first_tick == 195 { "You won't make it" } else { "too much brake" })
+    current.tick()
+  }
+}
