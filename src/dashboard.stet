@@ -7,6 +7,7 @@ import ./ride { Ride }
 import ./riders { Pair, red_name, seat_count, seat_spacing, seat_tie }
 import ./track { tie_spacing }
 import ./train { ticks_per_second }
+import ./warning
 
 pub const height = 9
 
@@ -205,7 +206,7 @@ fn advice(current: Ride, outlook: Outlook) -> (Text, Color) {
   match outlook {
     :meeting(meeting) => meeting_advice(current, meeting)
     :stall => ("You won't make it to the next stretch.", palette.red)
-    :lift | :home if current.red.has_stall_warning() => ("That was too much brake.", palette.red)
+    :lift | :home if warning.is_on(current) => ("That was too much brake.", palette.red)
     :lift => ("No more stretches before the lift. Keep your speed.", palette.ink)
     :home => ("That was the last stretch. Coast home.", palette.ink)
   }
@@ -233,7 +234,7 @@ fn meeting_advice(current: Ride, meeting: Meeting) -> (Text, Color) {
 
 fn draw_energy(edit frame: Frame, row: Int, current: Ride) {
   red = current.red
-  if red.has_stall_warning() {
+  if warning.is_on(current) {
     text = if red.is_stalled() {
       "STALLED"
     } else {

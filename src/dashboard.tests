@@ -34,11 +34,11 @@ test "it tells a player who is too fast to brake, and one who is too slow not to
     .contains("Too slow")
 }
 
-test "the stall warning is on the screen just when the train has one, after a caution" {
+test "the stall warning is on the screen just when the train will stall, after a caution" {
   var current = Ride.new(:midnight_gemini), was_cautioned = false
   while not current.red.is_stalled() {
     line = lines_for(current)[8]
-    expect line.contains("STALL WARNING") == current.red.has_stall_warning()
+    expect line.contains("STALL WARNING") == helpers.stalls_if_left_alone(current)
     if line.contains("Close to a stall") { was_cautioned = true }
     helpers.tick_pressing(edit current, too_many_presses())
   }

@@ -40,3 +40,10 @@ pub fn ridden(coaster: Coaster, press_ticks: [Int], stop_tick: Int? = none) -> R
 
   current
 }
+
+// Rides on with no more presses, until red stalls or a chain takes hold of it.
+pub fn stalls_if_left_alone(take current: Ride) -> Bool {
+  while current.red.is_on_lift() and not current.is_over() { current.tick() }
+  while current.red.motion is :coasting { current.tick() }
+  current.red.is_stalled()
+}
