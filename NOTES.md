@@ -16,7 +16,7 @@
 - Only the red train has a brake, and it does nothing on a lift or after a stall.
 - From above, riders count as level when their seats are in reach at the gap that's shown. Two who have already slapped hands stay joined whenever they're level, at any speed.
 - One press of Space brakes for 0.12 s. The brake fades out at a walking pace.
-- A press counts as braking until its 0.12 s are up, so the stall warning can come on just after the last one. The gauges allow for the whole press at once.
+- A press can't be taken back, so the stall warning and the forecast allow for all of it at once.
 - Less than 1 m of spare energy brings a caution, which comes before the stall warning.
 - A stalled train rocks at double time for 12 s, and then the ride ends.
 - Each coaster always has the same hills and seating, so the same braking gives the same ride.

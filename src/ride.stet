@@ -23,7 +23,7 @@ pub type Ride {
   pub readonly blue: Train,
   pub readonly chart: Chart = Chart.new(),
   pub readonly ticks: Size = 0,
-  brake_ticks_left: Size = 0,
+  pub readonly brake_ticks_left: Size = 0,
   ticks_rocked: Size = 0,
 }
   // Each train is on its own track.

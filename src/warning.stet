@@ -1,10 +1,27 @@
 // The stall warning that the player sees.
-import ./hands_off { leads_to }
+part proofs/warning
+
+import ./hands_off { after_ticks, leads_to, one_future }
 import ./ride { Ride }
+import ./train { is_stalling }
 
+// A press can't be taken back, so this goes by the energy that's left once it has worn off.
 pub fn is_on(current: Ride) -> Bool {
-  // **An honest warning.** It's on just when red, with no more presses of the brake, will stall.
-  claim result == any later: Ride { leads_to(current, later) and later.red.motion is :rocking(_) }
+  claim terminates
 
-  current.red.has_stall_warning()
+  // **An honest warning.** With no more presses, the ride ends in a stall just when it's on.
+  claim every end: Ride {
+    if leads_to(current, end) and end.is_over() { result == (end.red.motion is :rocking(_)) }
+  }
+
+  var ahead = copy current
+  while ahead.brake_ticks_left > 0 and not ahead.is_over() {
+    invariant leads_to(current, ahead)
+    decreases ahead.brake_ticks_left
+
+    ahead.tick()
+  }
+
+  proof energy_decides(current, ahead)
+  ahead.red.has_stall_warning()
 }
