@@ -21,7 +21,7 @@ test "both trains get home with no warning if nobody brakes" {
   course = each(Coaster.all).course()
   var rider = Train.new(each(course.red, course.blue), 0)
   while not rider.is_home() {
-    expect not rider.has_stall_warning()
+    expect not rider.is_short_of_energy()
     rider.release()
     rider.roll()
   }

@@ -1,5 +1,6 @@
 import ./chart { Slap }
 import ./helpers { perfect_presses, presses, ridden, tick_pressing, too_many_presses }
+import ./warning
 
 test "good braking brings all six pairs of friends together, and gets home" {
   coaster = each(Coaster.all)
@@ -109,7 +110,7 @@ test "any ride ends, stalls just if warned, and charts who touched, where and wh
       if not touched.any(earlier => earlier.pair == slap.pair) { touched.push(slap) }
     }
 
-    if current.ticks % 25 == 0 and current.red.has_stall_warning() { was_warned = true }
+    if current.ticks % 25 == 0 and warning.is_on(current) { was_warned = true }
   }
 
   expect current.chart.slaps == touched

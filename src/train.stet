@@ -93,8 +93,8 @@ pub fn Train.velocity(self) -> Int {
 // How much more energy the train has than the hills before the next chain call for.
 pub fn Train.spare_energy(self) -> Int { @energy - @track.energy_needed(@tie) }
 
-pub fn Train.has_stall_warning(self) -> Bool {
-  // **An honest warning.** The claims on `roll` and `brake` say what follows from it.
+pub fn Train.is_short_of_energy(self) -> Bool {
+  // **An honest warning** rests on this. The claims on `roll` and `brake` say what follows from it.
   claim result == is_stalling(self)
 
   @is_stalled() or (@motion is :coasting and @spare_energy() <= 0)

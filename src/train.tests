@@ -88,7 +88,7 @@ test "the warning comes on at the very millimeter where a hill gets too high" {
   // The crest is 441 ties from the top of the lift, so getting over it takes more than 12,441.
   energy = each(12_440, 12_441, 12_442, 12_443)
   var train = Train { ..released_on(one_hill(12_000)), energy }
-  expect train.has_stall_warning() == (energy <= 12_441)
+  expect train.is_short_of_energy() == (energy <= 12_441)
 
   train.roll_for(60)
   expect train.is_stalled() == (energy <= 12_441)
@@ -98,7 +98,7 @@ test "the warning comes on at the very millimeter where a hill gets too high" {
 test "hills beyond the next lift don't count" {
   var ties = List.filled(2, Tie { height: 1000, has_chain: true })
   ties += [Tie { height: 0 }, Tie { height: 50_000, has_chain: true }, Tie { height: 90_000 }]
-  expect not released_on(Frozen.of(Track { ties, drag: 1 })).has_stall_warning()
+  expect not released_on(Frozen.of(Track { ties, drag: 1 })).is_short_of_energy()
 }
 
 type Bump = Int where 0 <= it <= 6000
@@ -112,7 +112,7 @@ test "the warning foretells a stall on any hills" (
   var train = released_on(Frozen.of(Track { ties, drag }))
   for _ in 0..braking { train.brake() }
 
-  was_warned = train.has_stall_warning()
+  was_warned = train.is_short_of_energy()
   while train.motion is :coasting { train.roll() }
   expect train.is_stalled() == was_warned
 }

@@ -23,5 +23,5 @@ pub fn is_on(current: Ride) -> Bool {
   }
 
   proof energy_decides(current, ahead)
-  ahead.red.has_stall_warning()
+  ahead.red.is_short_of_energy()
 }
