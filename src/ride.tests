@@ -50,6 +50,21 @@ test "too much braking leaves the train rocking back and forth, and ends the rid
   expect directions.size >= 3
 }
 
+test "a train that only just stalls still rocks before the ride ends" {
+  (coaster, press_ticks) = each(
+    (Coaster.little_dippers, presses(195, 42)),
+    (Coaster.camelback_twins, presses(1644, 24)),
+    (Coaster.midnight_gemini, presses(1188, 19)),
+  )
+  var current = Ride.new(coaster), has_swung_forward = false
+  while not current.is_over() {
+    tick_pressing(edit current, press_ticks)
+    if current.red.motion is :rocking(:forward) { has_swung_forward = true }
+  }
+
+  expect current.red.is_stalled() and has_swung_forward
+}
+
 // The brake is held for `ticks`, starting at `start`.
 data Hold { start: RideTick, ticks: HoldTicks }
 type RideTick = Int where 0 <= it <= 2600
