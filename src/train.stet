@@ -240,6 +240,11 @@ fn Train.coast(edit self) {
 fn Train.rock(edit self, direction: Direction) {
   require @is_stalled()
 
+  // **Rocking.** A stalled train gathers speed down any slope, however gentle.
+  claim if @track.ties[@tie].height < @track.ties[old @tie].height {
+    @energy_of_motion() > (old self).energy_of_motion()
+  }
+
   (target, opposite) = match direction {
     :forward => (@tie + 1, Direction.backward)
     :backward => (@tie - 1, Direction.forward)

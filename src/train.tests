@@ -1,3 +1,4 @@
+import ./park { Coaster }
 import ./track { Tie }
 
 // A lift to 10 m, a valley at ground level, a hill of this height, a second valley and a station.
@@ -82,6 +83,40 @@ test "too little energy leaves the train rocking, until it settles in the valley
 
   expect train.is_stalled() and turns > 4
   expect (train.tie - valley).abs() <= 1
+}
+
+// A train that's about to stall, at each tie of each climb up to its very crest.
+fn every_stall(rails: Frozen<Track>) -> List<Train> {
+  var trains = List<Train>(), is_climbing = false
+  for tie in 0..rails.ties.size - 1 {
+    (here, next) = (rails.ties[tie], rails.ties[tie + 1])
+    if next.height != here.height { is_climbing = next.height > here.height }
+    if next.has_chain { is_climbing = false }
+    if is_climbing {
+      trains.push(Train { track: rails, tie, energy: here.height + 1, motion: :coasting })
+    }
+  }
+
+  trains
+}
+
+// A ride shows 12 s of rocking, at double time.
+const rolls_shown = 2 * 12 * 25
+
+test "wherever a train stalls in the park, it rolls back and swings forward while it's shown" {
+  set_time_limit(120s)
+  stalls = every_stall(each(Coaster.all).course().red)
+  expect stalls.size > 2000
+  for stall in stalls {
+    var train = copy stall, rolls = 0
+    while not train.is_stalled() { train.roll() }
+    while train.motion is :rocking(:backward) {
+      train.roll()
+      rolls += 1
+    }
+
+    expect rolls < rolls_shown and train.tie <= stall.tie
+  }
 }
 
 test "the warning comes on at the very millimeter where a hill gets too high" {
