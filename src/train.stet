@@ -14,9 +14,9 @@ const chain_energy = 2500
 // brake, it bites hardest at speed, and can't stop a train dead.
 const brake_share = 120
 
-// A stalled train loses energy this fast from tie to tie, so that it settles while the player
-// watches.
-const rocking_drag = 6
+// A stalled train loses this much energy for each tie that it climbs, so that its swings die down.
+// It loses none on the way down, where this much drag would hold it on a gentle slope.
+const rocking_drag = 12
 
 // No train is fast enough to pass more ties than this in one tick.
 pub const max_ties_per_tick = 18
@@ -251,8 +251,10 @@ fn Train.rock(edit self, direction: Direction) {
   }
 
   if @track.ties.get(target) is some(next) and not next.has_chain and next.height < @energy {
-    // Drag never takes the last of the motion, or a train would stick on a gentle slope.
-    (@tie, @energy) = (target, max(@energy - rocking_drag, next.height + 1))
+    drag = if next.height > @track.ties[@tie].height { rocking_drag } else { 0 }
+
+    // Drag never takes the last of the motion, or the train would stop dead.
+    (@tie, @energy) = (target, max(@energy - drag, next.height + 1))
   } else {
     @motion = :rocking(opposite)
   }
