@@ -42,6 +42,7 @@ pub spec fn ticks_left(ride: Ride) -> Int {
 pub fn Ride.new(coaster: Coaster) -> Ride {
   claim result.coaster == coaster and result.chart.slaps.is_empty()
   claim result.ticks == 0 and result.brake_ticks_left == 0 and not result.is_over()
+  claim result.red.tie == 0 and result.blue.tie == 0 and result.ticks_rocked == 0
 
   course = coaster.course()
   Ride { coaster, red: Train.new(course.red, 0), blue: Train.new(course.blue, 0), course }
@@ -81,7 +82,12 @@ pub fn Ride.score(self) -> Int {
   @chart.score(@coaster.seating())
 }
 
-pub fn Ride.friends_met(self) -> Size { @chart.friends_met(@coaster.seating()) }
+pub fn Ride.friends_met(self) -> Size {
+  spec friends = @coaster.seating().friends
+  claim result == @chart.slaps.count(slap => friends[slap.pair.blue] == slap.pair.red)
+
+  @chart.friends_met(@coaster.seating())
+}
 
 // Returns whether the rider in this red seat has reached their friend.
 pub fn Ride.has_met_friend(self, red_seat: Seat) -> Bool {
@@ -98,6 +104,9 @@ pub fn Ride.tick(edit self) {
   claim never panics
   claim 0 <= ticks_left(self) < ticks_left(old self)
   claim moves_forward(old @red, @red)
+
+  // The 12 s of rocking are counted in real ticks, from the stall.
+  claim @ticks_rocked == old @ticks_rocked + if @red.motion is :rocking(_) { 1 } else { 0 }
 
   // **Once** and **in reach.** The chart keeps what it had, and gains exactly the pairs that can
   // touch where the trains are now.
@@ -127,6 +136,9 @@ pub fn Ride.tick(edit self) {
     after_drag = old @red.energy - (@red.tie - old @red.tie) * @red.track.drag
     (old @red).energy_of_motion() < 200 or @red.energy < after_drag
   }
+
+  // A braked train coasts on at the speed that the brake left it.
+  claim if (old self).is_braking() { coasts_freely(braked(old @red), @red) }
 
   // The trains leave a lift together.
   claim if old @red.motion is :waiting and old @blue.motion is not :waiting {
@@ -161,6 +173,12 @@ pub fn Ride.tick(edit self) {
   }
 
   record_slaps(edit @chart, @course.stretches, passing(@red), passing(@blue), @ticks)
+}
+
+fn braked(before: Train) -> Train {
+  var after = copy before
+  after.brake()
+  after
 }
 
 fn passing(mover: Train) -> Passing {
