@@ -37,7 +37,7 @@ Seats have to be within 0.6 m of each other, and speeds within 1.5 m/s. Friends 
 - **The stall warning is exact.** With no more presses, the ride ends in a stall just when the warning is on, even in the middle of a press. A train that's short of energy stays so however it's braked, and never reaches a lift. That a second press can't clear the warning before the first has worn off is only tested. Blue never stalls.
 - **A stalled train gathers speed down any slope,** from one tie to the next. That it swings forward again before the ride ends is only tested, from every point of every climb.
 - **Every ride ends,** however it's braked, and no tick of it can crash. It ends only with both trains at the end of their tracks, or after 12 s of rocking. The proof's limit on its length is hours, so that it takes under five minutes is only tested.
-- **The forecast comes true.** Unless a lift comes first, it foretells a meeting at the next stretch just when red, left alone, will get past that without stalling. It lists exactly the new pairs who meet there. The proof stops at a stall: that a stalled train scores nothing, even if it rolls back to a stretch, is only tested.
+- **The forecast comes true.** Unless a lift comes first, it foretells a meeting at the next stretch just when red, left alone, will get past that without stalling. It lists exactly the new pairs who meet there. The proof stops at a stall: that a stalled train scores nothing, even if it rolls back to a stretch, is only tested, from every point of every climb.
 - **The needle doesn't deny a high five.** If the forecast says that friends will meet, its difference in speed is within 1.5 m/s. The column that's worked out for the needle is on the double line just when the difference is within 1.5 m/s. That the difference is the smallest is only tested.
 - **The souvenir's mark for a pair** says whether they met, whether they're friends, and on which stretch they touched. Putting the marks in rows and columns is only tested.
 - **The game around a ride keeps to its rules.** A tick or a press changes nothing while it's paused. Skipping a stalled ride ends it just as waiting would. The last souvenir and the best scores change only as a ride ends, to that ride and to the higher score. Which key does what is only tested.

@@ -65,6 +65,18 @@ test "a train that only just stalls still rocks before the ride ends" {
   expect current.red.is_stalled() and has_swung_forward
 }
 
+test "braking at every tick that's safe gets home, in under five minutes" {
+  var current = Ride.new(each(Coaster.all))
+  while not current.is_over() {
+    var pressed = copy current
+    pressed.squeeze_brake()
+    if not warning.is_on(pressed) { current = pressed }
+    current.tick()
+  }
+
+  expect current.red.is_home() and 2 * 60 < current.ticks / ticks_per_second < 5 * 60
+}
+
 // The brake is held for `ticks`, starting at `start`.
 data Hold { start: RideTick, ticks: HoldTicks }
 type RideTick = Int where 0 <= it <= 2600

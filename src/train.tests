@@ -119,6 +119,33 @@ test "wherever a train stalls in the park, it rolls back and swings forward whil
   }
 }
 
+test "wherever a train stalls in the park, it's too slow to score, whenever blue comes by" {
+  set_time_limit(120s)
+  course = each(Coaster.all).course()
+  has_seat_on_stretch = List.filled_by(course.red.ties.size, tie => {
+    course.stretches.any(stretch => stretch.start - 75 <= tie < stretch.end + 75)
+  })
+
+  var blue = Train.new(course.blue, 0), blue_speeds = List<Int>()
+  while not blue.is_home() {
+    blue.release()
+    blue.roll()
+    if has_seat_on_stretch[blue.tie] { blue_speeds.push(blue.velocity()) }
+  }
+
+  var fastest_red = 0
+  for stall in every_stall(course.red) {
+    var red = copy stall
+    while not red.is_stalled() { red.roll() }
+    for _ in 0..rolls_shown {
+      red.roll()
+      if has_seat_on_stretch[red.tie] { fastest_red = max(fastest_red, red.velocity()) }
+    }
+  }
+
+  expect blue_speeds.min() is some(slowest_blue) and 0 < fastest_red < slowest_blue - 1500
+}
+
 test "the warning comes on at the very millimeter where a hill gets too high" {
   // The crest is 441 ties from the top of the lift, so getting over it takes more than 12,441.
   energy = each(12_440, 12_441, 12_442, 12_443)
