@@ -1,5 +1,10 @@
 # Notes
 
+## Open questions
+- Should the advice count riders who aren't friends? It goes by the needle, so it can say "That's it for this stretch." just before two of them slap hands, while the view from above joins them. It could wait for the last slap.
+- Should the gap's needle show when it's on a letter? The letter hides it, so it vanishes just as the gap is right. The letter could be underlined there.
+- Should "to spare" count only the crests ahead? It counts the track just under the train too, so it grows on the way down from the highest hill, and can say "Close to a stall!" just past a crest. Counting only crests, it wouldn't look like speed coming back.
+
 ## Rules that must always hold
 1. **Once.** A pair of riders scores once in a ride, and never loses its high five.
 2. **In reach.** A pair scores when their seats are alongside each other on a side-by-side stretch and their speeds are close enough, and at no other time.
