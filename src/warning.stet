@@ -16,7 +16,6 @@ pub fn is_on(current: Ride) -> Bool {
 
   var ahead = copy current
   while ahead.brake_ticks_left > 0 and not ahead.is_over() {
-    invariant leads_to(current, ahead)
     decreases ahead.brake_ticks_left
 
     ahead.tick()

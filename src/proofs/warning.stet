@@ -10,7 +10,7 @@ proof fn energy_decides(now: Ride, ahead: Ride) {
       one_future(now, end, ahead)
       fate_is_settled(end, ahead)
     } else {
-      one_future(now, ahead, end)
+      one_future(now, ahead, end)  // The ride goes through `ahead` on its way to the end.
       fate_is_settled(ahead, end)
     }
   }
