@@ -424,3 +424,46 @@ test "the warning comes on with the tap that's one too many" {
     current.tick()
   }
 }
+
+// What the row of energy says after its bar, without the speed.
+fn energy_reading(current: Ride) -> Text {
+  marks = lines_for(current)[8].pad_end(80).char_list()
+  copy marks[16..66].filter(mark => mark != '■').map(mark => "{mark}").join("").trim()
+}
+
+test "to spare holds steady from the lift to the tightest crest" {
+  var current = ridden(:midnight_gemini, [], stop_tick: 150)
+  while current.ticks <= 550 {
+    expect energy_reading(current) == "4.9 m to spare"
+    current.tick()
+  }
+}
+
+test "to spare counts only the crests before the next lift" {
+  (coaster, taps, stop_tick, reading) = each(
+    (Coaster.midnight_gemini, 0, 625, "No more hills to climb."),
+    (Coaster.little_dippers, 0, 410, "10.0 m to spare"),
+    (Coaster.little_dippers, 0, 600, "No more hills to climb."),
+    (Coaster.little_dippers, 0, 850, "4.7 m to spare"),
+    (Coaster.midnight_gemini, 12, 700, "0.0 m to spare. Close to a stall!"),
+    (Coaster.midnight_gemini, 12, 810, "No more hills to climb."),
+  )
+  expect energy_reading(ridden(coaster, presses(215, taps), stop_tick)) == reading
+}
+
+test "with no hills left, the row has no bar, and still has the speed or the brake" {
+  var current = ridden(:little_dippers, [], stop_tick: 600)
+  row = "        energy  No more hills to climb.                            "
+  expect lines_for(current)[8] == row + "56 km/h"
+
+  current.squeeze_brake()
+  expect lines_for(current)[8] == row + "BRAKING"
+}
+
+test "a ride that only just clears its last hill is never warned of a stall" {
+  var current = Ride.new(:midnight_gemini)
+  while not current.is_over() {
+    expect not lines_for(current)[8].contains("STALL")
+    helpers.tick_pressing(edit current, presses(215, 12))
+  }
+}
