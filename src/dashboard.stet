@@ -5,6 +5,7 @@ import ./palette { badge, on_night, put_centered }
 import ./reach { are_speeds_close, arm_reach }
 import ./ride { Ride }
 import ./riders { Pair, red_name, seat_count, seat_spacing, seat_tie }
+import ./spare
 import ./track { tie_spacing }
 import ./train { ticks_per_second }
 import ./warning
@@ -253,9 +254,10 @@ fn draw_energy(edit frame: Frame, row: Int, current: Ride) {
     return frame.put(left, row, "The chain has you.", on_night(palette.faint))
   }
 
-  spare = red.spare_energy()
-  color = if spare < low_spare_energy { palette.gold } else { palette.green }
-  bar = "■".repeat(min(spare.ceil_div(energy_per_column), max_energy_columns))
-  caution = if spare < low_spare_energy { ". Close to a stall!" } else { "" }
-  frame.put(left, row, "{bar} {decimal(spare)} m to spare{caution}", on_night(color))
+  energy = spare.at_tightest_crest(current)
+    else return frame.put(left, row, "No more hills to climb.", on_night(palette.green))
+  color = if energy < low_spare_energy { palette.gold } else { palette.green }
+  bar = "■".repeat(min(energy.ceil_div(energy_per_column), max_energy_columns))
+  caution = if energy < low_spare_energy { ". Close to a stall!" } else { "" }
+  frame.put(left, row, "{bar} {decimal(energy)} m to spare{caution}", on_night(color))
 }

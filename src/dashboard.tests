@@ -381,20 +381,27 @@ test "the gauges are honest after any braking" (coaster: Coaster, seed: u64) {
   })
 }
 
-test "the warning, the caution and the advice agree with the hills ahead" (
+test "the warning, the energy to spare and the advice agree with the hills ahead" (
   coaster: Coaster,
   seed: u64,
 ) {
   var current = any_ride(coaster, seed)
-  while current.is_braking() and not current.is_over() { current.tick() }
   if current.red.motion is not :coasting { return }
   lines = lines_for(current)
 
-  // The least energy of motion that it would have on the way to the next chain.
-  ties = current.red.track.ties[current.red.tie + 1..]
-  free_ties = ties.find_where(tie => tie.has_chain) else panic("a track ends in a station")
-  spare = List.filled_by(free_ties, at => current.red.energy - (at + 1) - ties[at].height).min()
-  expect lines[8].contains("Close to a stall") == (spare is some(least) and 0 < least < 1000)
+  if helpers.stalls_if_left_alone(current) {
+    expect lines[8].trim() == "STALL WARNING: too little energy for the hills ahead"
+  } else {
+    gauge = if helpers.crests_passed(current).map(crest => crest.energy).min() is some(least) {
+      bar = "■".repeat(min(least.ceil_div(250), 32))
+      caution = if least < 1000 { ". Close to a stall!" } else { "" }
+      "{bar} {(F64(least) / 1000.0).to_fixed(1)} m to spare{caution}"
+    } else {
+      "No more hills to climb."
+    }
+
+    expect lines[8].starts_with("        energy  {gauge}  ")
+  }
 
   while current.red.motion is :coasting { current.tick() }
   expect lines[8].contains("STALL WARNING") == current.red.is_stalled()

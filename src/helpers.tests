@@ -47,3 +47,32 @@ pub fn stalls_if_left_alone(take current: Ride) -> Bool {
   while current.red.motion is :coasting { current.tick() }
   current.red.is_stalled()
 }
+
+pub data CrestPassed { tie: Int, energy: Int }
+
+// Rides on with no more presses, until red stalls or a chain takes hold of it. Returns each crest
+// that it went over, with the energy of motion that it had there.
+pub fn crests_passed(take current: Ride) -> List<CrestPassed> {
+  ties = copy current.red.track.ties
+  var crests = List<CrestPassed>(), is_climbing = false, tie = 1
+  from = current.red.tie
+  while current.red.motion is :coasting {
+    current.tick()
+    while tie <= current.red.tie and current.red.motion is :coasting {
+      (before, here, next) = (ties[tie - 1], ties[tie], ties[tie + 1])
+      if here.has_chain or here.height != before.height {
+        is_climbing = not here.has_chain and here.height > before.height
+      }
+
+      if is_climbing and next.height < here.height and tie > from {
+        // Red's drag is 1 mm a tie.
+        energy = current.red.energy + (current.red.tie - tie) - here.height
+        crests.push(CrestPassed { tie, energy })
+      }
+
+      tie += 1
+    }
+  }
+
+  crests
+}

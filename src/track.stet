@@ -47,3 +47,23 @@ pub fn Track.energy_needed(self, from: Size) -> Int {
 
   worst
 }
+
+// A crest is the top of a climb that has no chain. Where the top is level it's the last tie, since
+// drag leaves a train slowest there.
+pub spec fn is_crest(track: Track, tie: Int) -> Bool {
+  top = track.ties.get(tie) else return false
+  if track.ties.get(tie + 1) is some(next) and not next.has_chain and next.height >= top.height {
+    return false
+  }
+
+  any below in 0..tie {
+    track.ties[below].height < top.height and every at in below + 1..=tie {
+      track.ties[at].height == top.height and not track.ties[at].has_chain
+    }
+  }
+}
+
+// `to` is further along the track than `from`, and there's no chain on the way to it.
+pub spec fn is_free_between(track: Track, from: Int, to: Int) -> Bool {
+  0 <= from < to < track.ties.size and every at in from + 1..=to { not track.ties[at].has_chain }
+}
