@@ -3,7 +3,6 @@
 ## Open questions
 - Should the advice count riders who aren't friends? It goes by the needle, so it can say "That's it for this stretch." just before two of them slap hands, while the view from above joins them. It could wait for the last slap.
 - Should the gap's needle show when it's on a letter? The letter hides it, so it vanishes just as the gap is right. The letter could be underlined there.
-- Should "to spare" count only the crests ahead? It counts the track just under the train too, so it grows on the way down from the highest hill, and can say "Close to a stall!" just past a crest. Counting only crests, it wouldn't look like speed coming back.
 
 ## Rules that must always hold
 1. **Once.** A pair of riders scores once in a ride, and never loses its high five.
@@ -15,14 +14,15 @@
 7. **Honest letters.** If I leave the brake alone, the friends whose letters are lit meet on that stretch, and no other new friends do.
 8. **An honest needle.** It's on the double line just when the gauge's difference in speed is within 1.5 m/s, before any rounding. Whenever a letter is lit, it's on the line.
 9. **Honest hearts.** From above, ♥ or │ joins two riders only if they have slapped hands in this ride or will on this stretch.
+10. **An honest reserve.** If I leave the brake alone, "to spare" is what I really have left at the tightest crest ahead. Braking never raises it.
 
 ## Other rules
 - The trains wait for each other at the top of each lift, and leave together. Nobody scores on a lift.
 - Only the red train has a brake, and it does nothing on a lift or after a stall.
 - From above, riders count as level when their seats are in reach at the gap that's shown. Two who have already slapped hands stay joined whenever they're level, at any speed.
 - One press of Space brakes for 0.12 s. The brake fades out at a walking pace.
-- A press can't be taken back, so the stall warning and the forecast allow for all of it at once.
-- Less than 1 m of spare energy brings a caution, which comes before the stall warning.
+- A press can't be taken back, so the stall warning, the forecast and "to spare" allow for it at once. A crest that red passes in the middle of a press counts only the braking before it.
+- Where the top of a climb is level, the crest is its far end. It's no longer ahead once the middle of the train is on it. The top of a lift isn't a crest.
 - A stalled train rocks at double time for 12 s, and then the ride ends.
 - Each coaster always has the same hills and seating, so the same braking gives the same ride.
 - Nothing is saved. Best scores last until the player quits, and count only rides that reached their souvenir.

@@ -24,6 +24,7 @@ The gauges show the next stretch as it will be if you leave the brake alone:
 
 - **Gap.** Friends share an initial, and each letter marks the gap that lines those two up. A letter is lit just when they'll meet, and "Lined up" then names them. A band covers the gaps that you'll slide through, but a letter that will miss stays dark even inside it.
 - **Speed.** If any friends who haven't met will have their seats alongside, it reads the smallest difference in speed at which any of them will. Otherwise it reads the difference once both trains are on the stretch. The needle is on the double line just when that's within 1.5 m/s before rounding, so a reading of 1.5 can be on it or off it.
+- **Energy.** "To spare" is the least energy of motion that you'll have at any crest before your next lift or the station, if you stop braking. It's in meters: how much higher that crest could be before it stalled you. A crest is the top of a climb on red's track, and only those still ahead count, so the figure goes up only when you pass the tightest. The bar follows it, and below 1 m the row adds "Close to a stall!" With no crest left, it says "No more hills to climb." Your speed, or BRAKING, is beside it. On a lift it says "The chain has you.", and the stall warning takes over the whole row whenever it's on.
 - **From above.** Over the gauges, the trains are drawn at the gap that's shown. Level riders who have slapped hands in this ride, or will on this stretch, are joined by ♥ if they're friends and by │ if not. The others get ×.
 
 Light a letter, and then leave the brake alone. Braking early drops you back further than braking late, and the brake bites hardest in a valley.
@@ -35,6 +36,7 @@ Seats have to be within 0.6 m of each other, and speeds within 1.5 m/s. Friends 
 - **A pair scores just when it's in reach.** Each tick adds exactly the new pairs whose seats are then within 0.6 m on one stretch, at speeds within 1.5 m/s. A moving train's speed is √(2gh) for its energy of motion, and a coasting train goes as far as that speed says. Nobody scores while either train is on a lift.
 - **Braking never adds energy,** and neither train gains any except on a chain. A coasting train that isn't braked loses only drag, and blue is never braked.
 - **The stall warning is exact.** With no more presses, the ride ends in a stall just when the warning is on, even in the middle of a press. A train that's short of energy stays so however it's braked, and never reaches a lift. That a second press can't clear the warning before the first has worn off is only tested. Blue never stalls.
+- **"To spare" comes true.** With no more presses, red has exactly that energy of motion at one of the crests before the next chain, and no less at the others, even in the middle of a press. There's no figure just when there's no such crest. The proof leaves out a crest that red passes in the very tick in which it stalls or meets a chain, and every crest in the park is tested. Starting to brake never raises the figure. That a second press can't raise it before the first has worn off is only tested.
 - **A stalled train gathers speed down any slope,** from one tie to the next. That it swings forward again before the ride ends is only tested, from every point of every climb.
 - **Every ride ends,** however it's braked, and no tick of it can crash. It ends only with both trains at the end of their tracks, or after 12 s of rocking. The proof's limit on its length is hours, so that it takes under five minutes is only tested.
 - **The forecast comes true.** Unless a lift comes first, it foretells a meeting at the next stretch just when red, left alone, will get past that without stalling. It lists exactly the new pairs who meet there. The proof stops at a stall: that a stalled train scores nothing, even if it rolls back to a stretch, is only tested, from every point of every climb.
@@ -49,7 +51,7 @@ The proofs take for granted that a layout is sound: each lift is high enough for
 - That all six pairs of friends can meet on each coaster, and none do without braking.
 - The coasters' hills and seating, and how hard the brake bites.
 - The forecast's gaps and its time to go.
-- Everything that's drawn, including the lit letters, the hearts and the warning. The dashboard is compared with what then happens, on rides with generated braking.
+- Everything that's drawn, including the lit letters, the hearts, the warning and the row of energy. The dashboard is compared with what then happens, on rides with generated braking.
 - The keys, which are compared with a plain model, and what's printed on quitting.
 
 ## The code
@@ -58,7 +60,7 @@ The proofs take for granted that a layout is sound: each lift is high enough for
 | track, train | Hills, energy, the brake and stalls |
 | course, park | Twin tracks, and the three coasters |
 | riders, reach, chart | Seats, who can touch, and the score |
-| ride, forecast, warning | One ride, and what's foretold by running a copy of it ahead |
+| ride, forecast, warning, spare | One ride, and what's foretold by running a copy of it ahead |
 | hands_off, proofs/ | What becomes of a ride that's left alone, for the proofs |
 | app, view, main | The state around a ride, the keys and the terminal |
 | menu, scene, dashboard, souvenir, dots, palette | Drawing |

@@ -175,7 +175,7 @@ pub fn Ride.tick(edit self) {
   record_slaps(edit @chart, @course.stretches, passing(@red), passing(@blue), @ticks)
 }
 
-fn braked(before: Train) -> Train {
+pub fn braked(before: Train) -> Train {
   var after = copy before
   after.brake()
   after

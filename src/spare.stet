@@ -1,6 +1,8 @@
 // The energy "to spare" that the player sees.
-import ./hands_off { leads_to }
-import ./ride { Ride }
+part proofs/spare
+
+import ./hands_off { after_ticks, leads_to, one_future, only_goes_on }
+import ./ride { Ride, braked }
 import ./track { is_crest, is_free_between }
 import ./train { Train }
 
@@ -50,5 +52,60 @@ pub fn at_tightest_crest(current: Ride) -> Int? {
     }
   }
 
-  current.red.spare_energy()
+  // It's no more than drag alone would leave, and is just that if there's no press to wear off.
+  claim every tie: Size {
+    if is_crest_ahead(current.red, tie) {
+      result is some(least) and least <= after_drag(current.red, tie)
+    }
+  }
+
+  claim if result is some(least) and not current.is_braking() {
+    any tie: Size {
+      is_crest_ahead(current.red, tie) and least == after_drag(current.red, tie)
+    }
+  }
+
+  crests = current.red.track.crests_after(current.red.tie)
+  crests.map(crest => energy_at(current, crest)).min()
+}
+
+// **An honest reserve.** Starting to brake never raises it, and takes no crest out of the count.
+pub proof fn braking_never_raises(coasting: Ride, pressed: Ride) {
+  require coasting.red.motion is :coasting and not coasting.is_braking()
+  require identical(pressed.red, coasting.red)
+  claim match (at_tightest_crest(coasting), at_tightest_crest(pressed)) {
+    (some(before), some(after)) => after <= before
+    (before, after) => before is none and after is none
+  }
+}
+
+// Returns the energy of motion that red will have at this tie. A press can't be taken back, so this
+// allows for as much of one as comes before the tie.
+fn energy_at(current: Ride, tie: Size) -> Int {
+  proved require current.red.motion is :coasting
+    and is_free_between(current.red.track, current.red.tie, tie)
+  claim will_have(current, tie, result)
+  claim result <= after_drag(current.red, tie)
+  claim if not current.is_braking() { result == after_drag(current.red, tie) }
+
+  var ahead = copy current, energy = after_drag(current.red, tie)
+  while ahead.is_braking() and ahead.red.tie < tie {
+    invariant leads_to(current, ahead) and identical(ahead.course, current.course)
+    invariant is_short_until(current, ahead, tie)
+    invariant if ahead.red.motion is :coasting { energy == after_drag(ahead.red, tie) }
+    invariant energy <= after_drag(current.red, tie)
+    invariant if not current.is_braking() { identical(ahead, current) }
+
+    // A tick brakes first, and may then carry red past the tie and onto a chain.
+    energy = after_drag(braked(ahead.red), tie)
+    ahead.tick()
+  }
+
+  proof comes_true(current, ahead, tie, energy)
+  energy
+}
+
+// The energy of motion at this tie, for a train that loses only drag on the way.
+fn after_drag(red: Train, tie: Size) -> Int {
+  red.energy - (tie - red.tie) * red.track.drag - red.track.ties[tie].height
 }

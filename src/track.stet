@@ -67,3 +67,48 @@ pub spec fn is_crest(track: Track, tie: Int) -> Bool {
 pub spec fn is_free_between(track: Track, from: Int, to: Int) -> Bool {
   0 <= from < to < track.ties.size and every at in from + 1..=to { not track.ties[at].has_chain }
 }
+
+// Returns the crests after this tie, and before the next chain.
+pub fn Track.crests_after(self, from: Size) -> List<Size> {
+  claim every tie: Size {
+    result.has(tie) == (is_free_between(self, from, tie) and is_crest(self, tie))
+  }
+
+  var crests = List<Size>(), tie = from
+  while @is_free_after(tie) {
+    invariant tie == from or is_free_between(self, from, tie)
+    invariant every at: Size { crests.has(at) == (from < at <= tie and is_crest(self, at)) }
+
+    tie += 1
+    if @has_crest_at(tie) { crests.push(tie) }
+  }
+
+  crests
+}
+
+fn Track.has_crest_at(self, tie: Size) -> Bool {
+  require tie < @ties.size
+  claim result == is_crest(self, tie)
+
+  top = @ties[tie].height
+  if @is_free_after(tie) and @ties[tie + 1].height >= top { return false }
+
+  // Go back over a level top, to see whether the track climbed to it.
+  var below = tie
+  while below > 0 and not @ties[below].has_chain and @ties[below].height == top {
+    invariant below <= tie
+      and every at in below + 1..=tie { @ties[at].height == top and not @ties[at].has_chain }
+
+    below -= 1
+  }
+
+  @ties[below].height < top
+}
+
+test "a crest is where a climb ends, and not a ledge, the top of a lift or a hill beyond one" {
+  lift = [Tie { height: 0, has_chain: true }, Tie { height: 9, has_chain: true }]
+  hills = [9, 5, 5, 2, 4, 4, 6, 6, 3, 3, 1, 7].map(height => Tie { height })
+  rails = Track { ties: lift[..] + hills + lift + hills, drag: 1 }
+  expect [1, 8, 9, 12, 13].map(tie => rails.crests_after(tie)) == [[9, 13], [9, 13], [13], [13], []]
+  expect rails.crests_after(15) == [23, 27]
+}

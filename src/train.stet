@@ -90,14 +90,11 @@ pub fn Train.velocity(self) -> Int {
   }
 }
 
-// How much more energy the train has than the hills before the next chain call for.
-pub fn Train.spare_energy(self) -> Int { @energy - @track.energy_needed(@tie) }
-
 pub fn Train.is_short_of_energy(self) -> Bool {
   // **An honest warning** rests on this. The claims on `roll` and `brake` say what follows from it.
   claim result == is_stalling(self)
 
-  @is_stalled() or (@motion is :coasting and @spare_energy() <= 0)
+  @is_stalled() or (@motion is :coasting and @energy <= @track.energy_needed(@tie))
 }
 
 // The train has stalled, or hasn't the energy for the hills ahead.
@@ -188,6 +185,9 @@ pub fn Train.roll(edit self) {
   claim if old @motion is :on_chain | :coasting { ticks_to_roll(self) < ticks_to_roll(old self) }
   claim if old @motion is :waiting { identical(self, old self) }
   claim moves_forward(old self, self)
+
+  // A coasting train is only caught by a chain that's further on, or by the end of its track.
+  claim if old @motion is :coasting and @is_on_lift() { @tie > old @tie or @is_home() }
 
   distance = @travel + @velocity().abs() / ticks_per_second
   @travel = distance % tie_spacing
