@@ -474,3 +474,35 @@ test "a ride that only just clears its last hill is never warned of a stall" {
     helpers.tick_pressing(edit current, presses(215, 12))
   }
 }
+
+fn advice_for(current: Ride) -> Text { copy lines_for(current)[7].trim() }
+
+test "the advice waits for the last slap before it says that's it" {
+  taps = presses(210, 7)
+  expect advice_for(ridden(:midnight_gemini, taps, stop_tick: 530))
+    == "No new friends, but more hands to slap."
+
+  done = ridden(:midnight_gemini, taps, stop_tick: 540)
+  expect advice_for(done) == "That's it for this stretch." and done.score() == 140
+
+  last = ridden(:midnight_gemini, taps).chart.slaps.last_where(slap => slap.stretch == 0)
+    else panic("nobody met")
+  expect last.tick == 538 and done.coaster.seating().names(last.pair) == "Eli & Cy"
+}
+
+// The score for the first stretch alone.
+fn first_score(take current: Ride) -> Int {
+  while current.red.tie - 75 < current.course.stretches[0].end { current.tick() }
+  current.score()
+}
+
+test "a speed that's wrong for friends doesn't rule out other riders" {
+  fast = ridden(:midnight_gemini, presses(230, 9), stop_tick: 300)
+  expect advice_for(fast)
+    == "Too fast for friends. Brake early to drop back, or late to keep your place."
+  expect first_score(fast) == 60
+
+  slow = ridden(:camelback_twins, presses(190, 12), stop_tick: 300)
+  expect advice_for(slow) == "Too slow for friends. Keep off the brake."
+  expect first_score(slow) == 20
+}
