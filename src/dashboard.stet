@@ -200,6 +200,17 @@ fn draw_needle(edit frame: Frame, row: Int, offset: Int, style: Style) {
 fn decimal(thousandths: Int) -> Text { (F64(thousandths) / 1000.0).to_fixed(1) }
 
 fn advice(current: Ride, outlook: Outlook) -> (Text, Color) {
+  // **Honest advice.** The claims on `forecast.outlook` say that a meeting's pairs come true.
+  claim if result.0 == "That's it for this stretch." {
+    outlook is :meeting(meeting) and meeting.pairs.is_empty()
+  }
+
+  claim if result.0 == "No new friends, but more hands to slap." {
+    outlook is :meeting(meeting)
+      and not meeting.pairs.is_empty()
+      and every pair in meeting.pairs { not current.coaster.seating().are_friends(pair) }
+  }
+
   if current.red.is_stalled() {
     return ("Back and forth. The crew is on its way.", palette.red)
   }

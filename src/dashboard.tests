@@ -278,6 +278,33 @@ test "the speed gauge and the advice go by the closest speeds at which new frien
   attempt.for_each_look(expect_honest_needle)
 }
 
+// The whole line of advice, from who goes on to slap hands and at what speeds.
+fn expect_honest_advice(look: Look) {
+  seating = look.now.coaster.seating()
+  new_slaps = look.final_chart().slaps[look.now.chart.slaps.size..].map(slap => slap.pair)
+  friends = new_slaps.filter(pair => seating.are_friends(pair))
+  is_on_stretch = look.lines[1].ends_with("right now")
+  expected: Text = match look.faster_by() {
+    _ if not friends.is_empty() =>
+      "♥ Lined up: {friends.map(pair => seating.names(pair)).join(", ")} ♥"
+    some(difference) if difference > 1500 =>
+      "Too fast for friends. Brake early to drop back, or late to keep your place."
+    some(difference) if difference < -1500 => "Too slow for friends. Keep off the brake."
+    some(_) => "The speeds match, but no new friends line up."
+    none if is_on_stretch and new_slaps.is_empty() => "That's it for this stretch."
+    none if is_on_stretch => "No new friends, but more hands to slap."
+    none if look.lines[5].ends_with("ahead") => "Far ahead. Brake!"
+    none => "Far behind. Keep off the brake."
+  }
+
+  expect look.lines[7].trim() == expected
+}
+
+test "the advice rules out only the slaps that don't happen" (attempt: Attempt) {
+  set_time_limit(120s)
+  attempt.for_each_look(expect_honest_advice)
+}
+
 // The column of the middle of a rider's car in the view from above, if it's on the screen.
 fn car_column(line: Str, name: Str) -> Int? {
   (before, rest) = line.cut_text(name)
@@ -375,6 +402,7 @@ test "the gauges are honest after any braking" (coaster: Coaster, seed: u64) {
   look_ahead(any_ride(coaster, seed), look => {
     expect_honest_letters(look)
     expect_honest_needle(look)
+    expect_honest_advice(look)
     expect_honest_hearts(look)
     expect_hearts_on_cars_of_friends_who_met(look)
     expect_honest_gap(look)
