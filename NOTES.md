@@ -1,7 +1,6 @@
 # Notes
 
 ## Open questions
-- Should the advice count riders who aren't friends? It goes by the needle, so it can say "That's it for this stretch." just before two of them slap hands, while the view from above joins them. It could wait for the last slap.
 - Should the gap's needle show when it's on a letter? The letter hides it, so it vanishes just as the gap is right. The letter could be underlined there.
 
 ## Rules that must always hold
@@ -15,6 +14,7 @@
 8. **An honest needle.** It's on the double line just when the gauge's difference in speed is within 1.5 m/s, before any rounding. Whenever a letter is lit, it's on the line.
 9. **Honest hearts.** From above, ♥ or │ joins two riders only if they have slapped hands in this ride or will on this stretch.
 10. **An honest reserve.** If I leave the brake alone, "to spare" is what I really have left at the tightest crest ahead. Braking never raises it.
+11. **Honest advice.** Once it says "That's it for this stretch.", nobody else slaps hands there if I leave the brake alone.
 
 ## Other rules
 - The trains wait for each other at the top of each lift, and leave together. Nobody scores on a lift.

@@ -24,6 +24,7 @@ The gauges show the next stretch as it will be if you leave the brake alone:
 
 - **Gap.** Friends share an initial, and each letter marks the gap that lines those two up. A letter is lit just when they'll meet, and "Lined up" then names them. A band covers the gaps that you'll slide through, but a letter that will miss stays dark even inside it.
 - **Speed.** If any friends who haven't met will have their seats alongside, it reads the smallest difference in speed at which any of them will. Otherwise it reads the difference once both trains are on the stretch. The needle is on the double line just when that's within 1.5 m/s before rounding, so a reading of 1.5 can be on it or off it.
+- **Advice.** The line under the speed is about friends, so other riders may still touch when it says "Too fast for friends." or "Too slow for friends." Late on a stretch, with no new friends to come, it says "No new friends, but more hands to slap." until the last new pair has touched, and then "That's it for this stretch."
 - **Energy.** "To spare" is the least energy of motion that you'll have at any crest before your next lift or the station, if you stop braking. It's in meters: how much higher that crest could be before it stalled you. A crest is the top of a climb on red's track, and only those still ahead count, so the figure goes up only when you pass the tightest. The bar follows it, and below 1 m the row adds "Close to a stall!" With no crest left, it says "No more hills to climb." Your speed, or BRAKING, is beside it. On a lift it says "The chain has you.", and the stall warning takes over the whole row whenever it's on.
 - **From above.** Over the gauges, the trains are drawn at the gap that's shown. Level riders who have slapped hands in this ride, or will on this stretch, are joined by ♥ if they're friends and by │ if not. The others get ×.
 
@@ -41,6 +42,7 @@ Seats have to be within 0.6 m of each other, and speeds within 1.5 m/s. Friends 
 - **Every ride ends,** however it's braked, and no tick of it can crash. It ends only with both trains at the end of their tracks, or after 12 s of rocking. The proof's limit on its length is hours, so that it takes under five minutes is only tested.
 - **The forecast comes true.** Unless a lift comes first, it foretells a meeting at the next stretch just when red, left alone, will get past that without stalling. It lists exactly the new pairs who meet there. The proof stops at a stall: that a stalled train scores nothing, even if it rolls back to a stretch, is only tested, from every point of every climb.
 - **The needle doesn't deny a high five.** If the forecast says that friends will meet, its difference in speed is within 1.5 m/s. The column that's worked out for the needle is on the double line just when the difference is within 1.5 m/s. That the difference is the smallest is only tested.
+- **The advice doesn't call a stretch over too soon.** It says "That's it for this stretch." only if the forecast lists no new pair, and "No new friends, but more hands to slap." only if it lists some and none are friends. That they show when they should, and the rest of the advice, is only tested.
 - **The souvenir's mark for a pair** says whether they met, whether they're friends, and on which stretch they touched. Putting the marks in rows and columns is only tested.
 - **The game around a ride keeps to its rules.** A tick or a press changes nothing while it's paused. Skipping a stalled ride ends it just as waiting would. The last souvenir and the best scores change only as a ride ends, to that ride and to the higher score. Which key does what is only tested.
 

@@ -232,13 +232,14 @@ fn meeting_advice(current: Ride, meeting: Meeting) -> (Text, Color) {
   }
 
   text: Str = match meeting.faster_by {
-    none if meeting.ticks_away == 0 => "That's it for this stretch."
+    none if meeting.ticks_away == 0 and meeting.pairs.is_empty() => "That's it for this stretch."
+    none if meeting.ticks_away == 0 => "No new friends, but more hands to slap."
     none if meeting.first_gap > 0 => "Far ahead. Brake!"
     none => "Far behind. Keep off the brake."
     some(difference) if are_speeds_close(difference) =>
       "The speeds match, but no new friends line up."
-    some(difference) if difference < 0 => "Too slow to touch. Keep off the brake."
-    some(_) => "Too fast to touch. Brake early to drop back, or late to keep your place."
+    some(difference) if difference < 0 => "Too slow for friends. Keep off the brake."
+    some(_) => "Too fast for friends. Brake early to drop back, or late to keep your place."
   }
 
   (text, palette.ink)
