@@ -534,3 +534,22 @@ test "a speed that's wrong for friends doesn't rule out other riders" {
   expect advice_for(slow) == "Too slow for friends. Keep off the brake."
   expect first_score(slow) == 20
 }
+
+// All that's underlined, anywhere on the dashboard.
+fn underlined(frame: Frame) -> Text {
+  runs = frame.runs().flat_map(row => row)
+  runs.filter(run => run.style.underline).map(run => run.text).join("")
+}
+
+test "a letter in the needle's column is underlined, whether it's lit or not" {
+  (coaster, first_tick, taps, reading, letter, lit) = each(
+    (Coaster.little_dippers, 180, 9, "0.0 m ahead", "E", "E"),
+    (Coaster.little_dippers, 195, 7, "0.6 m ahead", "F", ""),
+    (Coaster.camelback_twins, 190, 12, "7.9 m behind", "", ""),
+  )
+  frame = frame_for(ridden(coaster, presses(first_tick, taps), stop_tick: 300))
+  gauge = lines_of(frame)[5]
+  expect gauge.ends_with("  {reading}") and gauge.contains("●") == letter.is_empty()
+  expect lit_letters(frame) == lit
+  expect underlined(frame) == letter
+}

@@ -2,7 +2,8 @@
 import sockets { FakeSignals }
 import system { FakeEnv, FakeLog, FakeStdin, FakeStdout }
 import unix { FakeTerminal }
-import ./helpers { perfect_presses, ridden }
+import extra/tui
+import ./helpers { perfect_presses, presses, ridden }
 
 with Env = FakeEnv.new(),
   Log = FakeLog.new(),
@@ -59,4 +60,23 @@ test "quitting in the middle of a ride prints the souvenir of the one before" {
   Stdin.after(95s, "q")
   expect main() == 0
   expect Stdout.out.ends_with(souvenir.text(ridden(:little_dippers, [])) + "\n")
+}
+
+test "the terminal underlines the letter at the gap's needle, with colors or without" {
+  run_as_written()  // A late or lost key would make it a different ride.
+  set_time_limit(120s)
+  has_colors = each(true, false)
+  Env.vars["TERM"] = "xterm-256color"
+  if not has_colors { Env.vars["NO_COLOR"] = "1" }
+  Stdin.after(1s, "1")
+  for tick in presses(180, 9) { Stdin.after(1020ms + 40ms * tick, " ") }
+  Stdin.after(13_020ms, "q")
+  expect main() == 0
+
+  // This plays the output up to where the program leaves the full screen.
+  var screen = tui.Pane.new(80, 24, 0)
+  _ = screen.push(Stdout.out.cut_bytes("\x1b[?1049l").0)
+  marked = screen.frame(0).runs().flat_map(row => row).filter(run => run.style.underline)
+  expect marked.map(run => (run.text, run.style.reverse, run.style.color != :usual))
+    == [("E", true, has_colors)]
 }
