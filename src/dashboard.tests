@@ -366,20 +366,32 @@ fn expect_honest_gap(look: Look) {
   // A column is half a meter, and the needle stays on the gauge.
   first = 40 + (first_red - first_blue + 2).floor_div(5)
   last = 40 + (last_red - last_blue + 2).floor_div(5)
-  cells = look.frame.runs()[5]
-    .flat_map(run => run.text.char_list().map(char => (char, run.style.reverse)))
+  cells = look.frame.runs()[5].flat_map(run => run.text.char_list().map(char => (char, run.style)))
+  needle = if first < 16 { '<' } else if first > 64 { '>' } else { '●' }
   for column in 16..=64 {
-    (char, is_lit) = cells[column]
-    if char == '─' {
-      expect is_lit == (min(first, last) <= column <= max(first, last))
+    (char, style) = cells[column]
+    is_needle = column == first.clamp(16, 64)
+    is_letter = char is 'A'..='F'
+    expect style.underline == (is_needle and is_letter)
+    if not is_letter {
+      expect char == if is_needle { needle } else { '─' }
     }
 
-    if char == '●' { expect column == first }
+    if char == '─' {
+      expect style.reverse == (min(first, last) <= column <= max(first, last))
+    }
   }
 
   if look.lines[7].contains("Far ") {
     expect look.lines[7].contains("Far ahead") == (first_red > first_blue)
   }
+}
+
+test "the gap's needle always shows in its column, as itself or as a line under a letter" (
+  attempt: Attempt,
+) {
+  set_time_limit(120s)
+  attempt.for_each_look(expect_honest_gap)
 }
 
 // Bursts of taps anywhere in a ride, stopped at any tick, even in the middle of a press.
