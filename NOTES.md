@@ -1,7 +1,7 @@
 # Notes
 
 ## Open questions
-- Should the gap's needle show when it's on a letter? The letter hides it, so it vanishes just as the gap is right. The letter could be underlined there.
+None.
 
 ## Rules that must always hold
 1. **Once.** A pair of riders scores once in a ride, and never loses its high five.

@@ -127,12 +127,13 @@ fn draw_gap_gauge(edit frame: Frame, row: Int, current: Ride, meeting: Meeting) 
   draw_needle(edit frame, row, first, band)
 
   // These come last, so that neither the band nor the needle hides one.
-  draw_initials(edit frame, row, current, meeting)
+  draw_initials(edit frame, row, current, meeting, needle: on_gauge(first))
 }
 
 // Each pair of friends who haven't met has its initial at the gap that lines them up. It's lit if
-// they'll meet, which depends on more than the gap, so the band has no say in it.
-fn draw_initials(edit frame: Frame, row: Int, current: Ride, meeting: Meeting) {
+// they'll meet, which depends on more than the gap, so the band has no say in it. One that covers
+// the needle is underlined.
+fn draw_initials(edit frame: Frame, row: Int, current: Ride, meeting: Meeting, needle: Int) {
   var taken = List<Int>()
   for blue, red in current.coaster.seating().friends {
     if current.has_met_friend(red) { continue }
@@ -149,7 +150,8 @@ fn draw_initials(edit frame: Frame, row: Int, current: Ride, meeting: Meeting) {
       on_night(palette.pink, true)
     }
 
-    frame.put(frame.columns / 2 + offset, row, red_name(red)[..1], style)
+    marked = Style { ..style, underline: offset == needle }
+    frame.put(frame.columns / 2 + offset, row, red_name(red)[..1], marked)
   }
 }
 
@@ -194,8 +196,10 @@ fn needle_style(meeting: Meeting) -> Style {
 // A needle that's off the scale stays at the end, and points the way.
 fn draw_needle(edit frame: Frame, row: Int, offset: Int, style: Style) {
   mark = if offset < -gauge_reach { "<" } else if offset > gauge_reach { ">" } else { "●" }
-  frame.put(frame.columns / 2 + offset.clamp(-gauge_reach, gauge_reach), row, mark, style)
+  frame.put(frame.columns / 2 + on_gauge(offset), row, mark, style)
 }
+
+fn on_gauge(offset: Int) -> Int { offset.clamp(-gauge_reach, gauge_reach) }
 
 fn decimal(thousandths: Int) -> Text { (F64(thousandths) / 1000.0).to_fixed(1) }
 
