@@ -91,10 +91,10 @@ fn energy_at(current: Ride, tie: Size) -> Int {
   var ahead = copy current, energy = after_drag(current.red, tie)
   while ahead.is_braking() and ahead.red.tie < tie {
     invariant leads_to(current, ahead) and identical(ahead.course, current.course)
-    invariant is_short_until(current, ahead, tie)
-    invariant if ahead.red.motion is :coasting { energy == after_drag(ahead.red, tie) }
-    invariant energy <= after_drag(current.red, tie)
     invariant if not current.is_braking() { identical(ahead, current) }
+
+    // It's what red would have at the tie if the press ended now.
+    invariant if ahead.red.motion is :coasting { energy == after_drag(ahead.red, tie) }
 
     // A tick brakes first, and may then carry red past the tie and onto a chain.
     energy = after_drag(braked(ahead.red), tie)

@@ -76,7 +76,6 @@ pub fn Track.crests_after(self, from: Size) -> List<Size> {
 
   var crests = List<Size>(), tie = from
   while @is_free_after(tie) {
-    invariant tie == from or is_free_between(self, from, tie)
     invariant every at: Size { crests.has(at) == (from < at <= tie and is_crest(self, at)) }
 
     tie += 1
@@ -95,12 +94,7 @@ fn Track.has_crest_at(self, tie: Size) -> Bool {
 
   // Go back over a level top, to see whether the track climbed to it.
   var below = tie
-  while below > 0 and not @ties[below].has_chain and @ties[below].height == top {
-    invariant below <= tie
-      and every at in below + 1..=tie { @ties[at].height == top and not @ties[at].has_chain }
-
-    below -= 1
-  }
+  while below > 0 and not @ties[below].has_chain and @ties[below].height == top { below -= 1 }
 
   @ties[below].height < top
 }
