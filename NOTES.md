@@ -4,6 +4,8 @@
 None.
 
 ## Rules that must always hold
+After going back, rules 1 to 11 are about the ride that's left.
+
 1. **Once.** A pair of riders scores once in a ride, and never loses its high five.
 2. **In reach.** A pair scores when their seats are alongside each other on a side-by-side stretch and their speeds are close enough, and at no other time.
 3. **No free speed.** Braking never adds energy, and nothing but a lift does.
@@ -15,6 +17,11 @@ None.
 9. **Honest hearts.** From above, ♥ or │ joins two riders only if they have slapped hands in this ride or will on this stretch.
 10. **An honest reserve.** If I leave the brake alone, "to spare" is what I really have left at the tightest crest ahead. Braking never raises it.
 11. **Honest advice.** Once it says "That's it for this stretch.", nobody else slaps hands there if I leave the brake alone.
+12. **One unbroken ride.** However often I go back or take over, the chart is that of one unbroken ride with the presses that are left.
+13. **A true replay.** A replay ends with the very souvenir that its ride earned, also after I quit and start again. Watching changes neither the album nor the souvenir that's printed.
+14. **Only better.** A saved best ride is only ever replaced by a better one, even with two games open. The higher score wins, then fewer retries, then the older ride.
+15. **A safe album.** Killing the game leaves the old album or the new one. One that's damaged or can't be read is left untouched.
+16. **Honest retries.** Carrying on after going back or taking over is one retry, however far back I went. Going back never lowers the count.
 
 ## Other rules
 - The trains wait for each other at the top of each lift, and leave together. Nobody scores on a lift.
@@ -25,5 +32,13 @@ None.
 - Where the top of a climb is level, the crest is its far end. It's no longer ahead once the middle of the train is on it. The top of a lift isn't a crest.
 - A stalled train rocks at double time for 12 s, and then the ride ends.
 - Each coaster always has the same hills and seating, so the same braking gives the same ride.
-- Nothing is saved. Best scores last until the player quits, and count only rides that reached their souvenir.
-- Quitting prints the last souvenir, if there was one.
+- Quitting prints the last souvenir that the player earned, if there was one, even after going back from it.
+- A ride starts on its first lift. The chain in the station at the end isn't a lift, so it has neither a top nor the advice about the brake.
+- Going back to a moment, or taking over at it, drops a press made in that very tick. One made earlier goes on braking until it wears off.
+- A retry is counted when P carries on, even if ← comes again before the next tick.
+- A screen lists ←, →, T and W only when they would do something.
+- The album is read when the game starts, and again whenever it saves a new best. That's when another game's rides show up. Of two equal rides from two games, the one that was saved first stays.
+- A best ride that couldn't be saved is saved along with the next new best. But once the menu says that the album can't be read, that game saves nothing more.
+- "This ride couldn't be saved." shows when the ride ends. It isn't printed, or shown in a replay.
+- An album counts as damaged if it's an empty file, or if one of its rides no longer earns the souvenir that was saved with it.
+- The game makes the album's usual folder, but not the folder of a file that `--album` names.
