@@ -219,6 +219,10 @@ fn advice(current: Ride, outlook: Outlook) -> (Text, Color) {
     return ("Back and forth. The crew is on its way.", palette.red)
   }
 
+  if current.red.is_on_lift() and not current.red.is_in_station() {
+    return ("The brake works once you leave the lift.", palette.ink)
+  }
+
   match outlook {
     :meeting(meeting) => meeting_advice(current, meeting)
     :stall => ("You won't make it to the next stretch.", palette.red)

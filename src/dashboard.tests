@@ -4,6 +4,8 @@ import ./course { Stretch }
 import ./helpers { perfect_presses, presses, ridden, too_many_presses }
 import ./park { Coaster }
 
+const lift_advice = "The brake works once you leave the lift."
+
 fn frame_for(current: Ride) -> Frame {
   var frame = Frame.new((80, height))
   draw(edit frame, current)
@@ -263,11 +265,15 @@ fn expect_honest_needle(look: Look) {
     expect gauge.ends_with("─") and not gauge.contains("●")
   }
 
-  expect advice_line.contains("Too fast") == (faster_by is some(fast) and fast > 1500)
-  expect advice_line.contains("Too slow") == (faster_by is some(slow) and slow < -1500)
-
   is_close = faster_by is some(close) and close.abs() <= 1500
   expect is_needle_on_double_line(gauge) == is_close
+  if look.now.red.is_on_lift() {
+    expect advice_line.trim() == lift_advice
+    return
+  }
+
+  expect advice_line.contains("Too fast") == (faster_by is some(fast) and fast > 1500)
+  expect advice_line.contains("Too slow") == (faster_by is some(slow) and slow < -1500)
   expect (advice_line.contains("Lined up") or advice_line.contains("speeds match")) == is_close
 }
 
@@ -285,6 +291,7 @@ fn expect_honest_advice(look: Look) {
   friends = new_slaps.filter(pair => seating.are_friends(pair))
   is_on_stretch = look.lines[1].ends_with("right now")
   expected: Text = match look.faster_by() {
+    _ if look.now.red.is_on_lift() => lift_advice
     _ if not friends.is_empty() =>
       "♥ Lined up: {friends.map(pair => seating.names(pair)).join(", ")} ♥"
     some(difference) if difference > 1500 =>
@@ -564,4 +571,19 @@ test "a letter in the needle's column is underlined, whether it's lit or not" {
   expect gauge.ends_with("  {reading}") and gauge.contains("●") == letter.is_empty()
   expect lit_letters(frame) == lit
   expect underlined(frame) == letter
+}
+
+test "the advice says when the brake works on every lift, and not in the station" {
+  set_time_limit(120s)
+  expect advice_for(ridden(:little_dippers, [], stop_tick: 60)) == lift_advice
+
+  var current = Ride.new(each(Coaster.all))
+  station = current.red.track.ties.size - 150
+  while not current.is_over() {
+    motion = current.red.motion
+    current.tick()
+    if current.red.motion == motion and current.ticks % 25 != 0 { continue }
+    expect frame_for(current).text().contains(lift_advice)
+      == (current.red.motion is not :coasting and current.red.tie < station)
+  }
 }

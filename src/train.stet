@@ -62,7 +62,11 @@ pub fn Train.new(take track: Frozen<Track>, tie: Size) -> Train {
   Train { track, tie, energy, motion: :on_chain }
 }
 
+// This counts the station's chain too.
 pub fn Train.is_on_lift(self) -> Bool { @motion is :on_chain | :waiting }
+
+// The station's chain is the one that runs to the end of the track.
+pub fn Train.is_in_station(self) -> Bool { @track.ties[@tie..].all(tie => tie.has_chain) }
 
 pub fn Train.is_stalled(self) -> Bool { @motion is :rocking(_) }
 
