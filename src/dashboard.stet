@@ -144,11 +144,7 @@ fn draw_initials(edit frame: Frame, row: Int, current: Ride, meeting: Meeting, n
     while taken.has(offset) { offset += 1 }
     taken.push(offset)
 
-    style = if meeting.pairs.has(pair) {
-      badge(palette.green)
-    } else {
-      on_night(palette.pink, true)
-    }
+    style = if meeting.pairs.has(pair) { badge(palette.pink) } else { on_night(palette.pink, true) }
 
     marked = Style { ..style, underline: offset == needle }
     frame.put(frame.columns / 2 + offset, row, red_name(red)[..1], marked)

@@ -66,15 +66,15 @@ fn reported_ride(number: Int) -> Ride {
   ridden(coaster, presses(first_tick, count), stop_tick: 300)
 }
 
-// The initials on the gauge of the gap that look lit. It has to be the same ones in color and, by
-// reverse video, without.
+// The initials on the gauge of the gap that look lit. Reverse video makes each a block of pink,
+// which nothing else on the gauge is, and shows without colors too.
 fn lit_letters(frame: Frame) -> Text {
   var letters = List<Char>()
   for run in frame.runs()[5] {
     for char in run.text.chars {
-      if char is not 'A'..='F' { continue }
-      expect run.style.color == if run.style.reverse { palette.green } else { palette.pink }
-      if run.style.reverse { letters.push(char) }
+      is_letter = char is 'A'..='F'
+      expect (run.style.color == palette.pink) == is_letter
+      if is_letter and run.style.reverse { letters.push(char) }
     }
   }
 
