@@ -1,28 +1,31 @@
 // The state of the game around a ride. This module knows nothing about the screen.
 import ./hands_off { leads_to, ticked }
 import ./park { Coaster }
-import ./ride { Ride, ticks_left }
+import ./recording { Recording }
+import ./ride { Ride, squeezed, ticks_left }
 
 // Only these methods can change it, so no key can get around their claims.
 pub type App {
   pub readonly selected: Coaster = :little_dippers,
   // This is none while the player is choosing a coaster.
-  pub readonly ride: Ride? = none,
+  pub readonly recording: Recording? = none,
   pub readonly is_paused: Bool = false,
   pub readonly last_finished: Ride? = none,
   pub readonly best_scores: Map<Coaster, Int> = Map(),
 }
   // **A true souvenir.** The one that's kept is of a ride that ended, and is the one on show.
   claim if @last_finished is some(finished) { finished.is_over() }
-  claim if @ride is some(current) and current.is_over() { identical(@last_finished, @ride) }
+  claim if @recording is some(current) and current.ride.is_over() {
+    identical(@last_finished, some(current.ride))
+  }
   claim every method { keeps_records(old self, self) }
 
 // A ride that has just ended becomes the last souvenir, and its coaster's best score if it beats
 // that. Nothing else changes either of those.
 spec fn keeps_records(before: App, after: App) -> Bool {
-  if before.is_running() and after.ride is some(current) and current.is_over() {
+  if before.is_running() and after.recording?.ride is some(current) and current.is_over() {
     best = max(before.best_scores.get(current.coaster) else 0, current.score())
-    identical(after.last_finished, after.ride) and every coaster: Coaster {
+    identical(after.last_finished, some(current)) and every coaster: Coaster {
       after.best_scores.get(coaster)
         == if coaster == current.coaster { some(best) } else { before.best_scores.get(coaster) }
     }
@@ -33,7 +36,7 @@ spec fn keeps_records(before: App, after: App) -> Bool {
 }
 
 pub fn App.new() -> App {
-  claim result.ride is none and result.last_finished is none and result.best_scores.is_empty()
+  claim result.recording is none and result.last_finished is none and result.best_scores.is_empty()
 
   App {}
 }
@@ -46,15 +49,17 @@ pub fn App.move_selection(edit self, by: Int) {
 }
 
 pub fn App.start_ride(edit self, coaster: Coaster) {
-  claim @selected == coaster and identical(@ride, some(Ride.new(coaster))) and @is_running()
+  claim @selected == coaster
+    and identical(@recording, some(Recording.new(coaster)))
+    and @is_running()
 
-  (@selected, @ride, @is_paused) = (coaster, Ride.new(coaster), false)
+  (@selected, @recording, @is_paused) = (coaster, Recording.new(coaster), false)
 }
 
 pub fn App.leave_ride(edit self) {
-  claim identical(self, App { ..old self, ride: none })
+  claim identical(self, App { ..old self, recording: none })
 
-  @ride = none
+  @recording = none
 }
 
 pub fn App.toggle_pause(edit self) {
@@ -64,9 +69,9 @@ pub fn App.toggle_pause(edit self) {
 }
 
 pub fn App.is_running(self) -> Bool {
-  claim result == (not @is_paused and @ride?.is_over() == some(false))
+  claim result == (not @is_paused and @recording?.ride.is_over() == some(false))
 
-  not @is_paused and @ride is some(current) and not current.is_over()
+  not @is_paused and @recording is some(current) and not current.ride.is_over()
 }
 
 pub fn App.tick(edit self) {
@@ -74,37 +79,40 @@ pub fn App.tick(edit self) {
   claim @selected == old @selected and @is_paused == old @is_paused
 
   // A running ride gets exactly one tick, with no press of the brake.
-  claim if (old self).is_running() and old @ride is some(before) {
-    @ride is not none and identical(@ride, ticked(before))
+  claim if (old self).is_running() and old @recording is some(before) {
+    @recording is some(after) and identical(some(after.ride), ticked(before.ride))
   } else {
     identical(self, old self)
   }
 
   if not @is_running() { return }
 
-  edit current = @ride else panic("a game that's running has a ride")
+  edit current = @recording else panic("a game that's running has a ride")
   current.tick()
-  if current.is_over() {
-    edit best = @best_scores.get_or_insert(current.coaster, 0)
-    best = max(best, current.score())
-    @last_finished = current
+  if current.ride.is_over() {
+    edit best = @best_scores.get_or_insert(current.ride.coaster, 0)
+    best = max(best, current.ride.score())
+    @last_finished = current.ride
   }
 }
 
 pub fn App.brake(edit self) {
-  claim if (old self).is_running() and old @ride is some(before) {
-    identical(self, App { ..old self, ride: squeezed(before) })
+  claim identical(self, App { ..old self, recording: @recording })
+  claim if (old self).is_running() and old @recording is some(before) {
+    @recording is some(after) and identical(after.ride, squeezed(before.ride))
   } else {
     identical(self, old self)
   }
 
-  if @is_running() and edit @ride is some(current) { current.squeeze_brake() }
+  if @is_running() and edit @recording is some(current) { current.brake() }
 }
 
-fn squeezed(before: Ride) -> Ride {
-  var after = copy before
-  after.squeeze_brake()
-  after
+// Pauses at the latest top before the present moment, if there is one.
+pub fn App.go_back(edit self) {
+  if edit @recording is some(current) and current.last_top is not none {
+    current.go_back()
+    @is_paused = true
+  }
 }
 
 // Skips the rest of a ride whose train has stalled.
@@ -112,22 +120,24 @@ pub fn App.skip_rocking(edit self) {
   claim terminates
 
   // The ride ends just as it would have, and one that hasn't stalled isn't touched.
-  claim if (old self).is_running() and old @ride is some(before) and before.red.is_stalled() {
-    @ride is some(after) and after.is_over() and leads_to(before, after)
+  claim if (old self).is_running()
+      and old @recording is some(before)
+      and before.ride.red.is_stalled() {
+    @recording is some(after) and after.ride.is_over() and leads_to(before.ride, after.ride)
   } else {
     identical(self, old self)
   }
 
-  while @is_running() and @ride is some(current) and current.red.is_stalled() {
+  while @is_running() and @recording is some(current) and current.ride.red.is_stalled() {
     invariant keeps_records(old self, self) and @is_paused == old @is_paused
     invariant identical(self, old self)
       or ((old self).is_running()
-        and old @ride is some(before)
-        and before.red.is_stalled()
-        and @ride is some(now)
-        and now.red.is_stalled()
-        and leads_to(before, now))
-    decreases if @ride is some(now) { ticks_left(now) } else { 0 }
+        and old @recording is some(before)
+        and before.ride.red.is_stalled()
+        and @recording is some(now)
+        and now.ride.red.is_stalled()
+        and leads_to(before.ride, now.ride))
+    decreases if @recording is some(now) { ticks_left(now.ride) } else { 0 }
 
     @tick()
   }

@@ -1,5 +1,6 @@
 // Rides for the tests to share.
 import ./park { Coaster }
+import ./recording { Recording }
 import ./ride { Ride }
 
 // `count` presses of the brake, five a second, from this tick on.
@@ -7,10 +8,15 @@ pub fn presses(first_tick: Int, count: Int) -> List<Int> {
   List.filled_by(count, press => first_tick + 5 * press)
 }
 
+// The two halves of a perfect ride on Little Dippers, one for each of its first two lifts.
+pub fn early_taps() -> List<Int> { presses(220, 3) }
+
+pub fn late_taps() -> List<Int> { presses(855, 6) + presses(890, 3) }
+
 // The ticks at which to press the brake so that all six pairs of friends meet.
 pub fn perfect_presses(coaster: Coaster) -> List<Int> {
   match coaster {
-    :little_dippers => presses(220, 3) + presses(855, 6) + presses(890, 3)
+    :little_dippers => early_taps() + late_taps()
     :camelback_twins => presses(225, 5) + [750] + presses(1230, 10) + [1680]
     :midnight_gemini => [
       presses(215, 6),
@@ -39,6 +45,14 @@ pub fn ridden(coaster: Coaster, press_ticks: [Int], stop_tick: Int? = none) -> R
   }
 
   current
+}
+
+// Rides on to the end, or until `stop_tick`.
+pub fn record_until(edit current: Recording, press_ticks: [Int], stop_tick: Int? = none) {
+  while not current.ride.is_over() and some(current.ride.ticks) != stop_tick {
+    if press_ticks.has(current.ride.ticks) { current.brake() }
+    current.tick()
+  }
 }
 
 // Rides on with no more presses, until red stalls or a chain takes hold of it.

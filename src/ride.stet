@@ -74,6 +74,11 @@ pub fn Ride.is_over(self) -> Bool {
   (@red.is_home() and @blue.is_home()) or @ticks_rocked >= rocking_ticks
 }
 
+// A lift's top is the moment when the second train gets there. The station isn't a lift.
+pub fn Ride.is_at_top(self) -> Bool {
+  @red.motion is :waiting and @blue.motion is :waiting and not @red.is_home()
+}
+
 pub fn Ride.score(self) -> Int {
   claim result == @chart.slaps.sum(slap => {
     if @coaster.seating().friends[slap.pair.blue] == slap.pair.red { 100 } else { 10 }
@@ -178,6 +183,12 @@ pub fn Ride.tick(edit self) {
 pub fn braked(before: Train) -> Train {
   var after = copy before
   after.brake()
+  after
+}
+
+pub fn squeezed(before: Ride) -> Ride {
+  var after = copy before
+  after.squeeze_brake()
   after
 }
 

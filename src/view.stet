@@ -6,6 +6,7 @@ import ./dashboard
 import ./menu
 import ./palette { badge, on_night }
 import ./park { Coaster }
+import ./recording { Recording }
 import ./ride { Ride }
 import ./riders { seat_count }
 import ./scene
@@ -15,8 +16,9 @@ import ./train { ticks_per_second }
 // This runs again after every key or timer, so change the state only inside a handler, such as
 // `if ui.is_pressed(…)` or `if ui.every(…)`.
 pub fn show(edit app: App) {
-  if app.ride is some(current) {
-    if current.is_over() { show_souvenir(current) } else { show_ride(current, app.is_paused) }
+  if app.recording is some(current) {
+    if current.ride.is_over() { show_souvenir(current.ride) } else { show_ride(current.ride) }
+    key_line(ride_keys(current, app.is_paused))
     handle_ride_keys(edit app)
   } else {
     show_menu(edit app)
@@ -32,7 +34,7 @@ fn is_letter_pressed(capital: Char) -> Bool {
 
 fn show_menu(edit app: App) {
   ui.canvas((edit frame) => menu.draw(edit frame, app))
-  key_line("↑↓ choose   Enter ride   Q quit")
+  key_line(["↑↓ choose", "Enter or 1-3 ride", "Q quit"])
 
   if ui.is_pressed(:up) { app.move_selection(-1) }
   if ui.is_pressed(:down) { app.move_selection(1) }
@@ -48,23 +50,32 @@ fn handle_ride_keys(edit app: App) {
   if ui.is_pressed(:char(' ')) { app.brake() }
   if is_letter_pressed('P') { app.toggle_pause() }
   if ui.is_pressed(:enter) { app.skip_rocking() }
+  if ui.is_pressed(:left) { app.go_back() }
   if is_letter_pressed('R') { app.start_ride(app.selected) }
   if is_letter_pressed('M') { app.leave_ride() }
 }
 
-fn show_ride(current: Ride, is_paused: Bool) {
+// The keys that work at this point of a ride.
+fn ride_keys(current: Recording, is_paused: Bool) -> List<Text> {
+  is_over = current.ride.is_over()
+  var keys: List<Text> = if is_over {
+    []
+  } else if is_paused {
+    ["PAUSED", "P carry on"]
+  } else if current.ride.red.is_stalled() {
+    ["Enter souvenir", "P pause"]
+  } else {
+    ["Space brake", "P pause"]
+  }
+
+  if current.last_top is not none { keys.push("← last lift") }
+  keys + [if is_over { "R ride again" } else { "R restart" }, "M menu", "Q quit"]
+}
+
+fn show_ride(current: Ride) {
   ui.canvas(height: :fixed(1), (edit frame) => draw_score(edit frame, current))
   ui.canvas((edit frame) => scene.draw(edit frame, current))
   ui.canvas(height: :fixed(dashboard.height), (edit frame) => dashboard.draw(edit frame, current))
-  first_keys: Str = if is_paused {
-    "PAUSED   P carry on"
-  } else if current.red.is_stalled() {
-    "Enter souvenir"
-  } else {
-    "Space brake   P pause"
-  }
-
-  key_line("{first_keys}   R restart   M menu   Q quit")
 }
 
 fn show_souvenir(finished: Ride) {
@@ -76,8 +87,6 @@ fn show_souvenir(finished: Ride) {
       frame.put_row(column, max((frame.rows - rows.size) / 2, 0) + index, runs)
     }
   })
-
-  key_line("R ride again   M menu   Q quit")
 }
 
 fn draw_score(edit frame: Frame, current: Ride) {
@@ -89,9 +98,9 @@ fn draw_score(edit frame: Frame, current: Ride) {
   frame.put(frame.columns - text.char_count(), 0, text, on_night(palette.pink, true))
 }
 
-fn key_line(text: Str) {
+fn key_line(keys: [Text]) {
   ui.canvas(height: :fixed(1), (edit frame) => {
     palette.clear(edit frame)
-    palette.put_centered(edit frame, 0, text, on_night(palette.faint))
+    palette.put_centered(edit frame, 0, keys.join("   "), on_night(palette.faint))
   })
 }

@@ -1,5 +1,7 @@
 // A Session runs the view with no terminal.
-import ./helpers { perfect_presses, too_many_presses }
+import ./helpers { early_taps, late_taps, perfect_presses, presses, too_many_presses }
+
+const left = "\x1b[D"
 
 type Player { app: App, session: ui.Session }
 
@@ -33,11 +35,37 @@ fn Player.wait(edit self, ticks: Int) {
 
 // This doesn't draw, so it's much quicker than `wait`. It returns the ride's new count of ticks.
 fn Player.tick_pressing(edit self, press_ticks: [Int]) -> Int {
-  ticks = @app.ride?.ticks else panic("there's no ride")
+  ticks = @app.recording?.ride.ticks else panic("there's no ride")
   if press_ticks.has(ticks) { @app.brake() }
   @app.tick()
   ticks + 1
 }
+
+// Rides on to the souvenir, or until `stop_tick`.
+fn Player.ride_until(edit self, press_ticks: [Int], stop_tick: Int? = none) {
+  while @app.is_running() and some(@tick_pressing(press_ticks)) != stop_tick {}
+  _ = @screen()
+}
+
+fn Player.ride_until_stalled(edit self, press_ticks: [Int]) {
+  while @app.is_running() and @app.recording?.ride.red.is_stalled() == some(false) {
+    _ = @tick_pressing(press_ticks)
+  }
+
+  @expect_shown(["STALLED"])
+}
+
+fn Player.expect_shown(edit self, texts: [Str]) {
+  screen = @screen()
+  for text in texts { expect screen.contains(text) }
+}
+
+fn Player.expect_paused(edit self, tick: Int, score: Int) {
+  expect @app.recording?.ride.ticks == tick
+  @expect_shown(["PAUSED", "Score {score}"])
+}
+
+fn Player.keys(edit self) -> Text { copy @screen().lines()[23].trim() }
 
 test "both trains start in the station, with their front cars on the foot of the lift" {
   var player = Player.riding()
@@ -50,11 +78,11 @@ test "the ride runs at 25 ticks a second, and P pauses it" {
   player.wait(25)
   player.press("p")
   player.wait(25)
-  expect player.app.ride?.ticks == 25
+  expect player.app.recording?.ride.ticks == 25
 
   player.press("p")
   player.wait(5)
-  expect player.app.ride?.ticks == 30
+  expect player.app.recording?.ride.ticks == 30
 }
 
 test "Space brakes" {
@@ -78,7 +106,7 @@ test "a stalled ride can be skipped to its souvenir, and ridden again" {
   expect player.screen().contains("Stalled in a valley.")
 
   player.press("r")
-  expect player.app.ride?.ticks == 0 and player.screen().contains("Stretch 1 of 3")
+  expect player.app.recording?.ride.ticks == 0 and player.screen().contains("Stretch 1 of 3")
 }
 
 test "a coaster is chosen with the arrows, or by its number" {
@@ -113,7 +141,7 @@ test "the menu keeps the best score of the rides that were finished" {
 
 test "the top line counts the friends who have met, and the score" {
   var player = Player.riding()
-  while player.tick_pressing(helpers.presses(180, 9)) < 540 {}
+  while player.tick_pressing(presses(180, 9)) < 540 {}
   expect player.screen().lines()[0].contains("Friends ♥·····   Score 190")
 }
 
@@ -153,6 +181,85 @@ test "the menu explains the gauges, with all of it on the smallest screen" {
   }
 }
 
+test "← pauses at each earlier top in turn, and then does nothing" {
+  var player = Player.riding()
+  player.ride_until(early_taps() + late_taps(), stop_tick: 1500)
+  player.expect_shown(["Score 670"])
+  player.press(left)
+  player.expect_paused(tick: 826, score: 200)
+  player.expect_shown(["Friends ♥♥····"])
+  for _ in 0..2 {
+    player.press(left)
+    player.expect_paused(tick: 144, score: 0)
+  }
+
+  player.press("p")
+  player.ride_until([])
+  player.expect_shown([" 0 points."])
+}
+
+test "← doesn't even pause before the first top is behind" {
+  var player = Player.riding()
+  player.ride_until([], stop_tick: 144)
+  player.press(left)
+  player.wait(1)
+  player.press(left)
+  player.expect_paused(tick: 144, score: 0)
+}
+
+test "a ride can be taken up again from its souvenir" {
+  var player = Player.riding()
+  player.ride_until(early_taps())
+  player.expect_shown(["200 points."])
+  player.press(left)
+  player.expect_paused(tick: 1542, score: 200)
+  player.press(left)
+  player.expect_paused(tick: 826, score: 200)
+
+  player.press("p")
+  player.ride_until(late_taps())
+  player.expect_shown(["670 points.", "6 of 6 friends, and 7 others"])
+}
+
+test "going back undoes a stall" {
+  var player = Player.new()
+  player.press("3")
+  player.ride_until(presses(215, 6) + presses(1000, 30))
+  player.expect_shown(["200 points. Stalled in a valley."])
+  player.press(left)
+  player.expect_paused(tick: 871, score: 200)
+  expect not player.screen().contains("STALL")
+
+  player.press("p")
+  player.ride_until([])
+  player.expect_shown(["200 points. A fine start."])
+}
+
+test "going back keeps a press from just before the top, and drops one from the top itself" {
+  (tap, first_gap, second_gap) = each((143, "14.4", "14.4"), (144, "14.2", "14.5"))
+  var player = Player.riding()
+  player.ride_until([tap], stop_tick: 300)
+  player.expect_shown(["{first_gap} m ahead"])
+  player.press(left + "p")
+  player.ride_until([], stop_tick: 300)
+  player.expect_shown(["{second_gap} m ahead"])
+}
+
+test "the menu and each screen of a ride list the keys that work there" {
+  var player = Player.new()
+  expect player.keys() == "↑↓ choose   Enter or 1-3 ride   Q quit"
+  player.press("1")
+  expect player.keys() == "Space brake   P pause   R restart   M menu   Q quit"
+  player.ride_until([], stop_tick: 145)
+  expect player.keys() == "Space brake   P pause   ← last lift   R restart   M menu   Q quit"
+  player.ride_until_stalled(too_many_presses())
+  expect player.keys() == "Enter souvenir   P pause   ← last lift   R restart   M menu   Q quit"
+  player.press("p")
+  expect player.keys() == "PAUSED   P carry on   ← last lift   R restart   M menu   Q quit"
+  player.press("p\r")
+  expect player.keys() == "← last lift   R ride again   M menu   Q quit"
+}
+
 table Key | typed: Str {
   up      | "\x1b[A"
   down    | "\x1b[B"
@@ -164,6 +271,7 @@ table Key | typed: Str {
   pause   | "p"
   restart | "r"
   menu    | "m"
+  back    | left
 }
 
 type Step = press(Key) | wait | ride_on(Braking, Until)
@@ -171,10 +279,12 @@ type Braking = well | too_much | not_at_all
 type Until = stall_or_ten_seconds | stall_or_end | end
 type Steps = List<Step> where it.size <= 24
 
-// README.md's table of keys, with none of App's code.
+// README.md's table of keys, with none of App's code. It goes back by keeping copies of the ride.
 type Model {
   position: Int = 0,
   ride: Ride? = none,
+  // The ride as it got to each top so far.
+  tops: List<Ride> = [],
   is_paused: Bool = false,
   finished: List<Ride> = [],
 }
@@ -186,12 +296,25 @@ fn Model.running(self) -> Ride? {
 
 fn Model.start(edit self, position: Int) {
   (@position, @ride, @is_paused) = (position, Ride.new(Coaster.all[position]), false)
+  @tops = []
+}
+
+fn Model.go_back(edit self) {
+  now = @ride?.ticks else return
+  top = copy @tops.last_where(earlier => earlier.ticks < now) else return
+  @tops.retain(earlier => earlier.ticks <= top.ticks)
+  (@ride, @is_paused) = (top, true)
 }
 
 fn Model.tick(edit self) {
   var current = @running() else return
   current.tick()
-  if current.is_over() { @finished.push(current) }
+  if current.is_over() {
+    @finished.push(current)
+  } else if current.red.velocity() == 0 and current.blue.velocity() == 0 {
+    @tops.push(current)
+  }
+
   @ride = current
 }
 
@@ -207,6 +330,7 @@ fn Model.press(edit self, key: Key) {
     :pause if not is_in_menu => @is_paused = not @is_paused
     :restart if @ride is some(current) => @start(Int(current.coaster))
     :menu => @ride = none
+    :back => @go_back()
     else => {}
   }
 }
@@ -230,7 +354,8 @@ fn ride_on(edit player: Player, edit model: Model, braking: Braking, until: Unti
 
 fn expect_agreement(edit player: Player, model: Model) {
   screen = player.screen()
-  expect player.app.ride == model.ride and player.app.last_finished == model.finished.last()
+  expect player.app.recording?.ride == model.ride
+    and player.app.last_finished == model.finished.last()
   expect screen.contains("SOUVENIR") == (model.ride?.is_over() == some(true))
   if model.ride is some(current) {
     expect screen.contains("PAUSED") == (model.is_paused and not current.is_over())

@@ -1,0 +1,41 @@
+// A ride together with the presses that made it. The same braking always gives the same ride, so
+// any earlier moment can be had by riding there again from the start.
+import ./park { Coaster }
+import ./ride { Ride }
+
+pub type Recording {
+  start: Ride,
+  pub readonly ride: Ride,
+  // The ride's count of ticks at each press of the brake.
+  pub readonly presses: Set<Int> = Set(),
+  // The tick of the latest top before the present moment.
+  pub readonly last_top: Size? = none,
+}
+
+pub fn Recording.new(coaster: Coaster) -> Recording {
+  claim identical(result.ride, Ride.new(coaster)) and result.presses.is_empty()
+
+  start = Ride.new(coaster)
+  Recording { start, ride: start }
+}
+
+pub fn Recording.brake(edit self) {
+  @presses.add(@ride.ticks)
+  @ride.squeeze_brake()
+}
+
+pub fn Recording.tick(edit self) {
+  proved require not @ride.is_over()
+
+  if @ride.is_at_top() { @last_top = @ride.ticks }
+  if @presses.has(@ride.ticks) { @ride.squeeze_brake() }
+  @ride.tick()
+}
+
+// Goes back to the latest top, if there is one, and drops the presses from then on.
+pub fn Recording.go_back(edit self) {
+  top = @last_top else return
+  (@ride, @last_top) = (@start, none)
+  while @ride.ticks < top and not @ride.is_over() { @tick() }
+  @presses.retain(tick => tick < top)
+}
