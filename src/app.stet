@@ -2,7 +2,7 @@
 import ./hands_off { leads_to, ticked }
 import ./park { Coaster }
 import ./recording { Recording }
-import ./ride { Ride, squeezed, ticks_left }
+import ./ride { squeezed, ticks_left }
 
 // Only these methods can change it, so no key can get around their claims.
 pub type App {
@@ -10,13 +10,13 @@ pub type App {
   // This is none while the player is choosing a coaster.
   pub readonly recording: Recording? = none,
   pub readonly is_paused: Bool = false,
-  pub readonly last_finished: Ride? = none,
+  pub readonly last_finished: Recording? = none,
   pub readonly best_scores: Map<Coaster, Int> = Map(),
 }
   // **A true souvenir.** The one that's kept is of a ride that ended, and is the one on show.
-  claim if @last_finished is some(finished) { finished.is_over() }
+  claim if @last_finished is some(finished) { finished.ride.is_over() }
   claim if @recording is some(current) and current.ride.is_over() {
-    identical(@last_finished, some(current.ride))
+    identical(@last_finished, @recording)
   }
   claim every method { keeps_records(old self, self) }
 
@@ -25,7 +25,7 @@ pub type App {
 spec fn keeps_records(before: App, after: App) -> Bool {
   if before.is_running() and after.recording?.ride is some(current) and current.is_over() {
     best = max(before.best_scores.get(current.coaster) else 0, current.score())
-    identical(after.last_finished, some(current)) and every coaster: Coaster {
+    identical(after.last_finished, after.recording) and every coaster: Coaster {
       after.best_scores.get(coaster)
         == if coaster == current.coaster { some(best) } else { before.best_scores.get(coaster) }
     }
@@ -63,9 +63,11 @@ pub fn App.leave_ride(edit self) {
 }
 
 pub fn App.toggle_pause(edit self) {
-  claim identical(self, App { ..old self, is_paused: not old @is_paused })
+  claim identical(self, App { ..old self, is_paused: not old @is_paused, recording: @recording })
+  claim identical(@recording?.ride, old @recording?.ride)
 
   @is_paused = not @is_paused
+  if not @is_paused and edit @recording is some(current) { current.carry_on() }
 }
 
 pub fn App.is_running(self) -> Bool {
@@ -92,7 +94,7 @@ pub fn App.tick(edit self) {
   if current.ride.is_over() {
     edit best = @best_scores.get_or_insert(current.ride.coaster, 0)
     best = max(best, current.ride.score())
-    @last_finished = current.ride
+    @last_finished = current
   }
 }
 

@@ -55,6 +55,19 @@ pub fn record_until(edit current: Recording, press_ticks: [Int], stop_tick: Int?
   }
 }
 
+// A whole ride. For each retry, it's ridden again in the same way from its last top.
+pub fn recorded(coaster: Coaster, press_ticks: [Int], retries: Int = 0) -> Recording {
+  var current = Recording.new(coaster)
+  record_until(edit current, press_ticks)
+  for _ in 0..retries {
+    current.go_back()
+    current.carry_on()
+    record_until(edit current, press_ticks)
+  }
+
+  current
+}
+
 // Rides on with no more presses, until red stalls or a chain takes hold of it.
 pub fn stalls_if_left_alone(take current: Ride) -> Bool {
   while current.red.is_on_lift() and not current.is_over() { current.tick() }

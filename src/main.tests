@@ -3,7 +3,7 @@ import sockets { FakeSignals }
 import system { FakeEnv, FakeLog, FakeStdin, FakeStdout }
 import unix { FakeTerminal }
 import extra/tui
-import ./helpers { perfect_presses, presses, ridden }
+import ./helpers { perfect_presses, presses, recorded }
 
 with Env = FakeEnv.new(),
   Log = FakeLog.new(),
@@ -48,7 +48,7 @@ test "the keys of a perfect ride earn its souvenir, which is left in the termina
   expect main() == 0
   expect Stdout.out.contains("SLAP!")
   expect Stdout.out.ends_with(
-    souvenir.text(ridden(:little_dippers, perfect_presses(:little_dippers))) + "\n"
+    souvenir.text(recorded(:little_dippers, perfect_presses(:little_dippers))) + "\n"
   )
 }
 
@@ -59,7 +59,7 @@ test "quitting in the middle of a ride prints the souvenir of the one before" {
   Stdin.after(90s, "m2")
   Stdin.after(95s, "q")
   expect main() == 0
-  expect Stdout.out.ends_with(souvenir.text(ridden(:little_dippers, [])) + "\n")
+  expect Stdout.out.ends_with(souvenir.text(recorded(:little_dippers, [])) + "\n")
 }
 
 test "the terminal underlines the letter at the gap's needle, with colors or without" {

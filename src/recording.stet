@@ -3,6 +3,11 @@
 import ./park { Coaster }
 import ./ride { Ride }
 
+pub type Mode =
+  | riding
+  // The player has gone back, and hasn't carried on yet.
+  | gone_back
+
 pub type Recording {
   start: Ride,
   pub readonly ride: Ride,
@@ -10,10 +15,13 @@ pub type Recording {
   pub readonly presses: Set<Int> = Set(),
   // The tick of the latest top before the present moment.
   pub readonly last_top: Size? = none,
+  pub readonly retries: Size = 0,
+  pub readonly mode: Mode = :riding,
 }
 
 pub fn Recording.new(coaster: Coaster) -> Recording {
   claim identical(result.ride, Ride.new(coaster)) and result.presses.is_empty()
+  claim result.retries == 0 and result.mode is :riding
 
   start = Ride.new(coaster)
   Recording { start, ride: start }
@@ -38,4 +46,9 @@ pub fn Recording.go_back(edit self) {
   (@ride, @last_top) = (@start, none)
   while @ride.ticks < top and not @ride.is_over() { @tick() }
   @presses.retain(tick => tick < top)
+  @mode = :gone_back
+}
+
+pub fn Recording.carry_on(edit self) {
+  if @mode is :gone_back { (@retries, @mode) = (@retries + 1, :riding) }
 }

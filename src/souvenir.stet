@@ -1,6 +1,7 @@
 // The chart that a ride ends with: a row for each red rider, and a column for each blue one.
 import extra/tui { Color, Run }
 import ./palette
+import ./recording { Recording }
 import ./ride { Ride }
 import ./riders { Pair, red_name, seat_count }
 
@@ -40,8 +41,13 @@ table verdict(friends_met: Size) -> Str {
   else  => "A perfect ride!"
 }
 
+pub fn retries_text(retries: Size) -> Text {
+  if retries == 0 { "In one go." } else { "With {retries.with_noun("retry", "retries")}." }
+}
+
 // Returns the rows of the souvenir, which are all as wide as each other.
-pub fn rows(finished: Ride) -> List<List<Run>> {
+pub fn rows(recorded: Recording) -> List<List<Run>> {
+  finished = recorded.ride
   seating = finished.coaster.seating()
   var names: List<Run> = [run(" ".repeat(cell_width), palette.ink)]
   for blue in 0..seat_count { names.push(cell(seating.blue_name(blue), palette.blue)) }
@@ -66,6 +72,7 @@ pub fn rows(finished: Ride) -> List<List<Run>> {
     [],
     [run("{met} of {seat_count} friends, and {others.with_noun("other", "others")}", palette.ink)],
     [run("{finished.score()} points. {ending}", palette.gold)],
+    [run(retries_text(recorded.retries), palette.ink)],
   ]
 
   framed(inside)
@@ -98,6 +105,6 @@ fn framed(inside: [List<Run>]) -> List<List<Run>> {
 }
 
 // The souvenir with no colors.
-pub fn text(finished: Ride) -> Text {
+pub fn text(finished: Recording) -> Text {
   rows(finished).map(runs => runs.map(each_run => each_run.text).join("")).join("\n")
 }

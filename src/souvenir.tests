@@ -1,9 +1,9 @@
-import ./helpers { perfect_presses, ridden, too_many_presses }
+import ./helpers { perfect_presses, recorded, too_many_presses }
 import ./park { Coaster }
 
 test "each cell says whether its two riders met, and where" {
   coaster = each(Coaster.all)
-  finished = ridden(coaster, each(perfect_presses(coaster), [], too_many_presses()))
+  finished = recorded(coaster, each(perfect_presses(coaster), [], too_many_presses()))
   printed = text(finished)
   lines = printed.lines()
   blue_names = lines[3].words().list()
@@ -11,7 +11,9 @@ test "each cell says whether its two riders met, and where" {
     cells = lines[4 + red].words().list()
     for blue in 0..6 {
       are_friends = cells[1][0] == blue_names[1 + blue][0]
-      expected = match finished.chart.slaps.first_where(slap => slap.pair == Pair { red, blue }) {
+      expected = match finished.ride.chart.slaps.first_where(
+        slap => slap.pair == Pair { red, blue }
+      ) {
         some(slap) => "{if are_friends { "♥" } else { "*" }}{slap.stretch + 1}"
         none => if are_friends { "♡" } else { "·" }
       }
@@ -32,13 +34,18 @@ test verdict {
 }
 
 test "it adds up the friends, the others and the points" {
-  printed = text(ridden(:little_dippers, perfect_presses(:little_dippers)))
+  printed = text(recorded(:little_dippers, perfect_presses(:little_dippers)))
   expect printed.contains("6 of 6 friends, and 7 others")
   expect printed.contains("670 points. A perfect ride!")
 }
 
+test "it says how many retries the ride took" {
+  (retries, words) = each((0, "In one go."), (1, "With 1 retry."), (2, "With 2 retries."))
+  expect text(recorded(:little_dippers, [], retries)).contains(" {words} ")
+}
+
 test "a stall is remembered" {
-  expect text(ridden(:little_dippers, too_many_presses())).contains("Stalled in a valley.")
+  expect text(recorded(:little_dippers, too_many_presses())).contains("Stalled in a valley.")
 }
 
 test "the same braking always gives the same souvenir" {
@@ -80,11 +87,11 @@ test "the same braking always gives the same souvenir" {
       ],
     ),
   )
-  finished = ridden(coaster, perfect_presses(coaster))
+  finished = recorded(coaster, perfect_presses(coaster))
   printed = text(finished)
   for red, line in printed.lines()[4..10] {
     expect line.words().list()[2..8].join(" ") == expected[red]
   }
 
-  expect finished.score() == score
+  expect finished.ride.score() == score
 }

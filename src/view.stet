@@ -17,7 +17,7 @@ import ./train { ticks_per_second }
 // `if ui.is_pressed(…)` or `if ui.every(…)`.
 pub fn show(edit app: App) {
   if app.recording is some(current) {
-    if current.ride.is_over() { show_souvenir(current.ride) } else { show_ride(current.ride) }
+    if current.ride.is_over() { show_souvenir(current) } else { show_ride(current.ride) }
     key_line(ride_keys(current, app.is_paused))
     handle_ride_keys(edit app)
   } else {
@@ -78,7 +78,7 @@ fn show_ride(current: Ride) {
   ui.canvas(height: :fixed(dashboard.height), (edit frame) => dashboard.draw(edit frame, current))
 }
 
-fn show_souvenir(finished: Ride) {
+fn show_souvenir(finished: Recording) {
   ui.canvas((edit frame) => {
     palette.clear(edit frame)
     rows = souvenir.rows(finished)

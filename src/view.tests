@@ -195,7 +195,7 @@ test "← pauses at each earlier top in turn, and then does nothing" {
 
   player.press("p")
   player.ride_until([])
-  player.expect_shown([" 0 points."])
+  player.expect_shown([" 0 points.", "With 1 retry."])
 }
 
 test "← doesn't even pause before the first top is behind" {
@@ -210,7 +210,7 @@ test "← doesn't even pause before the first top is behind" {
 test "a ride can be taken up again from its souvenir" {
   var player = Player.riding()
   player.ride_until(early_taps())
-  player.expect_shown(["200 points."])
+  player.expect_shown(["200 points.", "In one go."])
   player.press(left)
   player.expect_paused(tick: 1542, score: 200)
   player.press(left)
@@ -218,21 +218,21 @@ test "a ride can be taken up again from its souvenir" {
 
   player.press("p")
   player.ride_until(late_taps())
-  player.expect_shown(["670 points.", "6 of 6 friends, and 7 others"])
+  player.expect_shown(["670 points.", "6 of 6 friends, and 7 others", "With 1 retry."])
 }
 
 test "going back undoes a stall" {
   var player = Player.new()
   player.press("3")
   player.ride_until(presses(215, 6) + presses(1000, 30))
-  player.expect_shown(["200 points. Stalled in a valley."])
+  player.expect_shown(["200 points. Stalled in a valley.", "In one go."])
   player.press(left)
   player.expect_paused(tick: 871, score: 200)
   expect not player.screen().contains("STALL")
 
   player.press("p")
   player.ride_until([])
-  player.expect_shown(["200 points. A fine start."])
+  player.expect_shown(["200 points. A fine start.", "With 1 retry."])
 }
 
 test "going back keeps a press from just before the top, and drops one from the top itself" {
@@ -243,6 +243,22 @@ test "going back keeps a press from just before the top, and drops one from the 
   player.press(left + "p")
   player.ride_until([], stop_tick: 300)
   player.expect_shown(["{second_gap} m ahead"])
+}
+
+test "each carrying on after going back is one retry, and a fresh ride has none" {
+  (keys, words) = each(
+    ("pp", "In one go."),
+    ("<<<p", "With 1 retry."),
+    ("p<ppp", "With 1 retry."),
+    ("<p<p", "With 2 retries."),
+    ("<pr", "In one go."),
+    ("<rpp", "In one go."),
+  )
+  var player = Player.riding()
+  player.ride_until([], stop_tick: 1700)
+  player.press(keys.replace("<", left))
+  player.ride_until([])
+  player.expect_shown([words])
 }
 
 test "the menu and each screen of a ride list the keys that work there" {
@@ -279,6 +295,8 @@ type Braking = well | too_much | not_at_all
 type Until = stall_or_ten_seconds | stall_or_end | end
 type Steps = List<Step> where it.size <= 24
 
+data Earned { ride: Ride, retries: Int }
+
 // README.md's table of keys, with none of App's code. It goes back by keeping copies of the ride.
 type Model {
   position: Int = 0,
@@ -286,7 +304,9 @@ type Model {
   // The ride as it got to each top so far.
   tops: List<Ride> = [],
   is_paused: Bool = false,
-  finished: List<Ride> = [],
+  has_gone_back: Bool = false,
+  retries: Int = 0,
+  finished: List<Earned> = [],
 }
 
 fn Model.running(self) -> Ride? {
@@ -296,21 +316,21 @@ fn Model.running(self) -> Ride? {
 
 fn Model.start(edit self, position: Int) {
   (@position, @ride, @is_paused) = (position, Ride.new(Coaster.all[position]), false)
-  @tops = []
+  (@tops, @has_gone_back, @retries) = ([], false, 0)
 }
 
 fn Model.go_back(edit self) {
   now = @ride?.ticks else return
   top = copy @tops.last_where(earlier => earlier.ticks < now) else return
   @tops.retain(earlier => earlier.ticks <= top.ticks)
-  (@ride, @is_paused) = (top, true)
+  (@ride, @is_paused, @has_gone_back) = (top, true, true)
 }
 
 fn Model.tick(edit self) {
   var current = @running() else return
   current.tick()
   if current.is_over() {
-    @finished.push(current)
+    @finished.push(Earned { ride: current, retries: @retries })
   } else if current.red.velocity() == 0 and current.blue.velocity() == 0 {
     @tops.push(current)
   }
@@ -327,7 +347,10 @@ fn Model.press(edit self, key: Key) {
     :one | :two | :three if is_in_menu => @start(Int(key) - Int(Key.one))
     :enter => while @running() is some(current) and current.red.is_stalled() { @tick() }
     :space if @running() is not none => if edit @ride is some(current) { current.squeeze_brake() }
-    :pause if not is_in_menu => @is_paused = not @is_paused
+    :pause if not is_in_menu => {
+      if @has_gone_back { @retries += 1 }
+      (@is_paused, @has_gone_back) = (not @is_paused, false)
+    }
     :restart if @ride is some(current) => @start(Int(current.coaster))
     :menu => @ride = none
     :back => @go_back()
@@ -355,16 +378,20 @@ fn ride_on(edit player: Player, edit model: Model, braking: Braking, until: Unti
 fn expect_agreement(edit player: Player, model: Model) {
   screen = player.screen()
   expect player.app.recording?.ride == model.ride
-    and player.app.last_finished == model.finished.last()
+
+  expect player.app.last_finished.map(last => Earned { ride: last.ride, retries: last.retries })
+    == model.finished.last()
   expect screen.contains("SOUVENIR") == (model.ride?.is_over() == some(true))
   if model.ride is some(current) {
     expect screen.contains("PAUSED") == (model.is_paused and not current.is_over())
+    expect player.app.recording?.retries == model.retries
     return
   }
 
   for position, coaster in Coaster.all {
     line = screen.lines().first_where(line => line.contains(coaster.title)) else panic("not listed")
-    scores = model.finished.filter(done => done.coaster == coaster).map(done => done.score())
+    scores =
+      model.finished.filter(done => done.ride.coaster == coaster).map(done => done.ride.score())
     ending = if scores.max() is some(best) { " best {best}" } else { copy coaster.title }
     expect line.trim_end().ends_with(ending)
     expect line.contains(">") == (position == model.position)
