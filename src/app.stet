@@ -1,4 +1,5 @@
 // The state of the game around a ride. This module knows nothing about the screen.
+import ./album { Album, has_offered }
 import ./hands_off { leads_to, ticked }
 import ./park { Coaster }
 import ./recording { Recording }
@@ -11,7 +12,7 @@ pub type App {
   pub readonly recording: Recording? = none,
   pub readonly is_paused: Bool = false,
   pub readonly last_finished: Recording? = none,
-  pub readonly best_scores: Map<Coaster, Int> = Map(),
+  pub readonly album: Album = Album.new(),
 }
   // **A true souvenir.** The one that's kept is of a ride that ended, and is the one on show.
   claim if @last_finished is some(finished) { finished.ride.is_over() }
@@ -20,23 +21,19 @@ pub type App {
   }
   claim every method { keeps_records(old self, self) }
 
-// A ride that has just ended becomes the last souvenir, and its coaster's best score if it beats
+// A ride that has just ended becomes the last souvenir, and its coaster's best ride if it beats
 // that. Nothing else changes either of those.
 spec fn keeps_records(before: App, after: App) -> Bool {
-  if before.is_running() and after.recording?.ride is some(current) and current.is_over() {
-    best = max(before.best_scores.get(current.coaster) else 0, current.score())
-    identical(after.last_finished, after.recording) and every coaster: Coaster {
-      after.best_scores.get(coaster)
-        == if coaster == current.coaster { some(best) } else { before.best_scores.get(coaster) }
-    }
+  if before.is_running() and after.recording is some(current) and current.ride.is_over() {
+    identical(after.last_finished, after.recording)
+      and has_offered(current, before.album, after.album)
   } else {
-    identical(after.last_finished, before.last_finished)
-      and identical(after.best_scores, before.best_scores)
+    identical(after.last_finished, before.last_finished) and identical(after.album, before.album)
   }
 }
 
 pub fn App.new() -> App {
-  claim result.recording is none and result.last_finished is none and result.best_scores.is_empty()
+  claim result.recording is none and result.last_finished is none and result.album.rides.is_empty()
 
   App {}
 }
@@ -92,8 +89,7 @@ pub fn App.tick(edit self) {
   edit current = @recording else panic("a game that's running has a ride")
   current.tick()
   if current.ride.is_over() {
-    edit best = @best_scores.get_or_insert(current.ride.coaster, 0)
-    best = max(best, current.ride.score())
+    @album.offer(current)
     @last_finished = current
   }
 }

@@ -3,6 +3,7 @@ import extra/tui { Frame }
 import ./app { App }
 import ./palette { badge, on_night, put_centered }
 import ./park { Coaster }
+import ./souvenir { retries_text }
 
 const instructions: List<Text> = [
   "You ride the brake of the red train. It's quicker than the blue one.",
@@ -27,15 +28,22 @@ pub fn draw(edit frame: Frame, state: App) {
     put_centered(edit frame, top + 7 + index, line, on_night(palette.ink))
   }
 
+  bests = Coaster.all.map(coaster => best_text(state, coaster))
+  best_width = bests.map(best => best.size).max() else panic("the park has coasters")
   for index, coaster in Coaster.all {
     is_selected = coaster == state.selected
-    best = if state.best_scores.get(coaster) is some(score) { "best {score}" } else { "" }
-    text = "{if is_selected { ">" } else { " " }} {index + 1}  {coaster.title.pad_end(17)}{best.pad_start(8)} "
+    best = bests[index].pad_end(best_width)
+    text = "{if is_selected { ">" } else { " " }} {index + 1}  {coaster.title.pad_end(17)}{best} "
     style = if is_selected { badge(palette.gold) } else { on_night(palette.gold) }
     put_centered(edit frame, top + 16 + index, text, style)
   }
 
   put_centered(edit frame, top + height - 1, state.selected.blurb, on_night(palette.faint))
+}
+
+fn best_text(state: App, coaster: Coaster) -> Text {
+  kept = state.album.rides.get(coaster) else return ""
+  "best {kept.ride.score()}. {retries_text(kept.retries)}"
 }
 
 fn draw_logo(edit frame: Frame, top: Int) {

@@ -135,7 +135,7 @@ test "the menu keeps the best score of the rides that were finished" {
   }
 
   player.press("m2m")
-  expect player.screen().contains("Little Dippers   best 670")
+  expect player.screen().contains("Little Dippers   best 670. In one go.")
   expect player.screen().count("best") == 1
 }
 
@@ -196,6 +196,8 @@ test "← pauses at each earlier top in turn, and then does nothing" {
   player.press("p")
   player.ride_until([])
   player.expect_shown([" 0 points.", "With 1 retry."])
+  player.press("m")
+  player.expect_shown(["Little Dippers   best 0. With 1 retry."])
 }
 
 test "← doesn't even pause before the first top is behind" {
@@ -221,7 +223,7 @@ test "a ride can be taken up again from its souvenir" {
   player.expect_shown(["670 points.", "6 of 6 friends, and 7 others", "With 1 retry."])
 }
 
-test "going back undoes a stall" {
+test "going back undoes a stall, but leaves the stalled ride in the album" {
   var player = Player.new()
   player.press("3")
   player.ride_until(presses(215, 6) + presses(1000, 30))
@@ -233,6 +235,7 @@ test "going back undoes a stall" {
   player.press("p")
   player.ride_until([])
   player.expect_shown(["200 points. A fine start.", "With 1 retry."])
+  expect player.app.album.rides.get(:midnight_gemini)?.ride.red.is_stalled() == true
 }
 
 test "going back keeps a press from just before the top, and drops one from the top itself" {
@@ -314,6 +317,13 @@ fn Model.running(self) -> Ride? {
   if @is_paused or current.is_over() { none } else { current }
 }
 
+fn Model.best(self, coaster: Coaster) -> Earned? {
+  var rides = @finished.filter(done => done.ride.coaster == coaster)
+  rides.sort_by(done => done.retries)
+  rides.sort_by(done => -done.ride.score())
+  rides.first()
+}
+
 fn Model.start(edit self, position: Int) {
   (@position, @ride, @is_paused) = (position, Ride.new(Coaster.all[position]), false)
   (@tops, @has_gone_back, @retries) = ([], false, 0)
@@ -390,9 +400,12 @@ fn expect_agreement(edit player: Player, model: Model) {
 
   for position, coaster in Coaster.all {
     line = screen.lines().first_where(line => line.contains(coaster.title)) else panic("not listed")
-    scores =
-      model.finished.filter(done => done.ride.coaster == coaster).map(done => done.ride.score())
-    ending = if scores.max() is some(best) { " best {best}" } else { copy coaster.title }
+    ending = if model.best(coaster) is some(best) {
+      " best {best.ride.score()}. {souvenir.retries_text(best.retries)}"
+    } else {
+      copy coaster.title
+    }
+
     expect line.trim_end().ends_with(ending)
     expect line.contains(">") == (position == model.position)
   }
