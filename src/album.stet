@@ -52,4 +52,8 @@ pub fn Album.offer(edit self, finished: Recording) -> ignorable Bool {
   true
 }
 
+pub fn Album.offer_all(edit self, other: Album) {
+  for _, finished in other.rides { @offer(finished) }
+}
+
 fn rank(finished: Recording) -> (Int, Int) { (finished.ride.score(), -finished.retries) }

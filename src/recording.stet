@@ -27,6 +27,16 @@ pub fn Recording.new(coaster: Coaster) -> Recording {
   Recording { start, ride: start }
 }
 
+// The whole ride that these presses make.
+pub fn Recording.finished(coaster: Coaster, presses: Set<Int>, retries: Size) -> Recording {
+  claim result.ride.coaster == coaster and result.ride.is_over()
+  claim identical(result.presses, presses) and result.retries == retries
+
+  var current = Recording { ..Recording.new(coaster), presses, retries }
+  while not current.ride.is_over() { current.tick() }
+  current
+}
+
 pub fn Recording.brake(edit self) {
   @presses.add(@ride.ticks)
   @ride.squeeze_brake()

@@ -1,0 +1,90 @@
+// The album on disk, which other games may be using too.
+import bytes { Bytes }
+import crc
+import io
+import ./album { Album, only_improves }
+import ./chart { Slap }
+import ./park { Coaster }
+import ./recording { Recording }
+
+// The file holds this, and then its checksum.
+data SavedAlbum { rides: Map<Coaster, SavedRide> }
+SavedAlbum is Bytes { is_saved = true }
+
+// A ride is made again from its presses. What they earned is saved too, so that a game with other
+// hills or physics can't pass off a different ride as this one.
+data SavedRide { presses: Set<Int>, retries: Size, slaps: List<Slap>, score: Int, is_stalled: Bool }
+
+pub data Damaged {}
+
+// No album comes near this, even with a press at every tick. It stops some other, huge file from
+// filling the memory.
+const max_bytes = 16_000_000
+
+// How long the screen may freeze while another game is saving.
+const max_wait = 3s
+
+pub fn load(file: Path) -> Album {
+  claim never uses files except [files.read]
+
+  contents = io.read(file, max_bytes) catch io.Error { reason: :missing, .. } { return Album.new() }
+  decode(contents)
+}
+
+// Saves those of our rides that beat the file's, and returns all that the file then has.
+pub fn save(file: Path, ours: Album) -> Album {
+  claim never uses files except [io.update]
+
+  var saved = Album.new()
+  io.update(file, max_bytes, max_wait, contents => {
+    saved = merged(contents, ours)
+    encode(saved)
+  })
+
+  saved
+}
+
+fn merged(contents: [u8]?, ours: Album) -> Album {
+  // **Only better** and **a safe album.** It builds on what's in the file, or else it fails.
+  claim if succeeds and contents is some(found) {
+    decode(found) returns theirs and only_improves(theirs, result)
+  }
+
+  var both = if contents is some(found) { decode(found) } else { Album.new() }
+  both.offer_all(ours)
+  both
+}
+
+fn encode(kept: Album) -> List<u8> {
+  rides = Map.of_pairs(kept.rides.map((coaster, finished) => (coaster, saved_form(finished))))
+  var contents = bytes.encode(SavedAlbum { rides })
+  contents.put_be32(crc.crc32(0, contents))
+  contents
+}
+
+fn decode(contents: [u8]) -> Album {
+  checksum = contents.be32(contents.size - 4) else fail Damaged {}
+  body = contents[..contents.size - 4]
+  if crc.crc32(0, body) != checksum { fail Damaged {} }
+  saved = bytes.try_decode<SavedAlbum>(body) else fail Damaged {}
+
+  var found = Album.new()
+  for coaster, ride in saved.rides { found.offer(restored(coaster, ride)) }
+  found
+}
+
+fn saved_form(finished: Recording) -> SavedRide {
+  SavedRide {
+    presses: finished.presses,
+    retries: finished.retries,
+    slaps: finished.ride.chart.slaps,
+    score: finished.ride.score(),
+    is_stalled: finished.ride.red.is_stalled(),
+  }
+}
+
+fn restored(coaster: Coaster, saved: SavedRide) -> Recording {
+  finished = Recording.finished(coaster, saved.presses, saved.retries)
+  if saved_form(finished) != saved { fail Damaged {} }
+  finished
+}

@@ -1,0 +1,90 @@
+import sim
+import system { FakeDisk }
+import tasks
+import ./helpers { early_taps, perfect_presses, recorded, too_many_presses }
+
+with Fs, Disk, FileInfo, FileControl = FakeDisk.new()
+
+fn album_of(rides: [Recording]) -> Album {
+  var kept = Album.new()
+  for finished in rides { kept.offer(finished) }
+  kept
+}
+
+fn perfect(coaster: Coaster) -> Recording { recorded(coaster, perfect_presses(coaster)) }
+
+fn modest() -> Recording { recorded(:little_dippers, early_taps()) }
+
+test "a missing file is an empty album" { expect load("album").rides.is_empty() }
+
+data Burst { first_tick: RideTick, taps: Taps }
+type RideTick = Int where 0 <= it <= 2600
+type Taps = Int where 0 <= it <= 40
+type Retries = Int where 0 <= it <= 2
+
+test "any ride reads back just as it was" (coaster: Coaster, bursts: [Burst; 3], retries: Retries) {
+  set_time_limit(120s)
+  press_ticks = bursts.flat_map(burst => helpers.presses(burst.first_tick, burst.taps))
+  ours = album_of([recorded(coaster, perfect_presses(coaster) + press_ticks, retries)])
+  expect save("album", ours) == ours and load("album") == ours
+}
+
+test "an album that's cut short, or has any byte changed, is refused and left alone" {
+  ours = album_of([modest()])
+  whole = encode(ours)
+  for at in 0..whole.size {
+    var changed = copy whole
+    changed[at] ^= 1
+    for damaged in [changed, copy whole[..at]] {
+      Fs.files["album"] = damaged
+      expect load("album") fails Damaged {}
+      expect save("album", ours) fails Damaged {}
+      expect io.read("album") == damaged
+    }
+  }
+}
+
+test "presses that don't earn the souvenir that was saved with them are refused" {
+  saved = saved_form(modest())
+  presses = Set.of(each(List<Int>(), early_taps() + helpers.presses(850, 80)))
+  expect restored(:little_dippers, SavedRide { ..saved, presses }) fails Damaged {}
+}
+
+test "of two equal rides, the one that was saved first stays" {
+  first = save("album", album_of([recorded(:little_dippers, too_many_presses())]))
+  expect save("album", album_of([recorded(:little_dippers, [])])) == first
+  expect load("album") == first
+}
+
+test "games that save at the same time lose only the rides that were beaten" {
+  set_time_limit(120s)
+  rides = [perfect(:little_dippers), perfect(:camelback_twins), modest()]
+  simulate(only: [], () => {
+    _ = tasks.map(rides, finished => save("album", album_of([finished])))
+  })
+
+  expect load("album") == album_of(rides[..2])
+}
+
+test "a crash or a failing disk leaves the old album or the new one" {
+  set_time_limit(120s)
+  before = save("album", album_of([modest()]))
+  after = album_of([perfect(:little_dippers)])
+  was_saved = simulate(() => sim.with_crashes(() => {
+    _ = save("album", after) catch _ { return false }
+    true
+  }))
+
+  found = load("album")
+  expect found == after or (found == before and not was_saved)
+}
+
+test "a power cut at any point of a save leaves the old album or the new one" {
+  set_time_limit(120s)
+  before = save("album", album_of([modest()]))
+  after = album_of([perfect(:little_dippers)])
+  Disk.power_loss_after = each(0..10)
+  saved = save("album", after) catch _ { before }
+  Disk.restart(each(0..4))
+  expect [saved, after].has(load("album"))
+}
