@@ -1,9 +1,14 @@
 // The state of the game around a ride. This module knows nothing about the screen.
-import ./album { Album, has_offered }
+import ./album { Album, has_offered, is_new_best }
 import ./hands_off { leads_to, ticked }
 import ./park { Coaster }
 import ./recording { Recording }
 import ./ride { squeezed, ticks_left }
+
+// Where the player's last ride stands with the album's file. One that wasn't a best is :settled.
+pub type Saving = settled | due | failed
+
+pub type SaveOutcome = saved(Album) | not_written | unreadable
 
 // Only these methods can change it, so no key can get around their claims.
 pub type App {
@@ -12,14 +17,16 @@ pub type App {
   pub readonly recording: Recording? = none,
   pub readonly is_paused: Bool = false,
   pub readonly last_finished: Recording? = none,
-  pub readonly album: Album = Album.new(),
+  pub readonly album: Album,
+  pub readonly is_album_readable: Bool,
+  pub readonly saving: Saving = :settled,
 }
   // **A true souvenir.** The one that's kept is of a ride that ended, and is the one on show.
   claim if @last_finished is some(finished) { finished.ride.is_over() }
   claim if @recording is some(current) and current.ride.is_over() {
     identical(@last_finished, @recording)
   }
-  claim every method { keeps_records(old self, self) }
+  claim every method except [record_save] { keeps_records(old self, self) }
 
 // A ride that has just ended becomes the last souvenir, and its coaster's best ride if it beats
 // that. Nothing else changes either of those.
@@ -27,15 +34,46 @@ spec fn keeps_records(before: App, after: App) -> Bool {
   if before.is_running() and after.recording is some(current) and current.ride.is_over() {
     identical(after.last_finished, after.recording)
       and has_offered(current, before.album, after.album)
+      and (after.saving is :due) == is_new_best(current, before.album)
   } else {
-    identical(after.last_finished, before.last_finished) and identical(after.album, before.album)
+    identical(after.last_finished, before.last_finished)
+      and identical(after.album, before.album)
+      and after.saving == before.saving
   }
 }
 
-pub fn App.new() -> App {
-  claim result.recording is none and result.last_finished is none and result.album.rides.is_empty()
+// `found` is none if the album's file couldn't be read.
+pub fn App.new(take found: Album?) -> App {
+  claim result.recording is none and result.last_finished is none
+  claim if found is some(kept) {
+    identical(result.album, kept)
+  } else {
+    result.album.rides.is_empty()
+  }
 
-  App {}
+  App { is_album_readable: found is not none, album: found else Album.new() }
+}
+
+pub fn App.record_save(edit self, take outcome: SaveOutcome) {
+  claim identical(self, App {
+    ..old self,
+    album: @album,
+    is_album_readable: @is_album_readable,
+    saving: @saving,
+  })
+
+  // A best ride that isn't saved is still the best.
+  claim if outcome is :saved(merged) {
+    identical(@album, merged) and @saving is :settled
+  } else {
+    identical(@album, old @album) and @saving is :failed
+  }
+
+  match outcome {
+    :saved(merged) => (@album, @saving) = (merged, :settled)
+    :not_written => @saving = :failed
+    :unreadable => (@is_album_readable, @saving) = (false, :failed)
+  }
 }
 
 // Moves along the list of coasters, and wraps around at its ends.
@@ -89,7 +127,7 @@ pub fn App.tick(edit self) {
   edit current = @recording else panic("a game that's running has a ride")
   current.tick()
   if current.ride.is_over() {
-    @album.offer(current)
+    @saving = if @album.offer(current) { :due } else { :settled }
     @last_finished = current
   }
 }

@@ -1,4 +1,4 @@
-// high-five
+// high-five [--album FILE]
 //
 // Runs the game on the terminal until the player quits.
 import cli
@@ -6,24 +6,28 @@ import io
 import screen_io { ScreenIo }
 import terminal
 import extra/term_ui as ui
+import ./album_place { AlbumPlace }
 import ./app { App }
 import ./souvenir
 import ./view
 
 // Brake a racing roller coaster so that friends on its twin can slap hands.
-data Options is cli.Cli {}
+data Options {
+  album: cli.File?,  // where the best rides are kept
+}
+
+Options is cli.Cli { album as "--album FILE" }
 
 // How long the program has to finish after a signal such as SIGTERM.
 const time_to_stop = 5s
 
 // Takes over the terminal, runs the view until it ends, and then puts the terminal back.
-fn run_on_screen(edit app: App) -> ui.Ending {
+fn run_on_screen(edit app: App, place: AlbumPlace?) -> ui.Ending {
   (ending, received) = terminal.full_screen(time_to_stop, screen => with ScreenIo = screen.io() {
-    ui.run(
-      edit app,
-      ui.Options { uses_mouse: false },
-      (edit draft, edit provider) => with ui.View = edit provider { view.show(edit draft) },
-    )
+    ui.run(edit app, ui.Options { uses_mouse: false }, (edit draft, edit provider) => {
+      with ui.View = edit provider { view.show(edit draft) }
+      album_place.save_if_due(edit draft, place)
+    })
   })
 
   // If a signal stopped the program, it exits by that signal once main has returned.
@@ -32,9 +36,10 @@ fn run_on_screen(edit app: App) -> ui.Ending {
 }
 
 fn main() -> u8 {
-  _ = cli.read<Options>("high-five") catch e { return cli.report(e) }
-  var app = App.new()
-  ending = run_on_screen(edit app) catch e {
+  options = cli.read<Options>("high-five") catch e { return cli.report(e) }
+  place = AlbumPlace.find(options.album?.path())
+  var app = App.new(place?.load())
+  ending = run_on_screen(edit app, place) catch e {
     return io.report(1, "high-five: can't use the terminal: {e}")
   }
 

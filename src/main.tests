@@ -1,11 +1,13 @@
 // These tests run the real main on a fake terminal. Time is simulated, so waiting takes no time.
 import sockets { FakeSignals }
-import system { FakeEnv, FakeLog, FakeStdin, FakeStdout }
+import system { FakeDisk, FakeEnv, FakeLog, FakeStdin, FakeStdout }
 import unix { FakeTerminal }
 import extra/tui
 import ./helpers { perfect_presses, presses, recorded }
+import ./album_file
 
 with Env = FakeEnv.new(),
+  Fs, Disk, FileInfo, FileControl = FakeDisk.new(),
   Log = FakeLog.new(),
   Signals = FakeSignals.new(),
   Stdin = FakeStdin { input: [], stays_open: true },
@@ -79,4 +81,28 @@ test "the terminal underlines the letter at the gap's needle, with colors or wit
   marked = screen.frame(0).runs().flat_map(row => row).filter(run => run.style.underline)
   expect marked.map(run => (run.text, run.style.reverse, run.style.color != :usual))
     == [("E", true, has_colors)]
+}
+
+test "a best ride is saved in the usual place, or where --album says" {
+  run_as_written()  // A late or lost key would make it a different ride.
+  set_time_limit(120s)
+  Env.vars["HOME"] = "/home/ann"
+  var file: Path = "/home/ann/.local/share/high-five/album"
+  settings_given = each(1..=3)
+  if settings_given >= 2 {
+    Env.vars["XDG_DATA_HOME"] = "/data"
+    file = "/data/high-five/album"
+  }
+
+  if settings_given == 3 {
+    Env.arguments = ["--album", "rides"]
+    file = "rides"
+  }
+
+  // Holding Space stalls the train, and Enter then ends the ride just before the game is left.
+  Stdin.after(1s, "3")
+  for tick in presses(150, 40) { Stdin.after(1020ms + 40ms * tick, " ") }
+  Stdin.after(20s, "\rq")
+  expect main() == 0
+  expect album_file.load(file).rides.values() == [recorded(:midnight_gemini, presses(150, 40))]
 }

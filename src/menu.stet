@@ -39,6 +39,10 @@ pub fn draw(edit frame: Frame, state: App) {
   }
 
   put_centered(edit frame, top + height - 1, state.selected.blurb, on_night(palette.faint))
+  if not state.is_album_readable {
+    notice = "Your album can't be read, so nothing will be saved."
+    put_centered(edit frame, top + height, notice, on_night(palette.red, true))
+  }
 }
 
 fn best_text(state: App, coaster: Coaster) -> Text {

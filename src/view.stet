@@ -17,7 +17,12 @@ import ./train { ticks_per_second }
 // `if ui.is_pressed(…)` or `if ui.every(…)`.
 pub fn show(edit app: App) {
   if app.recording is some(current) {
-    if current.ride.is_over() { show_souvenir(current) } else { show_ride(current.ride) }
+    if current.ride.is_over() {
+      show_souvenir(current, is_unsaved: app.saving is :failed)
+    } else {
+      show_ride(current.ride)
+    }
+
     key_line(ride_keys(current, app.is_paused))
     handle_ride_keys(edit app)
   } else {
@@ -78,13 +83,19 @@ fn show_ride(current: Ride) {
   ui.canvas(height: :fixed(dashboard.height), (edit frame) => dashboard.draw(edit frame, current))
 }
 
-fn show_souvenir(finished: Recording) {
+fn show_souvenir(finished: Recording, is_unsaved: Bool) {
   ui.canvas((edit frame) => {
     palette.clear(edit frame)
     rows = souvenir.rows(finished)
+    top = max((frame.rows - rows.size) / 2, 0)
     for index, runs in rows {
       column = max((frame.columns - tui.row_width(runs)) / 2, 0)
-      frame.put_row(column, max((frame.rows - rows.size) / 2, 0) + index, runs)
+      frame.put_row(column, top + index, runs)
+    }
+
+    if is_unsaved {
+      notice = "This ride couldn't be saved."
+      palette.put_centered(edit frame, top + rows.size + 1, notice, on_night(palette.red, true))
     }
   })
 }

@@ -1,13 +1,27 @@
 // A Session runs the view with no terminal.
+import io
+import system { FakeDisk }
+import ./album { Album }
+import ./album_place { AlbumPlace }
 import ./helpers { early_taps, late_taps, perfect_presses, presses, too_many_presses }
 
 const left = "\x1b[D"
 
-type Player { app: App, session: ui.Session }
+with Fs, Disk, FileInfo, FileControl = FakeDisk.new()
+
+type Player { app: App, session: ui.Session, place: AlbumPlace? = none }
 
 fn Player.new() -> Player {
-  var player = Player { app: App.new(), session: ui.Session.new((80, 24)) }
+  var player = Player { app: App.new(Album.new()), session: ui.Session.new((80, 24)) }
   _ = player.screen()
+  player
+}
+
+// Starts a game that saves its rides, in the file "album".
+fn Player.with_album() -> Player {
+  var player = Player.new()
+  player.place = AlbumPlace.find("album")
+  player.app = App.new(player.place?.load())
   player
 }
 
@@ -18,7 +32,12 @@ fn Player.riding() -> Player {
 }
 
 fn Player.screen(edit self) -> Text {
-  @session.render((edit provider) => with ui.View = edit provider { show(edit @app) }).text()
+  @session
+    .render((edit provider) => {
+      with ui.View = edit provider { show(edit @app) }
+      if @place is not none { album_place.save_if_due(edit @app, @place) }
+    })
+    .text()
 }
 
 fn Player.press(edit self, keys: Str) {
@@ -45,6 +64,12 @@ fn Player.tick_pressing(edit self, press_ticks: [Int]) -> Int {
 fn Player.ride_until(edit self, press_ticks: [Int], stop_tick: Int? = none) {
   while @app.is_running() and some(@tick_pressing(press_ticks)) != stop_tick {}
   _ = @screen()
+}
+
+// Rides the coaster that has this number, from the start to the souvenir.
+fn Player.ride(edit self, number: Int, press_ticks: [Int]) {
+  @press("m{number}")
+  @ride_until(press_ticks)
 }
 
 fn Player.ride_until_stalled(edit self, press_ticks: [Int]) {
@@ -209,9 +234,9 @@ test "← doesn't even pause before the first top is behind" {
   player.expect_paused(tick: 144, score: 0)
 }
 
-test "a ride can be taken up again from its souvenir" {
-  var player = Player.riding()
-  player.ride_until(early_taps())
+test "a ride can be taken up again from its souvenir, and is the best in the next game too" {
+  var player = Player.with_album()
+  player.ride(1, early_taps())
   player.expect_shown(["200 points.", "In one go."])
   player.press(left)
   player.expect_paused(tick: 1542, score: 200)
@@ -221,6 +246,9 @@ test "a ride can be taken up again from its souvenir" {
   player.press("p")
   player.ride_until(late_taps())
   player.expect_shown(["670 points.", "6 of 6 friends, and 7 others", "With 1 retry."])
+
+  player = Player.with_album()
+  player.expect_shown(["Little Dippers   best 670. With 1 retry."])
 }
 
 test "going back undoes a stall, but leaves the stalled ride in the album" {
@@ -277,6 +305,67 @@ test "the menu and each screen of a ride list the keys that work there" {
   expect player.keys() == "PAUSED   P carry on   ← last lift   R restart   M menu   Q quit"
   player.press("p\r")
   expect player.keys() == "← last lift   R ride again   M menu   Q quit"
+}
+
+const unsaved = "This ride couldn't be saved."
+const unreadable = "Your album can't be read, so nothing will be saved."
+
+test "two games on one album keep each other's rides" {
+  var first = Player.with_album(), second = Player.with_album()
+  first.ride(1, early_taps() + late_taps())
+  second.ride(1, early_taps())
+  expect second.screen().contains("200 points.") and not second.screen().contains(unsaved)
+  second.ride(2, presses(225, 5))
+  second.press("m1m")
+
+  var third = Player.with_album()
+  third.expect_shown(["Little Dippers   best 670.", "Camelback Twins  best 350."])
+  expect second.screen() == third.screen() and not third.screen().contains(unreadable)
+}
+
+test "a damaged album is left alone, whether that happens before a game or during it" {
+  var player = Player.with_album()
+  player.ride(2, presses(225, 5))
+  whole = io.read("album")
+  io.save("album", whole[..whole.size / 2])
+  if each(true, false) {
+    player = Player.with_album()
+    player.expect_shown(["H I G H", unreadable])
+  }
+
+  player.ride(1, early_taps())
+  player.expect_shown(["╔", "200 points.", "╝", unsaved])
+
+  // This one isn't a best ride, so there's nothing to save.
+  player.ride(1, early_taps())
+  expect not player.screen().contains(unsaved)
+  player.press("m")
+  player.expect_shown(["Little Dippers   best 200.", unreadable])
+  expect io.read("album") == whole[..whole.size / 2]
+}
+
+test "a game that can't read its album saves nothing, as its menu says" {
+  Fs.denied = ["album"]
+  var player = Player.with_album()
+  player.expect_shown([unreadable])
+  Fs.denied = []
+  player.ride(1, early_taps())
+  expect player.screen().contains(unsaved) and not io.exists("album")
+}
+
+test "a best ride that a full disk refused is still the best, and is saved with the next" {
+  var player = Player.with_album()
+  Fs.free_bytes = 0
+  player.ride(1, early_taps())
+  player.expect_shown([unsaved])
+  player.press("m")
+  expect player.screen().contains("best 200.") and not player.screen().contains(unreadable)
+
+  Fs.free_bytes = 1_000_000
+  player.ride(2, presses(225, 5))
+  expect not player.screen().contains(unsaved)
+  player = Player.with_album()
+  player.expect_shown(["best 200.", "best 350."])
 }
 
 table Key | typed: Str {
