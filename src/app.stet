@@ -23,15 +23,20 @@ pub type App {
 }
   // **A true souvenir.** The one that's kept is of a ride that ended, and is the one on show.
   claim if @last_finished is some(finished) { finished.ride.is_over() }
-  claim if @recording is some(current) and current.ride.is_over() {
+  claim if @recording is some(current) and is_earned(current) {
     identical(@last_finished, @recording)
   }
   claim every method except [record_save] { keeps_records(old self, self) }
 
+// The player's own ride has reached its souvenir.
+spec fn is_earned(current: Recording) -> Bool {
+  current.ride.is_over() and current.mode is not :watching
+}
+
 // A ride that has just ended becomes the last souvenir, and its coaster's best ride if it beats
-// that. Nothing else changes either of those.
+// that. Nothing else changes either of those, not even a replay.
 spec fn keeps_records(before: App, after: App) -> Bool {
-  if before.is_running() and after.recording is some(current) and current.ride.is_over() {
+  if before.is_running() and after.recording is some(current) and is_earned(current) {
     identical(after.last_finished, after.recording)
       and has_offered(current, before.album, after.album)
       and (after.saving is :due) == is_new_best(current, before.album)
@@ -91,6 +96,11 @@ pub fn App.start_ride(edit self, coaster: Coaster) {
   (@selected, @recording, @is_paused) = (coaster, Recording.new(coaster), false)
 }
 
+// Replays the chosen coaster's best ride, if it has one.
+pub fn App.watch_best(edit self) {
+  if @album.rides.get(@selected) is some(kept) { (@recording, @is_paused) = (kept.replay(), false) }
+}
+
 pub fn App.leave_ride(edit self) {
   claim identical(self, App { ..old self, recording: none })
 
@@ -115,9 +125,14 @@ pub fn App.tick(edit self) {
   claim never panics
   claim @selected == old @selected and @is_paused == old @is_paused
 
-  // A running ride gets exactly one tick, with no press of the brake.
+  // A running ride gets exactly one tick, with no press of the brake but a replay's own.
   claim if (old self).is_running() and old @recording is some(before) {
-    @recording is some(after) and identical(some(after.ride), ticked(before.ride))
+    is_pressed = before.is_replay() and before.presses.has(before.ride.ticks)
+    @recording is some(after)
+      and identical(
+        some(after.ride),
+        ticked(if is_pressed { squeezed(before.ride) } else { before.ride }),
+      )
   } else {
     identical(self, old self)
   }
@@ -126,7 +141,7 @@ pub fn App.tick(edit self) {
 
   edit current = @recording else panic("a game that's running has a ride")
   current.tick()
-  if current.ride.is_over() {
+  if current.ride.is_over() and not current.is_replay() {
     @saving = if @album.offer(current) { :due } else { :settled }
     @last_finished = current
   }
@@ -134,7 +149,7 @@ pub fn App.tick(edit self) {
 
 pub fn App.brake(edit self) {
   claim identical(self, App { ..old self, recording: @recording })
-  claim if (old self).is_running() and old @recording is some(before) {
+  claim if (old self).is_running() and old @recording is some(before) and not before.is_replay() {
     @recording is some(after) and identical(after.ride, squeezed(before.ride))
   } else {
     identical(self, old self)
@@ -147,6 +162,14 @@ pub fn App.brake(edit self) {
 pub fn App.go_back(edit self) {
   if edit @recording is some(current) and current.last_top is not none {
     current.go_back()
+    @is_paused = true
+  }
+}
+
+// Pauses a replay at its next top, or else goes to its souvenir.
+pub fn App.go_ahead(edit self) {
+  if edit @recording is some(current) and current.is_replay() {
+    current.go_ahead()
     @is_paused = true
   }
 }

@@ -5,6 +5,7 @@ import unix { FakeTerminal }
 import extra/tui
 import ./helpers { perfect_presses, presses, recorded }
 import ./album_file
+import ./album
 
 with Env = FakeEnv.new(),
   Fs, Disk, FileInfo, FileControl = FakeDisk.new(),
@@ -105,4 +106,19 @@ test "a best ride is saved in the usual place, or where --album says" {
   Stdin.after(20s, "\rq")
   expect main() == 0
   expect album_file.load(file).rides.values() == [recorded(:midnight_gemini, presses(150, 40))]
+}
+
+test "a saved ride can be watched in the next game, which then prints no souvenir" {
+  run_as_written()  // If the q were lost, the program would rightly keep running.
+  var kept = album.Album.new()
+  kept.offer(recorded(:little_dippers, perfect_presses(:little_dippers), retries: 2))
+  _ = album_file.save("rides", kept)
+  Env.arguments = ["--album", "rides"]
+  Stdin.after(1s, "w" + "\x1b[C".repeat(4))
+  Stdin.after(2s, "q")
+  expect main() == 0
+
+  (on_screen, printed) = Stdout.out.cut_bytes("\x1b[?1049l")
+  expect on_screen.contains("670 points.") and on_screen.contains("With 2 retries.")
+  expect printed is some(rest) and not rest.contains("SOUVENIR")
 }

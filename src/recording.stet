@@ -7,6 +7,8 @@ pub type Mode =
   | riding
   // The player has gone back, and hasn't carried on yet.
   | gone_back
+  // It's a replay, so it has the presses that are still to come too.
+  | watching
 
 pub type Recording {
   start: Ride,
@@ -37,7 +39,14 @@ pub fn Recording.finished(coaster: Coaster, presses: Set<Int>, retries: Size) ->
   current
 }
 
+pub fn Recording.replay(self) -> Recording {
+  Recording { ..self, ride: @start, last_top: none, mode: :watching }
+}
+
+pub fn Recording.is_replay(self) -> Bool { @mode is :watching }
+
 pub fn Recording.brake(edit self) {
+  if @is_replay() { return }
   @presses.add(@ride.ticks)
   @ride.squeeze_brake()
 }
@@ -50,13 +59,22 @@ pub fn Recording.tick(edit self) {
   @ride.tick()
 }
 
-// Goes back to the latest top, if there is one, and drops the presses from then on.
+// Goes back to the latest top, if there is one. Only a replay keeps the presses from then on.
 pub fn Recording.go_back(edit self) {
   top = @last_top else return
   (@ride, @last_top) = (@start, none)
   while @ride.ticks < top and not @ride.is_over() { @tick() }
+  if @is_replay() { return }
   @presses.retain(tick => tick < top)
   @mode = :gone_back
+}
+
+// Goes on to the next top, or else to the end.
+pub fn Recording.go_ahead(edit self) {
+  while not @ride.is_over() {
+    @tick()
+    if @ride.is_at_top() { return }
+  }
 }
 
 pub fn Recording.carry_on(edit self) {

@@ -18,9 +18,9 @@ import ./train { ticks_per_second }
 pub fn show(edit app: App) {
   if app.recording is some(current) {
     if current.ride.is_over() {
-      show_souvenir(current, is_unsaved: app.saving is :failed)
+      show_souvenir(current, is_unsaved: app.saving is :failed and not current.is_replay())
     } else {
-      show_ride(current.ride)
+      show_ride(current)
     }
 
     key_line(ride_keys(current, app.is_paused))
@@ -39,11 +39,14 @@ fn is_letter_pressed(capital: Char) -> Bool {
 
 fn show_menu(edit app: App) {
   ui.canvas((edit frame) => menu.draw(edit frame, app))
-  key_line(["↑↓ choose", "Enter or 1-3 ride", "Q quit"])
+  var keys: List<Text> = ["↑↓ choose", "Enter or 1-3 ride"]
+  if app.album.rides.has(app.selected) { keys.push("W watch best ride") }
+  key_line(keys + ["Q quit"])
 
   if ui.is_pressed(:up) { app.move_selection(-1) }
   if ui.is_pressed(:down) { app.move_selection(1) }
   if ui.is_pressed(:enter) { app.start_ride(app.selected) }
+  if is_letter_pressed('W') { app.watch_best() }
   for index, digit in "123".char_list() {
     if ui.is_pressed(:char(digit)) { app.start_ride(Coaster.all[index]) }
   }
@@ -56,6 +59,7 @@ fn handle_ride_keys(edit app: App) {
   if is_letter_pressed('P') { app.toggle_pause() }
   if ui.is_pressed(:enter) { app.skip_rocking() }
   if ui.is_pressed(:left) { app.go_back() }
+  if ui.is_pressed(:right) { app.go_ahead() }
   if is_letter_pressed('R') { app.start_ride(app.selected) }
   if is_letter_pressed('M') { app.leave_ride() }
 }
@@ -69,18 +73,39 @@ fn ride_keys(current: Recording, is_paused: Bool) -> List<Text> {
     ["PAUSED", "P carry on"]
   } else if current.ride.red.is_stalled() {
     ["Enter souvenir", "P pause"]
+  } else if current.is_replay() {
+    ["P pause"]
   } else {
     ["Space brake", "P pause"]
   }
 
-  if current.last_top is not none { keys.push("← last lift") }
-  keys + [if is_over { "R ride again" } else { "R restart" }, "M menu", "Q quit"]
+  if current.last_top is not none {
+    keys.push(if current.is_replay() { "← back" } else { "← last lift" })
+  }
+
+  if current.is_replay() and not is_over { keys.push("→ ahead") }
+  restart: Text = if current.is_replay() {
+    "R ride"
+  } else if is_over {
+    "R ride again"
+  } else {
+    "R restart"
+  }
+
+  keys + [restart, "M menu", "Q quit"]
 }
 
-fn show_ride(current: Ride) {
-  ui.canvas(height: :fixed(1), (edit frame) => draw_score(edit frame, current))
-  ui.canvas((edit frame) => scene.draw(edit frame, current))
-  ui.canvas(height: :fixed(dashboard.height), (edit frame) => dashboard.draw(edit frame, current))
+fn show_ride(current: Recording) {
+  ui.canvas(height: :fixed(1), (edit frame) => {
+    draw_score(edit frame, current.ride)
+    if current.is_replay() { draw_replay_mark(edit frame) }
+  })
+
+  ui.canvas((edit frame) => scene.draw(edit frame, current.ride))
+  ui.canvas(
+    height: :fixed(dashboard.height),
+    (edit frame) => dashboard.draw(edit frame, current.ride),
+  )
 }
 
 fn show_souvenir(finished: Recording, is_unsaved: Bool) {
@@ -93,6 +118,7 @@ fn show_souvenir(finished: Recording, is_unsaved: Bool) {
       frame.put_row(column, top + index, runs)
     }
 
+    if finished.is_replay() { draw_replay_mark(edit frame) }
     if is_unsaved {
       notice = "This ride couldn't be saved."
       palette.put_centered(edit frame, top + rows.size + 1, notice, on_night(palette.red, true))
@@ -109,9 +135,16 @@ fn draw_score(edit frame: Frame, current: Ride) {
   frame.put(frame.columns - text.char_count(), 0, text, on_night(palette.pink, true))
 }
 
+fn draw_replay_mark(edit frame: Frame) {
+  palette.put_centered(edit frame, 0, " REPLAY ", badge(palette.gold))
+}
+
 fn key_line(keys: [Text]) {
+  // The longest lists have to be closer together to fit in 80 columns.
+  roomy = keys.join("   ")
+  text = if roomy.char_count() <= 80 { roomy } else { keys.join("  ") }
   ui.canvas(height: :fixed(1), (edit frame) => {
     palette.clear(edit frame)
-    palette.put_centered(edit frame, 0, keys.join("   "), on_night(palette.faint))
+    palette.put_centered(edit frame, 0, text, on_night(palette.faint))
   })
 }

@@ -6,6 +6,7 @@ import ./album_place { AlbumPlace }
 import ./helpers { early_taps, late_taps, perfect_presses, presses, too_many_presses }
 
 const left = "\x1b[D"
+const right = "\x1b[C"
 
 with Fs, Disk, FileInfo, FileControl = FakeDisk.new()
 
@@ -341,6 +342,8 @@ test "a damaged album is left alone, whether that happens before a game or durin
   expect not player.screen().contains(unsaved)
   player.press("m")
   player.expect_shown(["Little Dippers   best 200.", unreadable])
+  player.press("w" + right.repeat(4))
+  player.expect_shown(["REPLAY", "200 points."])
   expect io.read("album") == whole[..whole.size / 2]
 }
 
@@ -368,6 +371,76 @@ test "a best ride that a full disk refused is still the best, and is saved with 
   player.expect_shown(["best 200.", "best 350."])
 }
 
+// A new game, whose album has a perfect ride of Little Dippers. That beat one with a retry, and was
+// followed by a worse ride and an equal one.
+fn Player.with_perfect_ride() -> Player {
+  var player = Player.with_album()
+  player.ride(1, early_taps())
+  player.press(left + left + "p")
+  player.ride_until(late_taps())
+
+  player = Player.with_album()
+  perfect = early_taps() + late_taps()
+  for press_ticks in [perfect, early_taps(), perfect + [2000]] {
+    player.ride(1, press_ticks)
+    player.press("m")
+    player.expect_shown(["best 670. In one go."])
+  }
+
+  Player.with_album()
+}
+
+test "a replay shows what its ride showed, and brakes only where that did" {
+  set_time_limit(120s)
+  var watcher = Player.with_perfect_ride(), rider = Player.riding()
+  watcher.press("w")
+  for tick in [60, 221, 224, 500, 857, 897, 1150, 2001] {
+    watcher.ride_until([], stop_tick: tick)
+    rider.ride_until(early_taps() + late_taps(), stop_tick: tick)
+    watcher.expect_shown(["REPLAY"])
+    expect watcher.screen().lines()[1..23] == rider.screen().lines()[1..23]
+    expect watcher.screen().contains("BRAKING") == [221, 857, 897].has(tick)
+  }
+}
+
+test "the arrows move a replay from top to top, and nothing changes how it ends" {
+  var player = Player.with_perfect_ride()
+  before = io.read("album")
+  player.press("\x1b[Bw")
+  player.expect_shown(["> 2  Camelback Twins"])
+  player.press("\x1b[Aw")
+  for (tick, score) in [(144, 0), (826, 200), (1542, 670)] {
+    player.press(right)
+    player.expect_paused(tick, score)
+  }
+
+  player.press(right)
+  player.expect_shown(["REPLAY", "670 points.", "In one go."])
+  ending = player.screen()
+  player.press(left.repeat(3))
+  player.expect_paused(tick: 144, score: 0)
+  player.press("p")
+  player.ride_until(too_many_presses())
+  expect player.screen() == ending
+  expect player.app.last_finished is none and io.read("album") == before
+}
+
+test "each screen of a replay lists the keys that work there" {
+  var player = Player.new()
+  player.ride(1, too_many_presses())
+  player.press("m")
+  expect player.keys() == "↑↓ choose   Enter or 1-3 ride   W watch best ride   Q quit"
+  player.press("w")
+  expect player.keys() == "P pause   → ahead   R ride   M menu   Q quit"
+  player.press(right)
+  expect player.keys() == "PAUSED   P carry on   → ahead   R ride   M menu   Q quit"
+  player.press("p")
+  player.ride_until_stalled([])
+  expect player.keys() == "Enter souvenir   P pause   ← back   → ahead   R ride   M menu   Q quit"
+  player.press("\r")
+  expect player.keys() == "← back   R ride   M menu   Q quit"
+}
+
 table Key | typed: Str {
   up      | "\x1b[A"
   down    | "\x1b[B"
@@ -380,21 +453,24 @@ table Key | typed: Str {
   restart | "r"
   menu    | "m"
   back    | left
+  ahead   | right
+  watch   | "w"
 }
 
-type Step = press(Key) | wait | ride_on(Braking, Until)
+type Step = press(Key) | wait | ride_on(Braking, Until) | finish_and_watch(Braking)
 type Braking = well | too_much | not_at_all
 type Until = stall_or_ten_seconds | stall_or_end | end
 type Steps = List<Step> where it.size <= 24
 
-data Earned { ride: Ride, retries: Int }
+data Earned { ride: Ride, retries: Int, history: List<Ride> }
 
-// README.md's table of keys, with none of App's code. It goes back by keeping copies of the ride.
+// README.md's table of keys, with none of App's code. It keeps no presses, and goes back or
+// replays by keeping a copy of the ride as it got to each tick.
 type Model {
   position: Int = 0,
   ride: Ride? = none,
-  // The ride as it got to each top so far.
-  tops: List<Ride> = [],
+  history: List<Ride> = [],
+  is_replay: Bool = false,
   is_paused: Bool = false,
   has_gone_back: Bool = false,
   retries: Int = 0,
@@ -414,24 +490,46 @@ fn Model.best(self, coaster: Coaster) -> Earned? {
 }
 
 fn Model.start(edit self, position: Int) {
-  (@position, @ride, @is_paused) = (position, Ride.new(Coaster.all[position]), false)
-  (@tops, @has_gone_back, @retries) = ([], false, 0)
+  start = Ride.new(Coaster.all[position])
+  self = Model { position, ride: start, history: [start], finished: @finished }
+}
+
+fn Model.watch(edit self) {
+  best = @best(Coaster.all[@position]) else return
+  @start(@position)
+  (@history, @retries, @is_replay) = (best.history, best.retries, true)
+}
+
+fn is_top(at: Ride) -> Bool {
+  at.red.velocity() == 0 and at.blue.velocity() == 0 and not at.is_over()
 }
 
 fn Model.go_back(edit self) {
   now = @ride?.ticks else return
-  top = copy @tops.last_where(earlier => earlier.ticks < now) else return
-  @tops.retain(earlier => earlier.ticks <= top.ticks)
-  (@ride, @is_paused, @has_gone_back) = (top, true, true)
+  top = @history[..now].find_last_where(is_top) else return
+  (@ride, @is_paused) = (@history[top], true)
+  if @is_replay { return }
+  @history.truncate(top + 1)
+  @has_gone_back = true
+}
+
+fn Model.go_ahead(edit self) {
+  now = @ride?.ticks else return
+  next = @history[now + 1..].first_where(later => is_top(later) or later.is_over()) else return
+  (@ride, @is_paused) = (next, true)
 }
 
 fn Model.tick(edit self) {
   var current = @running() else return
+  if @is_replay {
+    @ride = @history[current.ticks + 1]
+    return
+  }
+
   current.tick()
+  @history.push(current)
   if current.is_over() {
-    @finished.push(Earned { ride: current, retries: @retries })
-  } else if current.red.velocity() == 0 and current.blue.velocity() == 0 {
-    @tops.push(current)
+    @finished.push(Earned { ride: current, retries: @retries, history: @history })
   }
 
   @ride = current
@@ -445,7 +543,9 @@ fn Model.press(edit self, key: Key) {
     :enter if is_in_menu => @start(@position)
     :one | :two | :three if is_in_menu => @start(Int(key) - Int(Key.one))
     :enter => while @running() is some(current) and current.red.is_stalled() { @tick() }
-    :space if @running() is not none => if edit @ride is some(current) { current.squeeze_brake() }
+    :space if @running() is not none and not @is_replay => if edit @ride is some(current) {
+      current.squeeze_brake()
+    }
     :pause if not is_in_menu => {
       if @has_gone_back { @retries += 1 }
       (@is_paused, @has_gone_back) = (not @is_paused, false)
@@ -453,6 +553,8 @@ fn Model.press(edit self, key: Key) {
     :restart if @ride is some(current) => @start(Int(current.coaster))
     :menu => @ride = none
     :back => @go_back()
+    :ahead if @is_replay => @go_ahead()
+    :watch if is_in_menu => @watch()
     else => {}
   }
 }
@@ -478,12 +580,13 @@ fn expect_agreement(edit player: Player, model: Model) {
   screen = player.screen()
   expect player.app.recording?.ride == model.ride
 
-  expect player.app.last_finished.map(last => Earned { ride: last.ride, retries: last.retries })
-    == model.finished.last()
+  expect player.app.last_finished?.ride == model.finished.last()?.ride
+  expect player.app.last_finished?.retries == model.finished.last()?.retries
   expect screen.contains("SOUVENIR") == (model.ride?.is_over() == some(true))
   if model.ride is some(current) {
     expect screen.contains("PAUSED") == (model.is_paused and not current.is_over())
     expect player.app.recording?.retries == model.retries
+    expect screen.contains("REPLAY") == model.is_replay
     return
   }
 
@@ -516,6 +619,11 @@ test "any keys, at any point of a ride, do what a plain model does" (first: Coas
         model.tick()
       }
       :ride_on(braking, until) => ride_on(edit player, edit model, braking, until)
+      :finish_and_watch(braking) => {
+        ride_on(edit player, edit model, braking, :end)
+        player.press("mw")
+        for key in [Key.menu, :watch] { model.press(key) }
+      }
     }
 
     expect_agreement(edit player, model)
