@@ -174,6 +174,14 @@ pub fn App.go_ahead(edit self) {
   }
 }
 
+// Makes a replay the player's own ride, just as if they had gone back to this moment.
+pub fn App.take_over(edit self) {
+  if edit @recording is some(current) and current.is_replay() and not current.ride.is_over() {
+    current.take_over()
+    @is_paused = true
+  }
+}
+
 // Skips the rest of a ride whose train has stalled.
 pub fn App.skip_rocking(edit self) {
   claim terminates

@@ -5,7 +5,7 @@ import ./ride { Ride }
 
 pub type Mode =
   | riding
-  // The player has gone back, and hasn't carried on yet.
+  // The player has gone back or taken over, and hasn't carried on yet.
   | gone_back
   // It's a replay, so it has the presses that are still to come too.
   | watching
@@ -64,8 +64,13 @@ pub fn Recording.go_back(edit self) {
   top = @last_top else return
   (@ride, @last_top) = (@start, none)
   while @ride.ticks < top and not @ride.is_over() { @tick() }
-  if @is_replay() { return }
-  @presses.retain(tick => tick < top)
+  if not @is_replay() { @take_over() }
+}
+
+// Makes the ride the player's from this moment, and drops the presses from then on.
+pub fn Recording.take_over(edit self) {
+  now = @ride.ticks
+  @presses.retain(tick => tick < now)
   @mode = :gone_back
 }
 

@@ -60,6 +60,7 @@ fn handle_ride_keys(edit app: App) {
   if ui.is_pressed(:enter) { app.skip_rocking() }
   if ui.is_pressed(:left) { app.go_back() }
   if ui.is_pressed(:right) { app.go_ahead() }
+  if is_letter_pressed('T') { app.take_over() }
   if is_letter_pressed('R') { app.start_ride(app.selected) }
   if is_letter_pressed('M') { app.leave_ride() }
 }
@@ -83,7 +84,7 @@ fn ride_keys(current: Recording, is_paused: Bool) -> List<Text> {
     keys.push(if current.is_replay() { "← back" } else { "← last lift" })
   }
 
-  if current.is_replay() and not is_over { keys.push("→ ahead") }
+  if current.is_replay() and not is_over { keys += ["→ ahead", "T take over"] }
   restart: Text = if current.is_replay() {
     "R ride"
   } else if is_over {

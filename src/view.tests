@@ -425,19 +425,52 @@ test "the arrows move a replay from top to top, and nothing changes how it ends"
   expect player.app.last_finished is none and io.read("album") == before
 }
 
+test "T takes a replay over, with only the presses so far" {
+  var player = Player.with_perfect_ride()
+  player.press("w")
+  player.ride_until([], stop_tick: 897)
+  player.press("t")
+  player.expect_paused(tick: 897, score: 200)
+  expect not player.screen().contains("REPLAY")
+
+  player.press("p")
+  player.ride_until([])
+  player.expect_shown(["230 points.", "With 1 retry."])
+  player.press("m")
+  player.expect_shown(["best 670. In one go."])
+}
+
+test "a ride that's taken over counts on from the kept one's retries, and can beat it" {
+  var player = Player.riding()
+  player.ride_until([], stop_tick: 150)
+  player.press(left + "p")
+  player.ride_until(early_taps())
+  player.press("mw" + right.repeat(4) + "t")
+  player.expect_shown(["REPLAY", "200 points.", "With 1 retry."])
+
+  player.press(left + "t" + left + right + "p")
+  player.ride_until(late_taps())
+  player.press("m")
+  player.expect_shown(["best 670. With 2 retries."])
+}
+
 test "each screen of a replay lists the keys that work there" {
   var player = Player.new()
   player.ride(1, too_many_presses())
   player.press("m")
   expect player.keys() == "↑↓ choose   Enter or 1-3 ride   W watch best ride   Q quit"
   player.press("w")
-  expect player.keys() == "P pause   → ahead   R ride   M menu   Q quit"
+  expect player.keys() == "P pause   → ahead   T take over   R ride   M menu   Q quit"
   player.press(right)
-  expect player.keys() == "PAUSED   P carry on   → ahead   R ride   M menu   Q quit"
+  expect player.keys() == "PAUSED   P carry on   → ahead   T take over   R ride   M menu   Q quit"
   player.press("p")
   player.ride_until_stalled([])
-  expect player.keys() == "Enter souvenir   P pause   ← back   → ahead   R ride   M menu   Q quit"
-  player.press("\r")
+  expect player.keys()
+    == "Enter souvenir  P pause  ← back  → ahead  T take over  R ride  M menu  Q quit"
+  player.press("p")
+  expect player.keys()
+    == "PAUSED   P carry on   ← back   → ahead   T take over   R ride   M menu   Q quit"
+  player.press("p\r")
   expect player.keys() == "← back   R ride   M menu   Q quit"
 }
 
@@ -455,6 +488,7 @@ table Key | typed: Str {
   back    | left
   ahead   | right
   watch   | "w"
+  mine    | "t"
 }
 
 type Step = press(Key) | wait | ride_on(Braking, Until) | finish_and_watch(Braking)
@@ -508,9 +542,14 @@ fn Model.go_back(edit self) {
   now = @ride?.ticks else return
   top = @history[..now].find_last_where(is_top) else return
   (@ride, @is_paused) = (@history[top], true)
-  if @is_replay { return }
-  @history.truncate(top + 1)
-  @has_gone_back = true
+  if not @is_replay { @take_over() }
+}
+
+fn Model.take_over(edit self) {
+  current = @ride else return
+  if current.is_over() { return }
+  @history.truncate(current.ticks + 1)
+  (@is_replay, @is_paused, @has_gone_back) = (false, true, true)
 }
 
 fn Model.go_ahead(edit self) {
@@ -554,6 +593,7 @@ fn Model.press(edit self, key: Key) {
     :menu => @ride = none
     :back => @go_back()
     :ahead if @is_replay => @go_ahead()
+    :mine if @is_replay => @take_over()
     :watch if is_in_menu => @watch()
     else => {}
   }
