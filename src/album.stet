@@ -53,6 +53,9 @@ pub fn Album.offer(edit self, finished: Recording) -> ignorable Bool {
 }
 
 pub fn Album.offer_all(edit self, other: Album) {
+  // None of the other's rides is passed over for a worse one.
+  claim every _, finished in other.rides { not is_new_best(finished, self) }
+
   for _, finished in other.rides { @offer(finished) }
 }
 

@@ -1,8 +1,8 @@
 // The state of the game around a ride. This module knows nothing about the screen.
 import ./album { Album, has_offered, is_new_best }
-import ./hands_off { leads_to, ticked }
+import ./hands_off { leads_on, leads_to, ticked }
 import ./park { Coaster }
-import ./recording { Recording }
+import ./recording { Recording, has_cut, is_same_ride }
 import ./ride { squeezed, ticks_left }
 
 // Where the player's last ride stands with the album's file. One that wasn't a best is :settled.
@@ -27,6 +27,17 @@ pub type App {
     identical(@last_finished, @recording)
   }
   claim every method except [record_save] { keeps_records(old self, self) }
+  claim if @recording?.mode == some(:gone_back) { @is_paused }
+  claim every method except [start_ride, watch_best] { goes_on_fairly(old self, self) }
+
+spec fn goes_on_fairly(before: App, after: App) -> Bool {
+  now = after.recording else return true
+  was = before.recording else return false
+
+  // **Honest retries** and **a true replay.**
+  now.retries == was.retries + (if was.mode is :gone_back and not after.is_paused { 1 } else { 0 })
+    and if now.is_replay() { was.is_replay() and is_same_ride(now, was) }
+}
 
 // The player's own ride has reached its souvenir.
 spec fn is_earned(current: Recording) -> Bool {
@@ -98,6 +109,12 @@ pub fn App.start_ride(edit self, coaster: Coaster) {
 
 // Replays the chosen coaster's best ride, if it has one.
 pub fn App.watch_best(edit self) {
+  claim if @album.rides.get(old @selected) is some(kept) {
+    identical(@recording, some(kept.replay())) and @is_running()
+  } else {
+    identical(self, old self)
+  }
+
   if @album.rides.get(@selected) is some(kept) { (@recording, @is_paused) = (kept.replay(), false) }
 }
 
@@ -110,6 +127,8 @@ pub fn App.leave_ride(edit self) {
 pub fn App.toggle_pause(edit self) {
   claim identical(self, App { ..old self, is_paused: not old @is_paused, recording: @recording })
   claim identical(@recording?.ride, old @recording?.ride)
+  claim identical(@recording?.presses, old @recording?.presses)
+  claim if old @recording?.mode != some(:gone_back) { identical(@recording, old @recording) }
 
   @is_paused = not @is_paused
   if not @is_paused and edit @recording is some(current) { current.carry_on() }
@@ -129,6 +148,8 @@ pub fn App.tick(edit self) {
   claim if (old self).is_running() and old @recording is some(before) {
     is_pressed = before.is_replay() and before.presses.has(before.ride.ticks)
     @recording is some(after)
+      and has_waited(before, after)
+      and 0 <= ticks_left(after.ride) < ticks_left(before.ride)
       and identical(
         some(after.ride),
         ticked(if is_pressed { squeezed(before.ride) } else { before.ride }),
@@ -160,6 +181,15 @@ pub fn App.brake(edit self) {
 
 // Pauses at the latest top before the present moment, if there is one.
 pub fn App.go_back(edit self) {
+  claim if old @recording is some(before) and before.last_top is some(top) {
+    @is_paused
+      and @recording is some(after)
+      and after.ride.ticks == top
+      and if before.is_replay() { after.is_replay() } else { has_cut(before, after) }
+  } else {
+    identical(self, old self)
+  }
+
   if edit @recording is some(current) and current.last_top is not none {
     current.go_back()
     @is_paused = true
@@ -168,7 +198,9 @@ pub fn App.go_back(edit self) {
 
 // Pauses a replay at its next top, or else goes to its souvenir.
 pub fn App.go_ahead(edit self) {
-  if edit @recording is some(current) and current.is_replay() {
+  claim if old @recording?.mode != some(:watching) { identical(self, old self) }
+
+  if edit @recording is some(current) and current.is_replay() and not current.ride.is_over() {
     current.go_ahead()
     @is_paused = true
   }
@@ -176,6 +208,15 @@ pub fn App.go_ahead(edit self) {
 
 // Makes a replay the player's own ride, just as if they had gone back to this moment.
 pub fn App.take_over(edit self) {
+  claim if old @recording is some(before) and before.is_replay() and not before.ride.is_over() {
+    @is_paused
+      and @recording is some(after)
+      and identical(after.ride, before.ride)
+      and has_cut(before, after)
+  } else {
+    identical(self, old self)
+  }
+
   if edit @recording is some(current) and current.is_replay() and not current.ride.is_over() {
     current.take_over()
     @is_paused = true
@@ -190,7 +231,7 @@ pub fn App.skip_rocking(edit self) {
   claim if (old self).is_running()
       and old @recording is some(before)
       and before.ride.red.is_stalled() {
-    @recording is some(after) and after.ride.is_over() and leads_to(before.ride, after.ride)
+    @recording is some(after) and after.ride.is_over() and has_waited(before, after)
   } else {
     identical(self, old self)
   }
@@ -203,9 +244,26 @@ pub fn App.skip_rocking(edit self) {
         and before.ride.red.is_stalled()
         and @recording is some(now)
         and now.ride.red.is_stalled()
-        and leads_to(before.ride, now.ride))
+        and has_waited(before, now))
     decreases if @recording is some(now) { ticks_left(now.ride) } else { 0 }
 
+    spec sooner = current
     @tick()
+    proof waits_add_up(old @recording else sooner, sooner, @recording else sooner)
+  }
+}
+
+// Time has gone by with no new presses. A replay may have made some of its own.
+spec fn has_waited(before: Recording, after: Recording) -> Bool {
+  is_same_ride(before, after)
+    and after.mode == before.mode
+    and (before.is_replay() or leads_to(before.ride, after.ride))
+}
+
+proof fn waits_add_up(first: Recording, sooner: Recording, later: Recording) {
+  claim if has_waited(first, sooner) and has_waited(sooner, later) { has_waited(first, later) }
+
+  if leads_to(first.ride, sooner.ride) and leads_to(sooner.ride, later.ride) {
+    leads_on(first.ride, sooner.ride, later.ride)
   }
 }

@@ -31,6 +31,17 @@ pub proof fn one_future(now: Ride, sooner: Ride, later: Ride) {
   }
 }
 
+pub proof fn leads_on(now: Ride, sooner: Ride, later: Ride) {
+  require leads_to(now, sooner) and leads_to(sooner, later)
+  claim leads_to(now, later)
+  decreases later.ticks
+
+  if sooner.ticks < later.ticks
+      and after_ticks(sooner, later.ticks - sooner.ticks - 1) is some(before) {
+    leads_on(now, sooner, before)
+  }
+}
+
 // Nothing is undone, and until it stalls, red scores only on the stretches that it goes along.
 pub proof fn only_goes_on(now: Ride, later: Ride) {
   require leads_to(now, later)

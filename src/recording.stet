@@ -1,7 +1,10 @@
 // A ride together with the presses that made it. The same braking always gives the same ride, so
 // any earlier moment can be had by riding there again from the start.
+part proofs/recording
+
+import ./hands_off { ticked }
 import ./park { Coaster }
-import ./ride { Ride }
+import ./ride { Ride, squeezed }
 
 pub type Mode =
   | riding
@@ -20,6 +23,58 @@ pub type Recording {
   pub readonly retries: Size = 0,
   pub readonly mode: Mode = :riding,
 }
+  claim identical(some(@start), start_of(@ride.coaster))
+  claim @start.coaster == @ride.coaster and @start.ticks == 0 and not @start.is_over()
+  // **One unbroken ride.** The player's own press counts at once, and a replay's with the next
+  // tick.
+  claim unbroken(@start, @presses, @ride.ticks) is some(now)
+    and identical(
+      @ride,
+      if @mode is :riding and @presses.has(@ride.ticks) { squeezed(now) } else { now },
+    )
+  // No press that was dropped can come back.
+  claim every tick: Int {
+    if @presses.has(tick) and tick >= @ride.ticks {
+      @mode is :watching or (@mode is :riding and tick == @ride.ticks)
+    }
+  }
+  claim if @mode is :gone_back { not @ride.is_over() }
+  claim if @last_top is some(top) { top < @ride.ticks and is_top(@start, @presses, top) }
+  claim every tick in 0..@ride.ticks {
+    if is_top(@start, @presses, tick) { @last_top is some(top) and tick <= top }
+  }
+
+// For claims. It's optional only because the prover can't tell that `Ride.new` returns.
+fn start_of(coaster: Coaster) -> Ride? { Ride.new(coaster) }
+
+// The ride that these presses make with no going back, as it gets to this tick. It's none if the
+// ride is over before then.
+spec fn unbroken(start: Ride, presses: Set<Int>, tick: Int) -> Ride? {
+  if tick <= 0 { return start }
+  before = try unbroken(start, presses, tick - 1)
+  ticked(if presses.has(tick - 1) { squeezed(before) } else { before })
+}
+
+spec fn is_top(start: Ride, presses: Set<Int>, tick: Int) -> Bool {
+  unbroken(start, presses, tick) is some(then) and then.is_at_top()
+}
+
+// These are two moments of one ride.
+pub spec fn is_same_ride(one: Recording, other: Recording) -> Bool {
+  one.ride.coaster == other.ride.coaster
+    and identical(one.presses, other.presses)
+    and one.retries == other.retries
+}
+
+// **A true replay.** A ride has only one ending.
+pub proof fn ends_the_same(kept: Recording, watched: Recording) {
+  require is_same_ride(kept, watched) and kept.ride.is_over() and watched.ride.is_over()
+  claim identical(watched.ride.chart, kept.ride.chart)
+    and identical(watched.ride.red, kept.ride.red)
+
+  was_not_over(kept.start, kept.presses, kept.ride.ticks, watched.ride.ticks)
+  was_not_over(kept.start, kept.presses, watched.ride.ticks, kept.ride.ticks)
+}
 
 pub fn Recording.new(coaster: Coaster) -> Recording {
   claim identical(result.ride, Ride.new(coaster)) and result.presses.is_empty()
@@ -31,55 +86,100 @@ pub fn Recording.new(coaster: Coaster) -> Recording {
 
 // The whole ride that these presses make.
 pub fn Recording.finished(coaster: Coaster, presses: Set<Int>, retries: Size) -> Recording {
-  claim result.ride.coaster == coaster and result.ride.is_over()
-  claim identical(result.presses, presses) and result.retries == retries
+  claim result.ride.coaster == coaster and result.ride.is_over() and result.retries == retries
 
-  var current = Recording { ..Recording.new(coaster), presses, retries }
-  while not current.ride.is_over() { current.tick() }
+  var current = Recording { ..Recording.new(coaster), retries }
+  while not current.ride.is_over() {
+    if presses.has(current.ride.ticks) { current.brake() }
+    current.tick()
+  }
+
   current
 }
 
 pub fn Recording.replay(self) -> Recording {
+  claim is_same_ride(result, self) and result.ride.ticks == 0 and result.mode is :watching
+
   Recording { ..self, ride: @start, last_top: none, mode: :watching }
 }
 
 pub fn Recording.is_replay(self) -> Bool { @mode is :watching }
 
 pub fn Recording.brake(edit self) {
-  if @is_replay() { return }
+  claim every tick: Int {
+    @presses.has(tick) == ((old @presses).has(tick) or (@mode is :riding and tick == @ride.ticks))
+  }
+
+  if @mode is not :riding { return }
   @presses.add(@ride.ticks)
   @ride.squeeze_brake()
 }
 
 pub fn Recording.tick(edit self) {
-  proved require not @ride.is_over()
+  proved require not @ride.is_over() and @mode is not :gone_back
+  claim is_same_ride(self, old self) and @mode == old @mode
 
   if @ride.is_at_top() { @last_top = @ride.ticks }
-  if @presses.has(@ride.ticks) { @ride.squeeze_brake() }
+  if @mode is :watching and @presses.has(@ride.ticks) { @ride.squeeze_brake() }
   @ride.tick()
 }
 
 // Goes back to the latest top, if there is one. Only a replay keeps the presses from then on.
 pub fn Recording.go_back(edit self) {
+  claim if old @last_top is some(top) {
+    @ride.ticks == top
+      and @ride.is_at_top()
+      and if (old self).is_replay() {
+        @is_replay() and is_same_ride(self, old self)
+      } else {
+        has_cut(old self, self)
+      }
+  } else {
+    identical(self, old self)
+  }
+
   top = @last_top else return
-  (@ride, @last_top) = (@start, none)
-  while @ride.ticks < top and not @ride.is_over() { @tick() }
-  if not @is_replay() { @take_over() }
+  var again = @replay()
+  while again.ride.ticks < top {
+    invariant is_same_ride(again, self) and again.is_replay() and again.ride.ticks <= top
+
+    proof was_not_over(@start, @presses, again.ride.ticks, top)
+    again.tick()
+  }
+
+  if not @is_replay() { again.take_over() }
+  self = again
 }
 
-// Makes the ride the player's from this moment, and drops the presses from then on.
+// The ride is the player's to carry on, with just the presses from before its present moment.
+pub spec fn has_cut(before: Recording, after: Recording) -> Bool {
+  after.mode is :gone_back
+    and after.ride.coaster == before.ride.coaster
+    and after.retries == before.retries
+    and every tick: Int {
+      after.presses.has(tick) == (before.presses.has(tick) and tick < after.ride.ticks)
+    }
+}
+
 pub fn Recording.take_over(edit self) {
+  proved require @is_replay() and not @ride.is_over()
+  claim identical(@ride, old @ride) and has_cut(old self, self)
+
   now = @ride.ticks
   @presses.retain(tick => tick < now)
   @mode = :gone_back
+  proof later_presses_change_nothing(@start, old @presses, @presses, now)
 }
 
 // Goes on to the next top, or else to the end.
 pub fn Recording.go_ahead(edit self) {
-  while not @ride.is_over() {
-    @tick()
-    if @ride.is_at_top() { return }
-  }
+  proved require @is_replay() and not @ride.is_over()
+  claim @is_replay() and is_same_ride(self, old self)
+  claim @ride.ticks > old @ride.ticks and (@ride.is_at_top() or @ride.is_over())
+  claim if @last_top is some(top) { top <= old @ride.ticks }
+
+  @tick()
+  while not @ride.is_at_top() and not @ride.is_over() { @tick() }
 }
 
 pub fn Recording.carry_on(edit self) {
