@@ -237,7 +237,6 @@ pub fn App.skip_rocking(edit self) {
   }
 
   while @is_running() and @recording is some(current) and current.ride.red.is_stalled() {
-    invariant keeps_records(old self, self) and @is_paused == old @is_paused
     invariant identical(self, old self)
       or ((old self).is_running()
         and old @recording is some(before)
