@@ -27,6 +27,8 @@ const max_wait = 3s
 pub fn load(file: Path) -> Album {
   claim never uses files except [files.read]
 
+  // Reading a named pipe could wait forever.
+  if io.stat(file) is some(found) and found.kind is not :file { fail io.error(file, :not_file) }
   contents = io.read(file, max_bytes) catch io.Error { reason: :missing, .. } { return Album.new() }
   decode(contents)
 }

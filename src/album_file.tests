@@ -17,6 +17,11 @@ fn modest() -> Recording { recorded(:little_dippers, early_taps()) }
 
 test "a missing file is an empty album" { expect load("album").rides.is_empty() }
 
+test "only an ordinary file is read" {
+  io.make_folders("album")
+  expect load("album") fails io.Error { reason: :not_file, .. }
+}
+
 data Burst { first_tick: RideTick, taps: Taps }
 type RideTick = Int where 0 <= it <= 2600
 type Taps = Int where 0 <= it <= 40
