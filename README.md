@@ -3,7 +3,7 @@
 A game for the terminal. You ride the brake of the red train, which races a blue one over different hills. Where the tracks run side by side, riders slap hands if their seats are level and their speeds are close. Speed that you give away is gone until the next lift, and too little leaves you rocking in a valley. Each ride ends with a souvenir chart of who reached whom.
 
     stet release
-    out/main
+    out/main [--album FILE]
 
 It wants a Unicode terminal of at least 80 by 24. A smaller one cuts parts off.
 
@@ -11,9 +11,13 @@ It wants a Unicode terminal of at least 80 by 24. A smaller one cuts parts off.
 | Key | What it does |
 |-|-|
 | ↑ ↓ and Enter, or 1 to 3 | Choose a coaster |
+| W | On the menu, watch the chosen coaster's best ride |
 | Space | Brake. Tap it, or hold it |
 | Enter | After a stall, skip to the souvenir |
-| P, R, M, Q | Pause, restart, menu, quit |
+| ← | Go back to the top of the last lift, and pause |
+| → | In a replay, go to the next top and pause, or to the souvenir |
+| T | In a replay, take the ride over |
+| P, R, M, Q | Pause, start a fresh ride, menu, quit |
 
 The gauges show the next stretch as it will be if you leave the brake alone:
 
@@ -22,9 +26,9 @@ The gauges show the next stretch as it will be if you leave the brake alone:
                    ♥ Lined up: Cal & Cy, Dot & Dev ♥
     energy  ■■■■■■■■■■■■■■■■■■■■■■■■ 5.9 m to spare            56 km/h
 
-- **Gap.** Friends share an initial, and each letter marks the gap that lines those two up. A letter is lit just when they'll meet, and "Lined up" then names them. A band covers the gaps that you'll slide through, but a letter that will miss stays dark even inside it. The needle is a ●. When it's in a letter's column, that letter is underlined instead, whether or not it's lit.
+- **Gap.** Friends share an initial, and each letter marks the gap that lines those two up. A letter is lit, as a block of pink, just when they'll meet, and "Lined up" then names them. A green or gold band covers the gaps that you'll slide through, but a letter that will miss stays dark even inside it. The needle is a ●. When it's in a letter's column, that letter is underlined instead, whether or not it's lit.
 - **Speed.** If any friends who haven't met will have their seats alongside, it reads the smallest difference in speed at which any of them will. Otherwise it reads the difference once both trains are on the stretch. The needle is on the double line just when that's within 1.5 m/s before rounding, so a reading of 1.5 can be on it or off it.
-- **Advice.** The line under the speed is about friends, so other riders may still touch when it says "Too fast for friends." or "Too slow for friends." Late on a stretch, with no new friends to come, it says "No new friends, but more hands to slap." until the last new pair has touched, and then "That's it for this stretch."
+- **Advice.** The line under the speed is about friends, so other riders may still touch when it says "Too fast for friends." or "Too slow for friends." Late on a stretch, with no new friends to come, it says "No new friends, but more hands to slap." until the last new pair has touched, and then "That's it for this stretch." On a lift it says "The brake works once you leave the lift."
 - **Energy.** "To spare" is the least energy of motion that you'll have at any crest before your next lift or the station, if you stop braking. It's in meters: how much higher that crest could be before it stalled you. A crest is the top of a climb on red's track, and only those still ahead count, so the figure goes up only when you pass the tightest. The bar follows it, and below 1 m the row adds "Close to a stall!" With no crest left, it says "No more hills to climb." Your speed, or BRAKING, is beside it. On a lift it says "The chain has you.", and the stall warning takes over the whole row whenever it's on.
 - **From above.** Over the gauges, the trains are drawn at the gap that's shown. Level riders who have slapped hands in this ride, or will on this stretch, are joined by ♥ if they're friends and by │ if not. The others get ×.
 
@@ -32,7 +36,23 @@ Light a letter, and then leave the brake alone. Braking early drops you back fur
 
 Seats have to be within 0.6 m of each other, and speeds within 1.5 m/s. Friends score 100, and any other pair 10.
 
+## Going back, the album and replays
+A lift's top is the moment when the second train gets there. ← puts everything back as it was then, even from a stall or the souvenir, and later presses and slaps never happened. Carrying on with P is one retry, however many lifts you went back, and the souvenir says how many you took.
+
+The album keeps each coaster's best ride, and saves it as soon as it reaches its souvenir. The higher score wins, then fewer retries, then the older ride. Several games can share one album. It's the first of these that's set:
+
+1. `--album FILE`, whose folder has to exist
+2. `$XDG_DATA_HOME/high-five/album`
+3. `%LOCALAPPDATA%\high-five\album`
+4. `~/.local/share/high-five/album`
+
+A missing file is an empty album. If it's damaged or can't be read, the menu says so, the file is left alone, and your best rides last only until you quit. To start a new album, move that file away and start the game again.
+
+W replays a best ride, which changes nothing. T makes it yours, just as if you had gone back to that moment, and its retries count on from the kept ride's.
+
 ## What's proved
+After going back, the rules about a ride are about the one that's left.
+
 - **A pair scores once.** No pair is on the chart twice, a tick never removes or changes a slap, and the score is the sum of the chart's pairs.
 - **A pair scores just when it's in reach.** Each tick adds exactly the new pairs whose seats are then within 0.6 m on one stretch, at speeds within 1.5 m/s. A moving train's speed is √(2gh) for its energy of motion, and a coasting train goes as far as that speed says. Nobody scores while either train is on a lift.
 - **Braking never adds energy,** and neither train gains any except on a chain. A coasting train that isn't braked loses only drag, and blue is never braked.
@@ -44,16 +64,24 @@ Seats have to be within 0.6 m of each other, and speeds within 1.5 m/s. Friends 
 - **The needle doesn't deny a high five.** If the forecast says that friends will meet, its difference in speed is within 1.5 m/s. The column that's worked out for the needle is on the double line just when the difference is within 1.5 m/s. That the difference is the smallest is only tested.
 - **The advice doesn't call a stretch over too soon.** It says "That's it for this stretch." only if the forecast lists no new pair, and "No new friends, but more hands to slap." only if it lists some and none are friends. That they show when they should, and the rest of the advice, is only tested.
 - **The souvenir's mark for a pair** says whether they met, whether they're friends, and on which stretch they touched. Putting the marks in rows and columns is only tested.
-- **The game around a ride keeps to its rules.** A tick or a press changes nothing while it's paused. Skipping a stalled ride ends it just as waiting would. The last souvenir and the best scores change only as a ride ends, to that ride and to the higher score. Which key does what is only tested.
+- **The game around a ride keeps to its rules.** A tick or a press changes nothing while it's paused. Skipping a stalled ride ends it just as waiting would. The last souvenir changes only as a ride of your own ends, to that ride. Which key does what is only tested.
+- **A ride is always one unbroken ride.** However often you go back or take over, the trains and the chart are just what the presses that are left make from the start. Going back lands on the latest top before the present moment, and drops exactly the presses from then on, or none in a replay.
+- **Retries are counted fairly.** A fresh ride has none, and the count changes only when you carry on after going back or taking over, by one.
+- **A replay ends as its ride did,** with the same chart, stall and retries, whatever you press short of taking over. It changes neither the album nor the last souvenir. That a ride reads back from the file as it was saved is only tested.
+- **Only a better ride replaces a best one.** A ride of your own goes into the album as it ends, just when it has a higher score, or the same with fewer retries. The album that's worked out for a save has each ride that's in the file or a better one, and there's none if the file is found to be damaged. Writing it, and taking turns with other games, are only tested.
 
 ## What's checked at run time
 The proofs take for granted that a layout is sound: each lift is high enough for the hills after it, and each stretch is well clear of the chains and of other stretches. That's checked whenever a ride starts, and tested for all three coasters. Outside a tick, arithmetic and indexes that the compiler can't prove safe are checked as they run.
+
+Whenever the album is read, its checksum is checked, and each ride is ridden again and has to earn the chart and the score that were saved with it.
 
 ## What's only tested
 - That all six pairs of friends can meet on each coaster, and none do without braking.
 - The coasters' hills and seating, and how hard the brake bites.
 - The forecast's gaps and its time to go.
 - Everything that's drawn, including the lit and underlined letters, the hearts, the warning and the row of energy. The dashboard is compared with what then happens, on rides with generated braking.
+- That a crash, a power cut or a failing disk leaves the old album or the new one, and that games which save at once keep each other's rides. Those run on a simulated disk.
+- Where the album is, and what the screens say when it can't be read or saved.
 - The keys, which are compared with a plain model, and what's printed on quitting.
 
 ## The code
@@ -63,6 +91,8 @@ The proofs take for granted that a layout is sound: each lift is high enough for
 | course, park | Twin tracks, and the three coasters |
 | riders, reach, chart | Seats, who can touch, and the score |
 | ride, forecast, warning, spare | One ride, and what's foretold by running a copy of it ahead |
+| recording | A ride with its presses: going back, retries and replays |
+| album, album_file, album_place | The best rides, their file, and where that is |
 | hands_off, proofs/ | What becomes of a ride that's left alone, for the proofs |
 | app, view, main | The state around a ride, the keys and the terminal |
 | menu, scene, dashboard, souvenir, dots, palette | Drawing |
