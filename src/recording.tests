@@ -26,6 +26,7 @@ test "however often it goes back, it's one unbroken ride with the presses that a
   set_time_limit(120s)
   var current = Recording.new(coaster), left = List<Int>()
   for step in steps {
+    if step is not :back { current.carry_on() }
     now = current.ride.ticks
     var stop_tick: Int = now
     match step {
@@ -56,4 +57,16 @@ test "however often it goes back, it's one unbroken ride with the presses that a
     if left.has(unbroken.ticks) and not unbroken.is_over() { unbroken.squeeze_brake() }
     expect current.ride == unbroken
   }
+}
+
+test "after going back, a tap counts only once the player has carried on" {
+  var current = Recording.new(:camelback_twins)
+  helpers.record_until(edit current, presses(0, 60), stop_tick: 300)
+  current.go_back()
+  current.brake()
+  expect current.ride.brake_ticks_left == 0 and not current.presses.has(144)
+
+  current.carry_on()
+  current.brake()
+  expect current.ride.brake_ticks_left == 3 and current.presses.has(144)
 }
