@@ -68,7 +68,7 @@ After going back, the rules about a ride are about the one that's left.
 - **A ride is always one unbroken ride.** However often you go back or take over, the trains and the chart are just what the presses that are left make from the start. Going back lands on the latest top before the present moment, and drops exactly the presses from then on, or none in a replay.
 - **Retries are counted fairly.** A fresh ride has none, and the count changes only when you carry on after going back or taking over, by one.
 - **A replay ends as its ride did,** with the same chart, stall and retries, whatever you press short of taking over. It changes neither the album nor the last souvenir. That a ride reads back from the file as it was saved is only tested.
-- **Only a better ride replaces a best one.** A ride of your own goes into the album as it ends, just when it has a higher score, or the same with fewer retries. The album that's worked out for a save has each ride that's in the file or a better one, and there's none if the file is found to be damaged. Writing it, and taking turns with other games, are only tested.
+- **Only a better ride replaces a best one.** A ride of your own goes into the album as it ends, just when it has a higher score, or the same with fewer retries. The album that's worked out for a save has each ride that's read from the file or a better one, and there's none if the file is found to be damaged. Writing it, and taking turns with other games, are only tested.
 
 ## What's checked at run time
 The proofs take for granted that a layout is sound: each lift is high enough for the hills after it, and each stretch is well clear of the chains and of other stretches. That's checked whenever a ride starts, and tested for all three coasters. Outside a tick, arithmetic and indexes that the compiler can't prove safe are checked as they run.
