@@ -4,7 +4,7 @@
 None.
 
 ## Rules that must always hold
-After going back, rules 1 to 11 are about the ride that's left.
+After going back, rules 1 to 11 and 17 are about the ride that's left.
 
 1. **Once.** A pair of riders scores once in a ride, and never loses its high five.
 2. **In reach.** A pair scores when their seats are alongside each other on a side-by-side stretch and their speeds are close enough, and at no other time.
@@ -22,12 +22,15 @@ After going back, rules 1 to 11 are about the ride that's left.
 14. **Only better.** A saved best ride is only ever replaced by a better one, even with two games open. The higher score wins, then fewer retries, then the older ride.
 15. **A safe album.** Killing the game leaves the old album or the new one. One that's damaged or can't be read is left untouched.
 16. **Honest retries.** Carrying on after going back or taking over is one retry, however far back I went. Going back never lowers the count.
+17. **Three light taps make one.** Light taps on three ticks in a row, with no other braking near them, do just what one tap of Space on the first of those ticks does.
+18. **The same Space.** A ride in which I use only Space is exactly as it was before there were light taps.
 
 ## Other rules
 - The trains wait for each other at the top of each lift, and leave together. Nobody scores on a lift.
 - Only the red train has a brake, and it does nothing on a lift or after a stall.
 - From above, riders count as level when their seats are in reach at the gap that's shown. Two who have already slapped hands stay joined whenever they're level, at any speed.
-- One press of Space brakes for 0.12 s. The brake fades out at a walking pace.
+- A press is a tap of Space, which brakes for 0.12 s, or of L, which brakes as hard for 0.04 s. L works just where Space does. The brake fades out at a walking pace.
+- Presses that overlap don't add up, and none cuts another short. So L adds nothing while a tap of Space is still braking, two taps of L in one tick are one, and both keys in one tick count as Space.
 - A press can't be taken back, so the stall warning, the forecast and "to spare" allow for it at once. A crest that red passes in the middle of a press counts only the braking before it.
 - Where the top of a climb is level, the crest is its far end. It's no longer ahead once the middle of the train is on it. The top of a lift isn't a crest.
 - A stalled train rocks at double time for 12 s, and then the ride ends.
