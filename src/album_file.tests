@@ -1,3 +1,4 @@
+import codec
 import sim
 import system { FakeDisk }
 import tasks
@@ -32,6 +33,24 @@ test "any ride reads back just as it was" (coaster: Coaster, bursts: [Burst; 3],
   press_ticks = bursts.flat_map(burst => helpers.presses(burst.first_tick, burst.taps))
   ours = album_of([recorded(coaster, perfect_presses(coaster) + press_ticks, retries)])
   expect save("album", ours) == ours and load("album") == ours
+}
+
+// A file that the game saved before it had light taps, in hex.
+const first_album: List<Text> = [
+  "81a74564c0997a85ba420c46b162227aadd2199e0201ad03000df526f26b0082367728c00002199701008236",
+  "7728c00103199e010182367728c002001959040182367728c003011959040182367728c00402196004018236",
+  "7728c001001992040182367728c002011992040182367728c003021992040182367728c00403199204018236",
+  "7728c005041992040182367728c0030319cd040182367728c0040419cd040182367728c0050519cd046c18dc",
+  "18e118e6195703195c03196103196603196b03197003197a03197f0319840300c0c42885ba420c46b162227a",
+  "add20000606d18d718dc18e118e618eb18f018f518fa18ff190401190901190e011913010183b3b905",
+]
+
+test "an album from before light taps opens, with the same rides" {
+  Fs.files["album"] = codec.from_hex(first_album.join("")) else panic("it's hex")
+  expect load("album") == album_of([
+    recorded(:little_dippers, perfect_presses(:little_dippers), retries: 1),
+    recorded(:midnight_gemini, helpers.presses(215, 13)),
+  ])
 }
 
 test "an album that's cut short, or has any byte changed, is refused and left alone" {
