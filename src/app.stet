@@ -152,7 +152,7 @@ pub fn App.tick(edit self) {
       and 0 <= ticks_left(after.ride) < ticks_left(before.ride)
       and identical(
         some(after.ride),
-        ticked(if is_pressed { squeezed(before.ride) } else { before.ride }),
+        ticked(if is_pressed { squeezed(before.ride, :full) } else { before.ride }),
       )
   } else {
     identical(self, old self)
@@ -171,7 +171,7 @@ pub fn App.tick(edit self) {
 pub fn App.brake(edit self) {
   claim identical(self, App { ..old self, recording: @recording })
   claim if (old self).is_running() and old @recording is some(before) and not before.is_replay() {
-    @recording is some(after) and identical(after.ride, squeezed(before.ride))
+    @recording is some(after) and identical(after.ride, squeezed(before.ride, :full))
   } else {
     identical(self, old self)
   }

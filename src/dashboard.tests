@@ -3,6 +3,7 @@ import ./chart { Chart }
 import ./course { Stretch }
 import ./helpers { perfect_presses, presses, ridden, too_many_presses }
 import ./park { Coaster }
+import ./ride { Press }
 
 const lift_advice = "The brake works once you leave the lift."
 
@@ -412,7 +413,7 @@ fn any_ride(coaster: Coaster, seed: u64) -> Ride {
   }
 
   var current = ridden(coaster, press_ticks, stop_tick)
-  if rng.below(2) == 0 { current.squeeze_brake() }
+  if rng.below(2) == 0 { current.squeeze_brake(Press.all[rng.below(2)]) }
   current
 }
 
@@ -470,7 +471,7 @@ test "the warning comes on with the tap that's one too many" {
   var current = ridden(coaster, presses(first_tick, safe_taps), first_tick + 5 * safe_taps)
   expect lines_for(current)[8].contains("Close to a stall")
 
-  current.squeeze_brake()
+  current.squeeze_brake(:full)
   while not current.red.is_stalled() {
     lines = lines_for(current)
     expect lines[8].contains("STALL WARNING")
@@ -510,7 +511,7 @@ test "with no hills left, the row has no bar, and still has the speed or the bra
   row = "        energy  No more hills to climb.                            "
   expect lines_for(current)[8] == row + "56 km/h"
 
-  current.squeeze_brake()
+  current.squeeze_brake(:full)
   expect lines_for(current)[8] == row + "BRAKING"
 }
 

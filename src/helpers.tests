@@ -33,7 +33,7 @@ pub fn perfect_presses(coaster: Coaster) -> List<Int> {
 pub fn too_many_presses() -> List<Int> { presses(150, 80) }
 
 pub fn tick_pressing(edit current: Ride, press_ticks: [Int]) {
-  if press_ticks.has(current.ticks) { current.squeeze_brake() }
+  if press_ticks.has(current.ticks) { current.squeeze_brake(:full) }
   current.tick()
 }
 

@@ -30,7 +30,7 @@ pub type Recording {
   claim unbroken(@start, @presses, @ride.ticks) is some(now)
     and identical(
       @ride,
-      if @mode is :riding and @presses.has(@ride.ticks) { squeezed(now) } else { now },
+      if @mode is :riding and @presses.has(@ride.ticks) { squeezed(now, :full) } else { now },
     )
   // No press that was dropped can come back.
   claim every tick: Int {
@@ -52,7 +52,7 @@ fn start_of(coaster: Coaster) -> Ride? { Ride.new(coaster) }
 spec fn unbroken(start: Ride, presses: Set<Int>, tick: Int) -> Ride? {
   if tick <= 0 { return start }
   before = try unbroken(start, presses, tick - 1)
-  ticked(if presses.has(tick - 1) { squeezed(before) } else { before })
+  ticked(if presses.has(tick - 1) { squeezed(before, :full) } else { before })
 }
 
 spec fn is_top(start: Ride, presses: Set<Int>, tick: Int) -> Bool {
@@ -112,7 +112,7 @@ pub fn Recording.brake(edit self) {
 
   if @mode is not :riding { return }
   @presses.add(@ride.ticks)
-  @ride.squeeze_brake()
+  @ride.squeeze_brake(:full)
 }
 
 pub fn Recording.tick(edit self) {
@@ -120,7 +120,7 @@ pub fn Recording.tick(edit self) {
   claim is_same_ride(self, old self) and @mode == old @mode
 
   if @ride.is_at_top() { @last_top = @ride.ticks }
-  if @mode is :watching and @presses.has(@ride.ticks) { @ride.squeeze_brake() }
+  if @mode is :watching and @presses.has(@ride.ticks) { @ride.squeeze_brake(:full) }
   @ride.tick()
 }
 

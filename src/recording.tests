@@ -54,7 +54,7 @@ test "however often it goes back, it's one unbroken ride with the presses that a
 
     helpers.record_until(edit current, left, stop_tick)
     var unbroken = ridden(coaster, left, stop_tick)
-    if left.has(unbroken.ticks) and not unbroken.is_over() { unbroken.squeeze_brake() }
+    if left.has(unbroken.ticks) and not unbroken.is_over() { unbroken.squeeze_brake(:full) }
     expect current.ride == unbroken
   }
 }

@@ -9,9 +9,12 @@ import ./train {
   ticks_to_roll,
 }
 
-// A terminal doesn't say when a key is let go, so each press brakes for this many ticks. That
-// bridges the gaps between the repeats of a key that's held.
-const squeeze_ticks = 3
+// A terminal doesn't say when a key is let go, so each press brakes for a set number of ticks. A
+// full one bridges the gaps between the repeats of a key that's held.
+pub table Press | ticks: Size {
+  full          | 3
+  light         | 1
+}
 
 // How long the player watches a stalled train before the ride ends.
 const rocking_ticks = 12 * ticks_per_second
@@ -28,6 +31,8 @@ pub type Ride {
 }
   // Each train is on its own track.
   claim identical(@red.track, @course.red) and identical(@blue.track, @course.blue)
+  // Presses don't pile up.
+  claim @brake_ticks_left <= 3
   // Blue never stalls, and only a stall cuts a ride short.
   claim not is_stalling(@blue)
   claim @ticks_rocked <= rocking_ticks and (@ticks_rocked == 0 or @red.is_stalled())
@@ -48,13 +53,21 @@ pub fn Ride.new(coaster: Coaster) -> Ride {
   Ride { coaster, red: Train.new(course.red, 0), blue: Train.new(course.blue, 0), course }
 }
 
-pub fn Ride.squeeze_brake(edit self) {
+pub fn Ride.squeeze_brake(edit self, press: Press) {
   claim identical(self, Ride { ..old self, brake_ticks_left: @brake_ticks_left })
 
-  // One press brakes for 0.12 s.
-  claim @brake_ticks_left == 3
+  // A full press brakes for 0.12 s. A light one brakes for 0.04 s, and changes nothing if the brake
+  // is on already.
+  claim @brake_ticks_left == match press {
+    :full => 3
+    :light if old @brake_ticks_left == 0 => 1
+    :light => old @brake_ticks_left
+  }
 
-  @brake_ticks_left = squeeze_ticks
+  // The gauges count on a press, so a later one mustn't take any of it back.
+  claim @brake_ticks_left >= old @brake_ticks_left
+
+  @brake_ticks_left = max(@brake_ticks_left, press.ticks)
 }
 
 pub fn Ride.is_braking(self) -> Bool {
@@ -186,9 +199,9 @@ pub fn braked(before: Train) -> Train {
   after
 }
 
-pub fn squeezed(before: Ride) -> Ride {
+pub fn squeezed(before: Ride, press: Press) -> Ride {
   var after = copy before
-  after.squeeze_brake()
+  after.squeeze_brake(press)
   after
 }
 

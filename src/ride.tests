@@ -13,15 +13,36 @@ test "doing nothing gets home, and brings no friends together" {
   expect finished.friends_met() == 0 and finished.red.is_home()
 }
 
-test "one press brakes for three ticks" {
+test "a full press brakes for three ticks and a light one for one, and they don't add up" {
+  (first, second) = (each(Press.all), each(none, some(Press.full), some(Press.light)))
   var current = ridden(:little_dippers, [], stop_tick: 200)
-  current.squeeze_brake()
-  for _ in 0..3 {
+  current.squeeze_brake(first)
+  if second is some(press) { current.squeeze_brake(press) }
+  for _ in 0..if first is :full or second is some(:full) { 3 } else { 1 } {
     expect current.is_braking()
     current.tick()
   }
 
   expect not current.is_braking()
+}
+
+test "three light taps in a row do what one full press does, from any tick of a ride" {
+  set_time_limit(120s)
+  var current = Ride.new(each(Coaster.all))
+  press_ticks = each(perfect_presses(current.coaster), too_many_presses())
+  while not current.is_over() {
+    var pressed = squeezed(current, :full), tapped = copy current
+    for _ in 0..3 {
+      if pressed.is_over() { break }
+      pressed.tick()
+      tapped.squeeze_brake(:light)
+      tapped.tick()
+      expect tapped.red == pressed.red and tapped.chart == pressed.chart
+    }
+
+    expect tapped == pressed or (tapped.is_over() and pressed.is_over())
+    tick_pressing(edit current, press_ticks)
+  }
 }
 
 test "the first train to the top of a lift waits for the other" {
@@ -67,9 +88,10 @@ test "a train that only just stalls still rocks before the ride ends" {
 
 test "braking at every tick that's safe gets home, in under five minutes" {
   var current = Ride.new(each(Coaster.all))
+  press = each(Press.all)
   while not current.is_over() {
     var pressed = copy current
-    pressed.squeeze_brake()
+    pressed.squeeze_brake(press)
     if not warning.is_on(pressed) { current = pressed }
     current.tick()
   }
@@ -78,7 +100,7 @@ test "braking at every tick that's safe gets home, in under five minutes" {
 }
 
 // The brake is held for `ticks`, starting at `start`.
-data Hold { start: RideTick, ticks: HoldTicks }
+data Hold { start: RideTick, ticks: HoldTicks, press: Press }
 type RideTick = Int where 0 <= it <= 2600
 type HoldTicks = Int where 1 <= it <= 80
 
@@ -125,8 +147,8 @@ test "any ride ends, stalls just if warned, and charts who touched, where and wh
   var current = Ride.new(coaster), touched = List<Slap>(), was_warned = false
   while not current.is_over() {
     expect current.ticks < 5 * 60 * ticks_per_second
-    if holds.any(hold => hold.start <= current.ticks < hold.start + hold.ticks) {
-      current.squeeze_brake()
+    for hold in holds {
+      if hold.start <= current.ticks < hold.start + hold.ticks { current.squeeze_brake(hold.press) }
     }
 
     current.tick()

@@ -1,14 +1,16 @@
 import ./helpers { CrestPassed, crests_passed, ridden }
 import ./park { Coaster }
+import ./ride { Press }
 import ./warning
 
-// Presses the brake at these ticks, and looks at every tick until a lift or the stall warning.
-fn expect_honest_reserve(take current: Ride, press_ticks: [Int]) {
+// Presses the brake at these ticks, with each of `kinds` in turn, and looks at every tick until a
+// lift or the stall warning.
+fn expect_honest_reserve(take current: Ride, press_ticks: [Int], kinds: [Press]) {
   var crests = crests_passed(current)
   while current.red.motion is :coasting {
-    if press_ticks.has(current.ticks) {
+    if press_ticks.find(current.ticks) is some(index) {
       before = at_tightest_crest(current)
-      current.squeeze_brake()
+      current.squeeze_brake(kinds[index % kinds.size])
       expect match (before, at_tightest_crest(current)) {
         (some(more), some(less)) => less <= more
         (_, after) => after == before
@@ -25,7 +27,14 @@ fn expect_honest_reserve(take current: Ride, press_ticks: [Int]) {
 }
 
 // `taps` presses, one every `interval` ticks from `start`.
-data Tapping { coaster: Coaster, start: RideTick, interval: Interval, taps: Taps }
+data Tapping {
+  coaster: Coaster,
+  start: RideTick,
+  interval: Interval,
+  taps: Taps,
+  kinds: [Press; 3],
+}
+
 type RideTick = Int where 150 <= it <= 2600
 type Interval = Int where 1 <= it <= 8
 type Taps = Int where 0 <= it <= 40
@@ -37,6 +46,7 @@ test "at every tick it's what red goes on to have at its tightest crest, and no 
   expect_honest_reserve(
     ridden(tapping.coaster, [], stop_tick: tapping.start),
     List.filled_by(tapping.taps, tap => tapping.start + tap * tapping.interval),
+    tapping.kinds,
   )
 }
 
@@ -44,14 +54,15 @@ test "a press that lasts over a crest counts there only as far as the crest" {
   set_time_limit(120s)
   (coaster, crest_count) =
     each((Coaster.little_dippers, 9), (Coaster.camelback_twins, 10), (Coaster.midnight_gemini, 13))
+  kinds = [each(Press.all), each(Press.all)]
   var current = Ride.new(coaster), crests = List<CrestPassed>()
   while not current.is_over() {
     was_on_lift = current.red.is_on_lift()
     current.tick()
     if was_on_lift { crests += crests_passed(current) }
     if crests.any(crest => 0 <= crest.tie - current.red.tie <= 20) {
-      expect_honest_reserve(current, [current.ticks])
-      expect_honest_reserve(current, [current.ticks, current.ticks + 1])
+      expect_honest_reserve(current, [current.ticks], kinds)
+      expect_honest_reserve(current, [current.ticks, current.ticks + 1], kinds)
     }
   }
 

@@ -583,7 +583,7 @@ fn Model.press(edit self, key: Key) {
     :one | :two | :three if is_in_menu => @start(Int(key) - Int(Key.one))
     :enter => while @running() is some(current) and current.red.is_stalled() { @tick() }
     :space if @running() is not none and not @is_replay => if edit @ride is some(current) {
-      current.squeeze_brake()
+      current.squeeze_brake(:full)
     }
     :pause if not is_in_menu => {
       if @has_gone_back { @retries += 1 }
