@@ -5,7 +5,8 @@ import io
 import ./album { Album, only_improves }
 import ./chart { Slap }
 import ./park { Coaster }
-import ./recording { Recording }
+import ./recording { Presses, Recording }
+import ./ride { Press }
 
 // The file holds this, and then its checksum.
 data SavedAlbum { rides: Map<Coaster, SavedRide> }
@@ -13,7 +14,15 @@ SavedAlbum is Bytes { is_saved = true }
 
 // A ride is made again from its presses. What they earned is saved too, so that a game with other
 // hills or physics can't pass off a different ride as this one.
-data SavedRide { presses: Set<Int>, retries: Size, slaps: List<Slap>, score: Int, is_stalled: Bool }
+data SavedRide {
+  // The ticks of the full presses, and of the light ones.
+  presses: Set<Int>,
+  light_presses: Set<Int> = Set(),
+  retries: Size,
+  slaps: List<Slap>,
+  score: Int,
+  is_stalled: Bool,
+}
 
 pub data Damaged {}
 
@@ -77,7 +86,8 @@ fn decode(contents: [u8]) -> Album {
 
 fn saved_form(finished: Recording) -> SavedRide {
   SavedRide {
-    presses: finished.presses,
+    presses: ticks_of(:full, finished.presses),
+    light_presses: ticks_of(:light, finished.presses),
     retries: finished.retries,
     slaps: finished.ride.chart.slaps,
     score: finished.ride.score(),
@@ -85,8 +95,16 @@ fn saved_form(finished: Recording) -> SavedRide {
   }
 }
 
+fn ticks_of(kind: Press, presses: Presses) -> Set<Int> {
+  Set.of(presses.filter((_, press) => press == kind).keys())
+}
+
 fn restored(coaster: Coaster, saved: SavedRide) -> Recording {
-  finished = Recording.finished(coaster, saved.presses, saved.retries)
+  var presses: Presses = Map()
+  for tick in saved.presses { presses[tick] = :full }
+  for tick in saved.light_presses { presses[tick] = :light }
+
+  finished = Recording.finished(coaster, presses, saved.retries)
   if saved_form(finished) != saved { fail Damaged {} }
   finished
 }

@@ -28,10 +28,16 @@ type RideTick = Int where 0 <= it <= 2600
 type Taps = Int where 0 <= it <= 40
 type Retries = Int where 0 <= it <= 2
 
-test "any ride reads back just as it was" (coaster: Coaster, bursts: [Burst; 3], retries: Retries) {
+test "any ride reads back just as it was" (
+  coaster: Coaster,
+  bursts: [Burst; 3],
+  light: Burst,
+  retries: Retries,
+) {
   set_time_limit(120s)
   press_ticks = bursts.flat_map(burst => helpers.presses(burst.first_tick, burst.taps))
-  ours = album_of([recorded(coaster, perfect_presses(coaster) + press_ticks, retries)])
+  light_ticks = helpers.presses(light.first_tick, light.taps)
+  ours = album_of([recorded(coaster, perfect_presses(coaster) + press_ticks, retries, light_ticks)])
   expect save("album", ours) == ours and load("album") == ours
 }
 

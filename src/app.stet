@@ -2,8 +2,8 @@
 import ./album { Album, has_offered, is_new_best }
 import ./hands_off { leads_on, leads_to, ticked }
 import ./park { Coaster }
-import ./recording { Recording, has_cut, is_same_ride }
-import ./ride { squeezed, ticks_left }
+import ./recording { Recording, has_cut, is_same_ride, pressed }
+import ./ride { Press, squeezed, ticks_left }
 
 // Where the player's last ride stands with the album's file. One that wasn't a best is :settled.
 pub type Saving = settled | due | failed
@@ -146,14 +146,11 @@ pub fn App.tick(edit self) {
 
   // A running ride gets exactly one tick, with no press of the brake but a replay's own.
   claim if (old self).is_running() and old @recording is some(before) {
-    is_pressed = before.is_replay() and before.presses.has(before.ride.ticks)
+    press = if before.is_replay() { before.presses.get(before.ride.ticks) } else { none }
     @recording is some(after)
       and has_waited(before, after)
       and 0 <= ticks_left(after.ride) < ticks_left(before.ride)
-      and identical(
-        some(after.ride),
-        ticked(if is_pressed { squeezed(before.ride, :full) } else { before.ride }),
-      )
+      and identical(some(after.ride), ticked(pressed(before.ride, press)))
   } else {
     identical(self, old self)
   }
@@ -168,15 +165,15 @@ pub fn App.tick(edit self) {
   }
 }
 
-pub fn App.brake(edit self) {
+pub fn App.brake(edit self, press: Press) {
   claim identical(self, App { ..old self, recording: @recording })
   claim if (old self).is_running() and old @recording is some(before) and not before.is_replay() {
-    @recording is some(after) and identical(after.ride, squeezed(before.ride, :full))
+    @recording is some(after) and identical(after.ride, squeezed(before.ride, press))
   } else {
     identical(self, old self)
   }
 
-  if @is_running() and edit @recording is some(current) { current.brake() }
+  if @is_running() and edit @recording is some(current) { current.brake(press) }
 }
 
 // Pauses at the latest top before the present moment, if there is one.

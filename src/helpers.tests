@@ -1,4 +1,5 @@
-// Rides for the tests to share.
+// Rides for the tests to share. They have full presses at `press_ticks`, and light ones at
+// `light_ticks`.
 import ./park { Coaster }
 import ./recording { Recording }
 import ./ride { Ride }
@@ -48,21 +49,32 @@ pub fn ridden(coaster: Coaster, press_ticks: [Int], stop_tick: Int? = none) -> R
 }
 
 // Rides on to the end, or until `stop_tick`.
-pub fn record_until(edit current: Recording, press_ticks: [Int], stop_tick: Int? = none) {
+pub fn record_until(
+  edit current: Recording,
+  press_ticks: [Int],
+  stop_tick: Int? = none,
+  light_ticks: [Int] = [],
+) {
   while not current.ride.is_over() and some(current.ride.ticks) != stop_tick {
-    if press_ticks.has(current.ride.ticks) { current.brake() }
+    if press_ticks.has(current.ride.ticks) { current.brake(:full) }
+    if light_ticks.has(current.ride.ticks) { current.brake(:light) }
     current.tick()
   }
 }
 
 // A whole ride. For each retry, it's ridden again in the same way from its last top.
-pub fn recorded(coaster: Coaster, press_ticks: [Int], retries: Int = 0) -> Recording {
+pub fn recorded(
+  coaster: Coaster,
+  press_ticks: [Int],
+  retries: Int = 0,
+  light_ticks: [Int] = [],
+) -> Recording {
   var current = Recording.new(coaster)
-  record_until(edit current, press_ticks)
+  record_until(edit current, press_ticks, light_ticks: light_ticks)
   for _ in 0..retries {
     current.go_back()
     current.carry_on()
-    record_until(edit current, press_ticks)
+    record_until(edit current, press_ticks, light_ticks: light_ticks)
   }
 
   current

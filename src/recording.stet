@@ -4,7 +4,11 @@ part proofs/recording
 
 import ./hands_off { ticked }
 import ./park { Coaster }
-import ./ride { Ride, squeezed }
+import ./ride { Press, Ride, squeezed }
+
+// The presses of the brake, by the ride's count of ticks. Of several in one tick, it has the
+// longest, which does all that the others would.
+pub type Presses = Map<Int, Press>
 
 pub type Mode =
   | riding
@@ -16,8 +20,7 @@ pub type Mode =
 pub type Recording {
   start: Ride,
   pub readonly ride: Ride,
-  // The ride's count of ticks at each press of the brake.
-  pub readonly presses: Set<Int> = Set(),
+  pub readonly presses: Presses = Map(),
   // The tick of the latest top before the present moment.
   pub readonly last_top: Size? = none,
   pub readonly retries: Size = 0,
@@ -30,7 +33,7 @@ pub type Recording {
   claim unbroken(@start, @presses, @ride.ticks) is some(now)
     and identical(
       @ride,
-      if @mode is :riding and @presses.has(@ride.ticks) { squeezed(now, :full) } else { now },
+      if @mode is :riding { pressed(now, @presses.get(@ride.ticks)) } else { now },
     )
   // No press that was dropped can come back.
   claim every tick: Int {
@@ -49,13 +52,17 @@ fn start_of(coaster: Coaster) -> Ride? { Ride.new(coaster) }
 
 // The ride that these presses make with no going back, as it gets to this tick. It's none if the
 // ride is over before then.
-spec fn unbroken(start: Ride, presses: Set<Int>, tick: Int) -> Ride? {
+spec fn unbroken(start: Ride, presses: Presses, tick: Int) -> Ride? {
   if tick <= 0 { return start }
   before = try unbroken(start, presses, tick - 1)
-  ticked(if presses.has(tick - 1) { squeezed(before, :full) } else { before })
+  ticked(pressed(before, presses.get(tick - 1)))
 }
 
-spec fn is_top(start: Ride, presses: Set<Int>, tick: Int) -> Bool {
+pub spec fn pressed(before: Ride, press: Press?) -> Ride {
+  if press is some(made) { squeezed(before, made) } else { before }
+}
+
+spec fn is_top(start: Ride, presses: Presses, tick: Int) -> Bool {
   unbroken(start, presses, tick) is some(then) and then.is_at_top()
 }
 
@@ -85,12 +92,12 @@ pub fn Recording.new(coaster: Coaster) -> Recording {
 }
 
 // The whole ride that these presses make.
-pub fn Recording.finished(coaster: Coaster, presses: Set<Int>, retries: Size) -> Recording {
+pub fn Recording.finished(coaster: Coaster, presses: Presses, retries: Size) -> Recording {
   claim result.ride.coaster == coaster and result.ride.is_over() and result.retries == retries
 
   var current = Recording { ..Recording.new(coaster), retries }
   while not current.ride.is_over() {
-    if presses.has(current.ride.ticks) { current.brake() }
+    if presses.get(current.ride.ticks) is some(press) { current.brake(press) }
     current.tick()
   }
 
@@ -105,14 +112,16 @@ pub fn Recording.replay(self) -> Recording {
 
 pub fn Recording.is_replay(self) -> Bool { @mode is :watching }
 
-pub fn Recording.brake(edit self) {
+pub fn Recording.brake(edit self, press: Press) {
   claim every tick: Int {
-    @presses.has(tick) == ((old @presses).has(tick) or (@mode is :riding and tick == @ride.ticks))
+    had = (old @presses).get(tick)
+    is_new = @mode is :riding and tick == @ride.ticks and had is not some(:full)
+    @presses.get(tick) == if is_new { some(press) } else { had }
   }
 
   if @mode is not :riding { return }
-  @presses.add(@ride.ticks)
-  @ride.squeeze_brake(:full)
+  if @presses.get(@ride.ticks) is not some(:full) { @presses[@ride.ticks] = press }
+  @ride.squeeze_brake(press)
 }
 
 pub fn Recording.tick(edit self) {
@@ -120,7 +129,7 @@ pub fn Recording.tick(edit self) {
   claim is_same_ride(self, old self) and @mode == old @mode
 
   if @ride.is_at_top() { @last_top = @ride.ticks }
-  if @mode is :watching and @presses.has(@ride.ticks) { @ride.squeeze_brake(:full) }
+  if @mode is :watching and @presses.get(@ride.ticks) is some(press) { @ride.squeeze_brake(press) }
   @ride.tick()
 }
 
@@ -157,7 +166,8 @@ pub spec fn has_cut(before: Recording, after: Recording) -> Bool {
     and after.ride.coaster == before.ride.coaster
     and after.retries == before.retries
     and every tick: Int {
-      after.presses.has(tick) == (before.presses.has(tick) and tick < after.ride.ticks)
+      after.presses.get(tick)
+        == if tick < after.ride.ticks { before.presses.get(tick) } else { none }
     }
 }
 
@@ -166,7 +176,7 @@ pub fn Recording.take_over(edit self) {
   claim identical(@ride, old @ride) and has_cut(old self, self)
 
   now = @ride.ticks
-  @presses.retain(tick => tick < now)
+  @presses.retain((tick, _) => tick < now)
   @mode = :gone_back
   proof later_presses_change_nothing(@start, old @presses, @presses, now)
 }

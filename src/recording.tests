@@ -1,43 +1,56 @@
-import ./helpers { presses, ridden }
+import ./helpers { presses }
 
-type Step = tap | wait(Ticks) | brake_hard | near_top(Early) | back
+type Step = tap(Press) | wait(Ticks) | brake_hard | near_top(Early) | back
 type Steps = List<Step> where it.size <= 24
 type Ticks = Int where 1 <= it <= 900
 type Early = Int where -1 <= it <= 3
 
+data Tap { tick: Int, press: Press }
+
+fn full_taps(ticks: [Int]) -> List<Tap> { ticks.map(tick => Tap { tick, press: :full }) }
+
+fn make_due_taps(edit current: Ride, taps: [Tap]) {
+  for tap in taps {
+    if tap.tick == current.ticks and not current.is_over() { current.squeeze_brake(tap.press) }
+  }
+}
+
 // The ticks at which the second train gets to the top of a lift, found by when both then set off.
-fn tops(coaster: Coaster, press_ticks: [Int]) -> List<Int> {
+fn tops(coaster: Coaster, taps: [Tap]) -> List<Int> {
   var current = Ride.new(coaster), found = List<Int>()
   while not current.is_over() {
     was_held = current.blue.motion is :waiting
-    helpers.tick_pressing(edit current, press_ticks)
+    make_due_taps(edit current, taps)
+    current.tick()
     if was_held and current.blue.motion is :coasting { found.push(current.ticks - 1) }
   }
 
   found
 }
 
-expect tops(:little_dippers, helpers.perfect_presses(:little_dippers)) == [144, 826, 1542]
+expect tops(:little_dippers, full_taps(helpers.perfect_presses(:little_dippers)))
+  == [144, 826, 1542]
 
 test "however often it goes back, it's one unbroken ride with the presses that are left" (
   coaster: Coaster,
   steps: Steps,
 ) {
   set_time_limit(120s)
-  var current = Recording.new(coaster), left = List<Int>()
+  var current = Recording.new(coaster), left = List<Tap>()
   for step in steps {
     if step is not :back { current.carry_on() }
     now = current.ride.ticks
     var stop_tick: Int = now
     match step {
-      :tap => if not current.ride.is_over() {
-        current.brake()
-        left.push(now)
+      :tap(press) => if not current.ride.is_over() {
+        current.brake(press)
+        left.push(Tap { tick: now, press })
       }
       :wait(ticks) => stop_tick += ticks
       :brake_hard => {
-        left += presses(now, 60)
+        left += full_taps(presses(now, 60))
         stop_tick += 300
+        helpers.record_until(edit current, presses(now, 60), stop_tick)
       }
       :near_top(early) => if tops(coaster, left).first_where(top => top - early > now)
           is some(top) {
@@ -46,15 +59,20 @@ test "however often it goes back, it's one unbroken ride with the presses that a
       :back => {
         current.go_back()
         if tops(coaster, left).last_where(top => top < now) is some(top) {
-          left.retain(tick => tick < top)
+          left.retain(tap => tap.tick < top)
           stop_tick = top
         }
       }
     }
 
-    helpers.record_until(edit current, left, stop_tick)
-    var unbroken = ridden(coaster, left, stop_tick)
-    if left.has(unbroken.ticks) and not unbroken.is_over() { unbroken.squeeze_brake(:full) }
+    helpers.record_until(edit current, [], stop_tick)
+    var unbroken = Ride.new(coaster)
+    loop {
+      make_due_taps(edit unbroken, left)
+      if unbroken.is_over() or unbroken.ticks == stop_tick { break }
+      unbroken.tick()
+    }
+
     expect current.ride == unbroken
   }
 }
@@ -63,10 +81,17 @@ test "after going back, a tap counts only once the player has carried on" {
   var current = Recording.new(:camelback_twins)
   helpers.record_until(edit current, presses(0, 60), stop_tick: 300)
   current.go_back()
-  current.brake()
+  current.brake(:full)
   expect current.ride.brake_ticks_left == 0 and not current.presses.has(144)
 
   current.carry_on()
-  current.brake()
+  current.brake(:full)
   expect current.ride.brake_ticks_left == 3 and current.presses.has(144)
+}
+
+test "both kinds of press in one tick are kept as a full one, in either order" {
+  var current = Recording.new(:little_dippers)
+  helpers.record_until(edit current, [], stop_tick: 220)
+  for press in each([Press.full, :light], [Press.light, :full]) { current.brake(press) }
+  expect current.ride.brake_ticks_left == 3 and current.presses.values() == [:full]
 }

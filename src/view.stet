@@ -55,7 +55,7 @@ fn show_menu(edit app: App) {
 // Space only ever brakes, since the player may still be holding it when the souvenir appears.
 fn handle_ride_keys(edit app: App) {
   if app.is_running() and ui.every("tick", 1s / ticks_per_second) { app.tick() }
-  if ui.is_pressed(:char(' ')) { app.brake() }
+  if ui.is_pressed(:char(' ')) { app.brake(:full) }
   if is_letter_pressed('P') { app.toggle_pause() }
   if ui.is_pressed(:enter) { app.skip_rocking() }
   if ui.is_pressed(:left) { app.go_back() }

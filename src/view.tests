@@ -56,7 +56,7 @@ fn Player.wait(edit self, ticks: Int) {
 // This doesn't draw, so it's much quicker than `wait`. It returns the ride's new count of ticks.
 fn Player.tick_pressing(edit self, press_ticks: [Int]) -> Int {
   ticks = @app.recording?.ride.ticks else panic("there's no ride")
-  if press_ticks.has(ticks) { @app.brake() }
+  if press_ticks.has(ticks) { @app.brake(:full) }
   @app.tick()
   ticks + 1
 }
