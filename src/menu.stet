@@ -14,9 +14,10 @@ const instructions: List<Text> = [
   "those friends will meet. The needle shows how close their speeds get,",
   "and the double line is close enough. Speed that you give away is gone",
   "until the next lift, and too little leaves you rocking in a valley.",
+  "When Space is too much, L is a light tap that lasts a third as long.",
 ]
 
-const height = 21
+const height = 22
 
 pub fn draw(edit frame: Frame, state: App) {
   palette.clear(edit frame)

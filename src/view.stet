@@ -52,10 +52,11 @@ fn show_menu(edit app: App) {
   }
 }
 
-// Space only ever brakes, since the player may still be holding it when the souvenir appears.
+// Space and L only ever brake, since the player may still be holding one when the souvenir appears.
 fn handle_ride_keys(edit app: App) {
   if app.is_running() and ui.every("tick", 1s / ticks_per_second) { app.tick() }
   if ui.is_pressed(:char(' ')) { app.brake(:full) }
+  if is_letter_pressed('L') { app.brake(:light) }
   if is_letter_pressed('P') { app.toggle_pause() }
   if ui.is_pressed(:enter) { app.skip_rocking() }
   if ui.is_pressed(:left) { app.go_back() }
@@ -77,7 +78,7 @@ fn ride_keys(current: Recording, is_paused: Bool) -> List<Text> {
   } else if current.is_replay() {
     ["P pause"]
   } else {
-    ["Space brake", "P pause"]
+    ["Space brake", "L light tap", "P pause"]
   }
 
   if current.last_top is not none {

@@ -32,14 +32,14 @@ fn Player.riding() -> Player {
   player
 }
 
-fn Player.screen(edit self) -> Text {
-  @session
-    .render((edit provider) => {
-      with ui.View = edit provider { show(edit @app) }
-      if @place is not none { album_place.save_if_due(edit @app, @place) }
-    })
-    .text()
+fn Player.frame(edit self) -> Frame {
+  @session.render((edit provider) => {
+    with ui.View = edit provider { show(edit @app) }
+    if @place is not none { album_place.save_if_due(edit @app, @place) }
+  })
 }
+
+fn Player.screen(edit self) -> Text { @frame().text() }
 
 fn Player.press(edit self, keys: Str) {
   @session.send_keys(keys)
@@ -202,7 +202,15 @@ test "letters work in either case" {
 test "the menu explains the gauges, with all of it on the smallest screen" {
   var player = Player.new()
   screen = player.screen()
-  for words in ["H I G H", "a letter lights up", "double line", "in a valley.", "Midnight Gemini"] {
+  for words in [
+    "H I G H",
+    "a letter lights up",
+    "double line",
+    "in a valley.",
+    "L is a light tap",
+    "Midnight Gemini",
+    "a lift before each.",
+  ] {
     expect screen.contains(words)
   }
 }
@@ -297,9 +305,10 @@ test "the menu and each screen of a ride list the keys that work there" {
   var player = Player.new()
   expect player.keys() == "↑↓ choose   Enter or 1-3 ride   Q quit"
   player.press("1")
-  expect player.keys() == "Space brake   P pause   R restart   M menu   Q quit"
+  expect player.keys() == "Space brake   L light tap   P pause   R restart   M menu   Q quit"
   player.ride_until([], stop_tick: 145)
-  expect player.keys() == "Space brake   P pause   ← last lift   R restart   M menu   Q quit"
+  expect player.keys()
+    == "Space brake   L light tap   P pause   ← last lift   R restart   M menu   Q quit"
   player.ride_until_stalled(too_many_presses())
   expect player.keys() == "Enter souvenir   P pause   ← last lift   R restart   M menu   Q quit"
   player.press("p")
@@ -474,6 +483,148 @@ test "each screen of a replay lists the keys that work there" {
   expect player.keys() == "← back   R ride   M menu   Q quit"
 }
 
+// Rides on to each of these ticks, and types the keys there.
+fn Player.press_at(edit self, ticks: [Int], keys: Str) {
+  for tick in ticks {
+    @ride_until([], stop_tick: tick)
+    @press(keys)
+  }
+}
+
+// The letters that are lit on the gauge of the gap.
+fn Player.lit_letters(edit self) -> Text {
+  marked = @frame().runs()[19].filter(run => run.style.reverse and run.style.color == palette.pink)
+  marked.flat_map(run => run.text.char_list()).sorted().map(letter => "{letter}").join("")
+}
+
+test "L, in either case, brakes for one tick, and the gauges answer at once" {
+  var player = Player.riding()
+  player.ride_until([], stop_tick: 220)
+  player.expect_shown(["14.5 m ahead"])
+  before = player.screen().lines().map(line => copy line)
+  player.press(each("l", "L"))
+  player.expect_shown(["BRAKING"])
+
+  // These are the readings of the gap, the speed and what's to spare.
+  for (row, unit) in [(19, " m ahead"), (20, " m/s"), (22, " m to spare")] {
+    expect before[row].contains(unit)
+    expect player.screen().lines()[row].cut_text(unit).0 != before[row].cut_text(unit).0
+  }
+
+  player.wait(1)
+  expect not player.screen().contains("BRAKING")
+}
+
+test "a light tap lights C and D, where three taps of Space are too few and four too many" {
+  (key, gap, letters, points) =
+    each(("l", "7.3", "CD", 200), ("", "8.1", "", 0), (" ", "5.8", "", 0))
+  var player = Player.riding()
+  player.press_at(presses(205, 3), " ")
+  player.press_at([220], key)
+  player.ride_until([], stop_tick: 300)
+  player.expect_shown(["{gap} m ahead"])
+  if key == "l" { player.expect_shown(["0.6 m/s fast"]) }
+  expect player.lit_letters() == letters
+
+  player.ride_until([])
+  player.expect_shown([" {points} points.", "{letters.size} of 6 friends, and 0 others"])
+}
+
+test "light taps in threes do what taps of Space do" {
+  var light = Player.riding(), full = Player.riding()
+  light.press_at([220, 221, 222, 225, 226, 227, 230, 231, 232], "l")
+  light.ride_until([], stop_tick: 300)
+  full.ride_until(presses(220, 3), stop_tick: 300)
+  light.expect_shown(["7.5 m ahead", "6.6 m to spare"])
+  expect light.screen() == full.screen()
+
+  light.ride_until([])
+  full.ride_until([])
+  light.expect_shown(["200 points."])
+  expect light.screen() == full.screen()
+}
+
+test "L alone lights one letter, and then another" {
+  (taps, gap, letters, points) =
+    each((9, "8.2", "", 0), (10, "7.6", "C", 100), (11, "7.2", "CD", 200))
+  var player = Player.riding()
+  player.press_at(presses(200, taps), "l")
+  player.ride_until([], stop_tick: 300)
+  player.expect_shown(["{gap} m ahead"])
+  expect player.lit_letters() == letters
+
+  player.ride_until([])
+  player.expect_shown([" {points} points."])
+}
+
+test "on Midnight Gemini, a light tap beats both no tap and Space" {
+  (key, points) = each(("l", 250), ("", 160), (" ", 150))
+  var player = Player.new()
+  player.press("3")
+  player.press_at(presses(220, 7), " ")
+  player.press_at([255], key)
+  player.ride_until([], stop_tick: 300)
+  if key == "l" {
+    expect player.screen().contains("5.0 m behind") and player.lit_letters() == "AB"
+  }
+
+  player.ride_until([])
+  player.expect_shown([" {points} points."])
+  if key == "l" { player.expect_shown(["2 of 6 friends, and 5 others"]) }
+}
+
+test "near a stall, one light tap gets home, and a second brings the warning at once" {
+  set_time_limit(120s)
+  var player = Player.new()
+  player.press("3")
+  while player.app.is_running() {
+    if player.tick_pressing(presses(215, 12)) == 275 { player.press("l") }
+    expect not player.screen().contains("STALL")
+  }
+
+  expect player.app.recording?.ride.red.is_home() == true
+
+  player.press("r")
+  player.press_at(presses(215, 12), " ")
+  player.press_at([275, 280], "l")
+  player.expect_shown(["STALL WARNING"])
+  player.ride_until_stalled([])
+}
+
+test "L does nothing on the menu, on a lift or while paused" {
+  var player = Player.new()
+  before = player.screen()
+  player.press("l")
+  expect player.screen() == before
+
+  player.press("1")
+  player.press_at([60, 143], "l")
+  player.press_at([225], "plp")
+  player.ride_until([], stop_tick: 300)
+  player.expect_shown(["14.5 m ahead"])
+  expect player.app.recording?.ride == helpers.ridden(:little_dippers, [], stop_tick: 300)
+}
+
+test "a saved ride's light tap is replayed, and is dropped by taking over before it has braked" {
+  var player = Player.with_album()
+  player.press("1")
+  player.press_at(presses(205, 3), " ")
+  player.press_at([220], "l")
+  player.ride_until([])
+
+  player = Player.with_album()
+  player.press("w")
+  player.press_at(presses(221, 5), "l")
+  player.ride_until([])
+  player.expect_shown(["REPLAY", "200 points."])
+
+  (tick, points) = each((220, 0), (221, 200))
+  player.press("mw")
+  player.press_at([tick], "tp")
+  player.ride_until([])
+  player.expect_shown([" {points} points.", "With 1 retry."])
+}
+
 table Key | typed: Str {
   up      | "\x1b[A"
   down    | "\x1b[B"
@@ -482,6 +633,7 @@ table Key | typed: Str {
   two     | "2"
   three   | "3"
   space   | " "
+  light   | "l"
   pause   | "p"
   restart | "r"
   menu    | "m"
@@ -582,8 +734,8 @@ fn Model.press(edit self, key: Key) {
     :enter if is_in_menu => @start(@position)
     :one | :two | :three if is_in_menu => @start(Int(key) - Int(Key.one))
     :enter => while @running() is some(current) and current.red.is_stalled() { @tick() }
-    :space if @running() is not none and not @is_replay => if edit @ride is some(current) {
-      current.squeeze_brake(:full)
+    :space | :light if @running() is not none and not @is_replay => if edit @ride is some(current) {
+      current.squeeze_brake(if key is :space { :full } else { :light })
     }
     :pause if not is_in_menu => {
       if @has_gone_back { @retries += 1 }
