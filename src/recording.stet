@@ -83,6 +83,28 @@ pub proof fn ends_the_same(kept: Recording, watched: Recording) {
   was_not_over(kept.start, kept.presses, watched.ride.ticks, kept.ride.ticks)
 }
 
+// **Three light taps make one.**
+pub proof fn three_light_taps_make_one(before: Ride) {
+  claim if ticked(squeezed(before, :full)) is some(full_1)
+      and ticked(full_1) is some(full_2)
+      and ticked(full_2) is some(full_3) {
+    ticked(squeezed(before, :light)) is some(light_1)
+      and ticked(squeezed(light_1, :light)) is some(light_2)
+      and ticked(squeezed(light_2, :light)) is some(light_3)
+      and are_alike(light_1, full_1)
+      and are_alike(light_2, full_2)
+      and identical(light_3, full_3)
+  }
+
+  brakes_alike(before, squeezed(before, :full))
+  light = ticked(squeezed(before, :light)) else return
+  full = ticked(squeezed(before, :full)) else return
+  brakes_alike(light, full)
+  if ticked(squeezed(light, :light)) is some(next_light) and ticked(full) is some(next_full) {
+    brakes_alike(next_light, next_full)
+  }
+}
+
 pub fn Recording.new(coaster: Coaster) -> Recording {
   claim identical(result.ride, Ride.new(coaster)) and result.presses.is_empty()
   claim result.retries == 0 and result.mode is :riding
