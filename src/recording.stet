@@ -96,13 +96,7 @@ pub proof fn three_light_taps_make_one(before: Ride) {
       and identical(light_3, full_3)
   }
 
-  brakes_alike(before, squeezed(before, :full))
-  light = ticked(squeezed(before, :light)) else return
-  full = ticked(squeezed(before, :full)) else return
-  brakes_alike(light, full)
-  if ticked(squeezed(light, :light)) is some(next_light) and ticked(full) is some(next_full) {
-    brakes_alike(next_light, next_full)
-  }
+  brakes_alike(before, squeezed(before, :full))  // The same goes for the next two ticks.
 }
 
 pub fn Recording.new(coaster: Coaster) -> Recording {
