@@ -13,6 +13,7 @@ It wants a Unicode terminal of at least 80 by 24. A smaller one cuts parts off.
 | ↑ ↓ and Enter, or 1 to 3 | Choose a coaster |
 | W | On the menu, watch the chosen coaster's best ride |
 | Space | Brake. Tap it, or hold it |
+| L | A light tap of the brake. You can hold it too |
 | Enter | After a stall, skip to the souvenir |
 | ← | Go back to the top of the last lift, and pause |
 | → | In a replay, go to the next top and pause, or to the souvenir |
@@ -34,6 +35,8 @@ The gauges show the next stretch as it will be if you leave the brake alone:
 
 Light a letter, and then leave the brake alone. Braking early drops you back further than braking late, and the brake bites hardest in a valley.
 
+When a tap of Space is too much, or you're close to a stall, use L. It brakes just as hard, but for 0.04 s where Space brakes for 0.12 s. You can use both in one ride, though L adds nothing while a tap of Space is still braking.
+
 Seats have to be within 0.6 m of each other, and speeds within 1.5 m/s. Friends score 100, and any other pair 10.
 
 ## Going back, the album and replays
@@ -46,7 +49,7 @@ The album keeps each coaster's best ride, and saves it as soon as it reaches its
 3. `%LOCALAPPDATA%\high-five\album`
 4. `~/.local/share/high-five/album`
 
-A missing file is an empty album. If it's damaged or can't be read, the menu says so, the file is left alone, and your best rides last only until you quit. To start a new album, move that file away and start the game again.
+A missing file is an empty album. If it's damaged or can't be read, the menu says so, the file is left alone, and your best rides last only until you quit. To start a new album, move that file away and start the game again. An album from before light taps still opens, but once this game has saved to it, the older game can't read it.
 
 W replays a best ride, which changes nothing. T makes it yours, just as if you had gone back to that moment, and its retries count on from the kept ride's.
 
@@ -56,6 +59,7 @@ After going back, the rules about a ride are about the one that's left.
 - **A pair scores once.** No pair is on the chart twice, a tick never removes or changes a slap, and the score is the sum of the chart's pairs.
 - **A pair scores just when it's in reach.** Each tick adds exactly the new pairs whose seats are then within 0.6 m on one stretch, at speeds within 1.5 m/s. A moving train's speed is √(2gh) for its energy of motion, and a coasting train goes as far as that speed says. Nobody scores while either train is on a lift.
 - **Braking never adds energy,** and neither train gains any except on a chain. A coasting train that isn't braked loses only drag, and blue is never braked.
+- **Three light taps make one.** Light taps on three ticks in a row leave the trains and the chart, after each tick, just as one tap of Space on the first does. The proof leaves out a ride that ends before the third tap, which is tested. Space sets the brake for three ticks, as it always has, and a light tap for one, but it never cuts an earlier press short.
 - **The stall warning is exact.** With no more presses, the ride ends in a stall just when the warning is on, even in the middle of a press. A train that's short of energy stays so however it's braked, and never reaches a lift. That a second press can't clear the warning before the first has worn off is only tested. Blue never stalls.
 - **"To spare" comes true.** With no more presses, red has exactly that energy of motion at one of the crests before the next chain, and no less at the others, even in the middle of a press. There's no figure just when there's no such crest. The proof leaves out a crest that red passes in the very tick in which it stalls or meets a chain, and every crest in the park is tested. Starting to brake never raises the figure. That a second press can't raise it before the first has worn off is only tested.
 - **A stalled train gathers speed down any slope,** from one tie to the next. That it swings forward again before the ride ends is only tested, from every point of every climb.
@@ -81,6 +85,7 @@ Whenever the album is read, its checksum is checked, and each ride is ridden aga
 - The forecast's gaps and its time to go.
 - Everything that's drawn, including the lit and underlined letters, the hearts, the warning and the row of energy. The dashboard is compared with what then happens, on rides with generated braking.
 - That a crash, a power cut or a failing disk leaves the old album or the new one, and that games which save at once keep each other's rides. Those run on a simulated disk.
+- That an album from before light taps opens, and its rides earn the same souvenirs.
 - Where the album is, and what the screens say when it can't be read or saved.
 - The keys, which are compared with a plain model, and what's printed on quitting.
 
