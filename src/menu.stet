@@ -36,7 +36,7 @@ pub fn draw(edit frame: Frame, state: App) {
     best = bests[index].pad_end(best_width)
     text = "{if is_selected { ">" } else { " " }} {index + 1}  {coaster.title.pad_end(17)}{best} "
     style = if is_selected { badge(palette.gold) } else { on_night(palette.gold) }
-    put_centered(edit frame, top + 16 + index, text, style)
+    put_centered(edit frame, top + 17 + index, text, style)
   }
 
   put_centered(edit frame, top + height - 1, state.selected.blurb, on_night(palette.faint))

@@ -213,6 +213,9 @@ test "the menu explains the gauges, with all of it on the smallest screen" {
   ] {
     expect screen.contains(words)
   }
+
+  list_row = screen.lines().find_where(line => line.contains("> 1")) else panic("there's no list")
+  expect screen.lines()[list_row - 1].is_blank()
 }
 
 test "← pauses at each earlier top in turn, and then does nothing" {
