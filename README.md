@@ -54,25 +54,29 @@ A missing file is an empty album. If it's damaged or can't be read, the menu say
 W replays a best ride, which changes nothing. T makes it yours, just as if you had gone back to that moment, and its retries count on from the kept ride's.
 
 ## What's proved
-After going back, the rules about a ride are about the one that's left.
+These rules are about what the game works out. Drawing that on the screen, and which key does what, are only tested. A tick is 0.04 s, and after going back, "the ride" is the one that's left.
 
 - **A pair scores once.** No pair is on the chart twice, a tick never removes or changes a slap, and the score is the sum of the chart's pairs.
-- **A pair scores just when it's in reach.** Each tick adds exactly the new pairs whose seats are then within 0.6 m on one stretch, at speeds within 1.5 m/s. A moving train's speed is √(2gh) for its energy of motion, and a coasting train goes as far as that speed says. Nobody scores while either train is on a lift.
-- **Braking never adds energy,** and neither train gains any except on a chain. A coasting train that isn't braked loses only drag, and blue is never braked.
-- **Three light taps make one.** Light taps on three ticks in a row leave the trains and the chart, after each tick, just as one tap of Space on the first does. The proof leaves out a ride that ends before the third tap, which is tested. Space sets the brake for three ticks, as it always has, and a light tap for one, but it never cuts an earlier press short.
-- **The stall warning is exact.** With no more presses, the ride ends in a stall just when the warning is on, even in the middle of a press. A train that's short of energy stays so however it's braked, and never reaches a lift. That a second press can't clear the warning before the first has worn off is only tested. Blue never stalls.
-- **"To spare" comes true.** With no more presses, red has exactly that energy of motion at one of the crests before the next chain, and no less at the others, even in the middle of a press. There's no figure just when there's no such crest. The proof leaves out a crest that red passes in the very tick in which it stalls or meets a chain, and every crest in the park is tested. Starting to brake never raises the figure. That a second press can't raise it before the first has worn off is only tested.
-- **A stalled train gathers speed down any slope,** from one tie to the next. That it swings forward again before the ride ends is only tested, from every point of every climb.
-- **Every ride ends,** however it's braked, and no tick of it can crash. It ends only with both trains at the end of their tracks, or after 12 s of rocking. The proof's limit on its length is hours, so that it takes under five minutes is only tested.
-- **The forecast comes true.** Unless a lift comes first, it foretells a meeting at the next stretch just when red, left alone, will get past that without stalling. It lists exactly the new pairs who meet there. The proof stops at a stall: that a stalled train scores nothing, even if it rolls back to a stretch, is only tested, from every point of every climb.
-- **The needle doesn't deny a high five.** If the forecast says that friends will meet, its difference in speed is within 1.5 m/s. The column that's worked out for the needle is on the double line just when the difference is within 1.5 m/s. That the difference is the smallest is only tested.
+- **A pair scores just when it's in reach.** Each tick adds exactly the new pairs whose seats are then within 0.6 m on one stretch, at speeds within 1.5 m/s. Nobody scores while either train is on a lift.
+- **Speed comes from energy.** A moving train's speed is √(2gh), where h is its energy of motion in meters, and a coasting train goes as far as that speed says.
+- **Braking never adds energy,** and neither train gains any except on a lift or in the station. A coasting train that isn't braked loses only drag, and blue is never braked.
+- **Three light taps make one.** Space brakes for three ticks and a light tap for one, and neither cuts an earlier press short. Light taps on three ticks in a row move the trains and score just as one tap of Space on the first does. A ride that ends before the third tap is only tested.
+- **The stall warning is exact.** With no more presses, the ride ends in a stall just when the warning is on, even in the middle of a press. A train that's short of energy never reaches a lift, however it's braked. Blue never stalls.
+- **"To spare" comes true.** With no more presses, it's just what red has left at the tightest crest before the next lift or the station, even in the middle of a press. There's no figure just when there's no such crest, and starting to brake never raises it. A crest that red passes in the very tick in which it stops coasting is left out, but every crest in the park is tested.
+- **A stalled train gathers speed as it rolls down any slope.** That it does roll back, and swings forward again before the ride ends, is only tested.
+- **Every ride ends,** however it's braked, and moving the trains and scoring can't crash the game. It ends only with both trains home, or after 12 s of rocking. The proof allows it hours, so that it takes under five minutes is only tested.
+- **The forecast comes true.** Unless a lift comes first, it says rightly whether red, left alone, will get past the next stretch without stalling. If so, it lists exactly the new pairs who will meet there. That a stalled train scores nothing, even if it rolls back to a stretch, is only tested.
+- **The needle doesn't deny a high five.** If the forecast says that friends will meet, the speed gauge's difference is within 1.5 m/s. The needle is on the double line just when that difference is within 1.5 m/s. That it's the smallest difference at which friends pass is only tested.
 - **The advice doesn't call a stretch over too soon.** It says "That's it for this stretch." only if the forecast lists no new pair, and "No new friends, but more hands to slap." only if it lists some and none are friends. That they show when they should, and the rest of the advice, is only tested.
-- **The souvenir's mark for a pair** says whether they met, whether they're friends, and on which stretch they touched. Putting the marks in rows and columns is only tested.
-- **The game around a ride keeps to its rules.** A tick or a press changes nothing while it's paused. Skipping a stalled ride ends it just as waiting would. The last souvenir changes only as a ride of your own ends, to that ride. Which key does what is only tested.
-- **A ride is always one unbroken ride.** However often you go back or take over, the trains and the chart are just what the presses that are left make from the start. Going back lands on the latest top before the present moment, and drops exactly the presses from then on, or none in a replay.
+- **The souvenir's mark for a pair** says whether they met, whether they're friends, and on which stretch they touched.
+- **Pausing and skipping don't change a ride.** While it's paused, nothing moves and the brake does nothing. Skipping a stalled ride ends it just as waiting would.
+- **The souvenir that's kept for when you quit** is that of the last ride of your own that ended.
+- **A ride is always one unbroken ride.** However often you go back or take over, the trains and the chart are just what the presses that are left make from the start. Going back lands on the latest top before the present moment, and drops exactly the presses from then on, or none in a replay. Which moments count as tops is only tested.
 - **Retries are counted fairly.** A fresh ride has none, and the count changes only when you carry on after going back or taking over, by one.
-- **A replay ends as its ride did,** with the same chart, stall and retries, whatever you press short of taking over. It changes neither the album nor the last souvenir. That a ride reads back from the file as it was saved is only tested.
-- **Only a better ride replaces a best one.** A ride of your own goes into the album as it ends, just when it has a higher score, or the same with fewer retries. The album that's worked out for a save has each ride that's read from the file or a better one, and there's none if the file is found to be damaged. Writing it, and taking turns with other games, are only tested.
+- **A replay ends as its ride did,** with the same chart, stall and retries, unless you take it over. Watching doesn't change the album. That a ride reads back from the file as it was saved is only tested.
+- **A better ride becomes your best.** As a ride of your own ends, it becomes the best just when it's the coaster's first, has a higher score, or has the same with fewer retries. A save keeps each ride that it reads from the file, or a better one, and gives up if it finds the file damaged. The rest of saving is only tested: that your new best is kept and written, that damage is noticed, and that games take turns.
+
+The proofs of the warning and of "to spare" share one gap. That a second press, made before the first has worn off, can't clear the warning or raise the figure is only tested.
 
 ## What's checked at run time
 The proofs take for granted that a layout is sound: each lift is high enough for the hills after it, and each stretch is well clear of the chains and of other stretches. That's checked whenever a ride starts, and tested for all three coasters. Outside a tick, arithmetic and indexes that the compiler can't prove safe are checked as they run.
