@@ -26,3 +26,25 @@ Two bugs, both small and both in what's drawn. I saw no wrong score, no panic an
 - The built game in a terminal, with 24 setups of the album: links, odd names, empty or relative settings, no home, a missing folder, a folder or a device as the file, and files that were empty or cut short.
 - Three games saving to one album, an album replaced during a game, and 4,500 random keys while resizing between 1 by 1 and 250 by 70.
 - Not tried: files that the player has no permission for, since this ran as root.
+
+## 2027-01-08, a second review, at 9a3305b
+One more small bug, again in what's drawn. The code is as it was, so the bugs and questions above still stand.
+
+### Bugs
+1. **When red is far ahead, the countdown to a stretch runs to its end, not its start.**
+   - Input: Camelback Twins, with no braking. Look at 26.0 s and 27.4 s.
+   - Right answer: "Stretch 2 of 4, in 1 s" and then "right now". Red is on that stretch from 26.2 s to 28.96 s, and blue is never on it with red, so there's no meeting to count down to.
+   - What it did: "in 3 s" and then "in 2 s", when the whole train is drawn under the HIGH FIVE 2 banner. "Right now" comes only as red leaves. So a player who's told "Far ahead. Brake!" seems to have 2.8 s more to do it in.
+   - With no braking, it's also over 2 s late on Camelback's stretch 4, and on Midnight Gemini's 3 and 5.
+
+### For the owner to decide
+- **Should "Far ahead. Brake!" stop before it stalls the train?** On Midnight Gemini, do nothing until 54.0 s, and then tap Space for as long as it says that. It goes on saying it over "Close to a stall!" from 58.0 s, and over the stall warning at 59.2 s. The 27 taps earn nothing, and the ride stalls with two stretches to go. The ticket about advice (01dc188) left this line as it was.
+- **Should the advice go on about friends once all six pairs have met?** On Little Dippers, tap Space 3 times from 8.8 s, 6 from 34.2 s and 3 from 35.6 s. With ♥♥♥♥♥♥ at the top and no letter left to light, it says "Too fast for friends. Brake early to drop back, …" from 61.72 s to 77.72 s.
+
+### What I tried
+- Every frame of 90 rides with Space alone, against the game from before light taps (815087e). Only the line of keys differed, so rule 18 held. I searched those frames for rows that contradict each other. 32 of the rides stalled, and none scored after its stall.
+- 116 rides that obeyed the advice to brake for up to 16 s, starting every 2 s.
+- Real saves in the built game: killed at four points, with a failing write, sync or rename, with the terminal closed meanwhile, and with another game holding the lock. I saw no damaged album, and each failed save said so. Also the older game and today's, open on one album.
+- Ctrl-C and four signals, which each put the terminal back and printed the souvenir. Ctrl-Z and `fg`, pasted text, bursts of keys with 12 retries, bad options, piped output, and lit letters with 256 colors, 16 and none.
+- The real clock. An unbraked Little Dippers took 88.7 s from 80 by 24 up to 300 by 80, and with a key held. At 80 by 24 in full color it writes 160 KB a second, and a terminal that took only 60 KB a second slowed the ride to 247 s.
+- Not tried: real file permissions, since this ran as root too.
