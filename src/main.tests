@@ -1,9 +1,10 @@
 // These tests run the real main on a fake terminal. Time is simulated, so waiting takes no time.
 import sockets { FakeSignals }
 import system { FakeDisk, FakeEnv, FakeLog, FakeStdin, FakeStdout }
+import tasks
 import unix { FakeTerminal }
 import extra/tui
-import ./helpers { perfect_presses, presses, recorded }
+import ./helpers { early_taps, perfect_presses, presses, recorded }
 import ./album_file
 import ./album
 
@@ -121,4 +122,56 @@ test "a saved ride can be watched in the next game, which then prints no souveni
   (on_screen, printed) = Stdout.out.cut_bytes("\x1b[?1049l")
   expect on_screen.contains("670 points.") and on_screen.contains("With 2 retries.")
   expect printed is some(rest) and not rest.contains("SOUVENIR")
+}
+
+const unsaved = "A best ride couldn't be saved."
+
+table Quitting | typed: Str | exit_code: u8 {
+  by_q         | "q"        | 0
+  by_ctrl_c    | "\x03"     | 130
+}
+
+// It's over within 95 s.
+fn type_ride_of_200() {
+  Stdin.after(1s, "1")
+  for tick in early_taps() { Stdin.after(1020ms + 40ms * tick, " ") }
+}
+
+test "quitting saves a best ride that couldn't be saved before" {
+  run_as_written()  // A late or lost key would make it a different ride.
+  set_time_limit(120s)
+  quitting = each(Quitting.all)
+  Env.arguments = ["--album", "x/a"]
+  type_ride_of_200()
+  Stdin.after(100s, quitting.typed)
+  (exit_code, _) = tasks.all(
+    () => main(),
+    () => {
+      _ = tasks.sleep(95s)
+      expect Stdout.out.contains("This ride couldn't be saved.")
+      io.make_folders("x")
+    },
+  )
+
+  expect exit_code == quitting.exit_code and Log.lines.is_empty()
+  expect album_file.load("x/a").rides.map((_, kept) => kept.ride.score()) == [200]
+}
+
+test "quitting says if a best ride still can't be saved, and prints its souvenir with no notice" {
+  run_as_written()  // A late or lost key would make it a different ride.
+  set_time_limit(120s)
+  (quitting, has_finished) = (each(Quitting.all), each(true, false))
+  Fs.files["empty"] = []
+  Env.arguments = ["--album", if each(true, false) { "x/a" } else { "empty" }]
+  (Terminal.columns, Terminal.rows) = (1, 1)  // That's much quicker to draw.
+  type_ride_of_200()
+  Stdin.after(if has_finished { 100s } else { 11s }, quitting.typed)
+  expect main() == quitting.exit_code and io.read("empty").is_empty()
+
+  if has_finished {
+    expect Log.lines == [unsaved]
+    expect Stdout.out.ends_with(souvenir.text(recorded(:little_dippers, early_taps())) + "\n")
+  } else {
+    expect Log.lines.is_empty()
+  }
 }

@@ -18,10 +18,10 @@ fn Player.new() -> Player {
   player
 }
 
-// Starts a game that saves its rides, in the file "album".
-fn Player.with_album() -> Player {
+// Starts a game that saves its rides.
+fn Player.with_album(file: Path = "album") -> Player {
   var player = Player.new()
-  player.place = AlbumPlace.find("album")
+  player.place = AlbumPlace.find(file)
   player.app = App.new(player.place?.load())
   player
 }
@@ -321,6 +321,7 @@ test "the menu and each screen of a ride list the keys that work there" {
 }
 
 const unsaved = "This ride couldn't be saved."
+const earlier_unsaved = "An earlier best ride couldn't be saved."
 const unreadable = "Your album can't be read, so nothing will be saved."
 
 test "two games on one album keep each other's rides" {
@@ -381,6 +382,41 @@ test "a best ride that a full disk refused is still the best, and is saved with 
   expect not player.screen().contains(unsaved)
   player = Player.with_album()
   player.expect_shown(["best 200.", "best 350."])
+}
+
+// The lines on the screen that say a ride couldn't be saved.
+fn Player.notices(edit self) -> List<Text> {
+  @screen().lines().filter(line => line.contains("couldn't")).map(line => copy line.trim())
+}
+
+test "an unsaved best ride is saved when the next ride ends, even if that's no better" {
+  var player = Player.with_album("x/a")
+  player.ride(1, early_taps())
+  expect player.notices() == [unsaved]
+
+  io.make_folders("x")
+  player.press("mw" + right.repeat(4))
+  expect player.screen().contains("200 points.") and not io.exists("x/a")
+
+  player.ride(1, early_taps())
+  expect player.notices().is_empty()
+  var second = Player.with_album("x/a")
+  second.expect_shown(["best 200."])
+}
+
+test "a later souvenir says that a best ride is still unsaved, and a replay's doesn't" {
+  Fs.files["empty"] = []
+  var player = Player.with_album(if each(true, false) { "x/a" } else { "empty" })
+  for notice in [unsaved, earlier_unsaved, earlier_unsaved] {
+    player.ride(1, early_taps())
+    expect player.notices() == [notice]
+  }
+
+  player.press("mw" + right.repeat(4))
+  expect player.screen().contains("200 points.") and player.notices().is_empty()
+
+  player.ride(1, early_taps() + late_taps())
+  expect player.notices() == [unsaved] and io.read("empty").is_empty()
 }
 
 // A new game, whose album has a perfect ride of Little Dippers. That beat one with a retry, and was
