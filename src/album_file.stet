@@ -2,7 +2,7 @@
 import bytes { Bytes }
 import crc
 import io
-import ./album { Album, only_improves }
+import ./album { Album, is_new_best, only_improves }
 import ./chart { Slap }
 import ./park { Coaster }
 import ./recording { Presses, Recording }
@@ -59,6 +59,11 @@ fn merged(contents: [u8]?, ours: Album) -> Album {
   // **Only better** and **a safe album.** It builds on what's in the file, or else it fails.
   claim if succeeds and contents is some(found) {
     decode(found) returns theirs and only_improves(theirs, result)
+  }
+
+  // **No silent loss.** It has each of our rides, or one as good.
+  claim if succeeds {
+    every _, finished in ours.rides { not is_new_best(finished, result) }
   }
 
   var both = if contents is some(found) { decode(found) } else { Album.new() }

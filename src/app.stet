@@ -27,6 +27,10 @@ pub type App {
     identical(@last_finished, @recording)
   }
   claim every method except [record_save] { keeps_records(old self, self) }
+  // **No silent loss.** Only a save settles the album, and any new ride in it unsettles it.
+  claim every method except [record_save] {
+    if @saving is :settled { old @saving is :settled and identical(@album, old @album) }
+  }
   claim if @recording?.mode == some(:gone_back) { @is_paused }
   claim every method except [start_ride, watch_best] { goes_on_fairly(old self, self) }
 

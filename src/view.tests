@@ -419,6 +419,36 @@ test "a later souvenir says that a best ride is still unsaved, and a replay's do
   expect player.notices() == [unsaved] and io.read("empty").is_empty()
 }
 
+// One ride, in either of two games that share an album.
+data Outing { is_second_game: Bool, coaster: Coaster, is_perfect: Bool, is_disk_full: Bool }
+type Outings = List<Outing> where it.size <= 10
+
+test "however the disk comes and goes, each best ride is saved or its game says so" (
+  outings: Outings,
+) {
+  set_time_limit(120s)
+  var players = [Player.with_album(), Player.with_album()]
+  for Outing { is_second_game, coaster, is_perfect, is_disk_full } in outings {
+    edit player = players[if is_second_game { 1 } else { 0 }]
+    had = player.app.album.rides.get(coaster)?.ride.score()
+    is_best = had is none or (had == 0 and is_perfect)
+
+    Fs.free_bytes = if is_disk_full { 0 } else { 1_000_000 }
+    player.ride(Int(coaster) + 1, perfect_presses(coaster).filter(_ => is_perfect))
+    on_disk = Player.with_album().app.album
+    are_all_kept = player.app.album.rides.all((ridden, best) => {
+      on_disk.rides.get(ridden) is some(kept) and kept.ride.score() >= best.ride.score()
+    })
+
+    if are_all_kept {
+      expect player.notices().is_empty()
+    } else {
+      expect is_disk_full
+      expect player.notices() == [if is_best { unsaved } else { earlier_unsaved }]
+    }
+  }
+}
+
 // A new game, whose album has a perfect ride of Little Dippers. That beat one with a retry, and was
 // followed by a worse ride and an equal one.
 fn Player.with_perfect_ride() -> Player {
