@@ -24,6 +24,7 @@ After going back, rules 1 to 11 and 17 are about the ride that's left.
 16. **Honest retries.** Carrying on after going back or taking over is one retry, however far back I went. Going back never lowers the count.
 17. **Three light taps make one.** Light taps on three ticks in a row, with no other braking near them, do just what one tap of Space on the first of those ticks does.
 18. **The same Space.** A ride in which I use only Space is exactly as it was before there were light taps.
+19. **No silent loss.** When I quit by Q or Ctrl-C, each of my best rides has been saved, or the album has one as good, or I'm told that one couldn't be saved.
 
 ## Other rules
 - The trains wait for each other at the top of each lift, and leave together. Nobody scores on a lift.
@@ -40,8 +41,8 @@ After going back, rules 1 to 11 and 17 are about the ride that's left.
 - Going back to a moment, or taking over at it, drops a press made in that very tick. One made earlier goes on braking until it wears off.
 - A retry is counted when P carries on, even if ← comes again before the next tick.
 - A screen lists ←, →, T and W only when they would do something.
-- The album is read when the game starts, and again whenever it saves a new best. That's when another game's rides show up. Of two equal rides from two games, the one that was saved first stays.
-- A best ride that couldn't be saved is saved along with the next new best. But once the menu says that the album can't be read, that game saves nothing more.
-- "This ride couldn't be saved." shows when the ride ends. It isn't printed, or shown in a replay.
+- The album is read when the game starts, and again whenever it saves. That's when another game's rides show up. Of two equal rides from two games, the one that was saved first stays.
+- A signal, such as SIGTERM or closing the terminal, doesn't try a failed save again, but the game still writes "A best ride couldn't be saved."
+- A souvenir has at most one notice that a ride couldn't be saved, and a new best's own comes first. It isn't printed, or shown in a replay.
 - An album counts as damaged if it's an empty file, or if one of its rides no longer earns the souvenir that was saved with it.
 - The game makes the album's usual folder, but not the folder of a file that `--album` names.

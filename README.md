@@ -51,6 +51,8 @@ The album keeps each coaster's best ride, and saves it as soon as it reaches its
 
 A missing file is an empty album. If it's damaged or can't be read, the menu says so, the file is left alone, and your best rides last only until you quit. To start a new album, move that file away and start the game again. An album from before light taps still opens, but once this game has saved to it, the older game can't read it.
 
+If a save fails, the souvenir's screen says "This ride couldn't be saved." The game tries again whenever a ride of your own ends, and when you quit by Q or Ctrl-C. Until that works, a ride that isn't a new best says "An earlier best ride couldn't be saved.", and quitting writes "A best ride couldn't be saved." to standard error, after the souvenir and with the usual exit code. A game that has found its album unreadable gives these messages too, but never writes to it.
+
 W replays a best ride, which changes nothing. T makes it yours, just as if you had gone back to that moment, and its retries count on from the kept ride's.
 
 ## What's proved

@@ -30,10 +30,14 @@ pub fn AlbumPlace.load(self) -> Album? {
 }
 
 pub fn save_if_due(edit state: App, place: AlbumPlace?) {
+  if state.saving is :due { save_if_unsaved(edit state, place) }
+}
+
+pub fn save_if_unsaved(edit state: App, place: AlbumPlace?) {
   // The menu has said that nothing will be saved.
   claim if not old state.is_album_readable { album_file.save never called }
 
-  if state.saving is not :due { return }
+  if not state.has_unsaved_best() { return }
   outcome = if state.is_album_readable and place is some(known) {
     known.save(state.album)
   } else {

@@ -5,8 +5,12 @@ import ./park { Coaster }
 import ./recording { Recording, has_cut, is_same_ride, pressed }
 import ./ride { Press, squeezed, ticks_left }
 
-// Where the player's last ride stands with the album's file. One that wasn't a best is :settled.
-pub type Saving = settled | due | failed
+// Where the player's best rides stand with the album's file.
+pub type Saving =
+  // Each has been saved, or the file had one as good.
+  | settled
+  | due
+  | failed
 
 pub type SaveOutcome = saved(Album) | not_written | unreadable
 
@@ -17,6 +21,8 @@ pub type App {
   pub readonly recording: Recording? = none,
   pub readonly is_paused: Bool = false,
   pub readonly last_finished: Recording? = none,
+  // Whether `last_finished` was a new best when it ended.
+  pub readonly was_new_best: Bool = false,
   pub readonly album: Album,
   pub readonly is_album_readable: Bool,
   pub readonly saving: Saving = :settled,
@@ -49,15 +55,18 @@ spec fn is_earned(current: Recording) -> Bool {
 }
 
 // A ride that has just ended becomes the last souvenir, and its coaster's best ride if it beats
-// that. Nothing else changes either of those, not even a replay.
+// that. A save is then due if any best ride is unsaved. Nothing else changes any of those, not even
+// a replay.
 spec fn keeps_records(before: App, after: App) -> Bool {
   if before.is_running() and after.recording is some(current) and is_earned(current) {
     identical(after.last_finished, after.recording)
       and has_offered(current, before.album, after.album)
-      and (after.saving is :due) == is_new_best(current, before.album)
+      and after.was_new_best == is_new_best(current, before.album)
+      and (after.saving is :due) == (after.was_new_best or before.saving is not :settled)
   } else {
     identical(after.last_finished, before.last_finished)
       and identical(after.album, before.album)
+      and after.was_new_best == before.was_new_best
       and after.saving == before.saving
   }
 }
@@ -73,6 +82,8 @@ pub fn App.new(take found: Album?) -> App {
 
   App { is_album_readable: found is not none, album: found else Album.new() }
 }
+
+pub fn App.has_unsaved_best(self) -> Bool { @saving is not :settled }
 
 pub fn App.record_save(edit self, take outcome: SaveOutcome) {
   claim identical(self, App {
@@ -164,7 +175,8 @@ pub fn App.tick(edit self) {
   edit current = @recording else panic("a game that's running has a ride")
   current.tick()
   if current.ride.is_over() and not current.is_replay() {
-    @saving = if @album.offer(current) { :due } else { :settled }
+    @was_new_best = @album.offer(current)
+    if @was_new_best or @saving is :failed { @saving = :due }
     @last_finished = current
   }
 }

@@ -4,6 +4,7 @@
 import cli
 import io
 import screen_io { ScreenIo }
+import tasks
 import terminal
 import extra/term_ui as ui
 import ./album_place { AlbumPlace }
@@ -24,10 +25,15 @@ const time_to_stop = 5s
 // Takes over the terminal, runs the view until it ends, and then puts the terminal back.
 fn run_on_screen(edit app: App, place: AlbumPlace?) -> ui.Ending {
   (ending, received) = terminal.full_screen(time_to_stop, screen => with ScreenIo = screen.io() {
-    ui.run(edit app, ui.Options { uses_mouse: false }, (edit draft, edit provider) => {
+    reason = ui.run(edit app, ui.Options { uses_mouse: false }, (edit draft, edit provider) => {
       with ui.View = edit provider { view.show(edit draft) }
       album_place.save_if_due(edit draft, place)
     })
+
+    // The keyboard is still raw, so a second Ctrl-C can't kill the game while it waits for its
+    // turn. After a signal, there may not be time for that wait.
+    if not tasks.is_canceled() { album_place.save_if_unsaved(edit app, place) }
+    reason
   })
 
   // If a signal stopped the program, it exits by that signal once main has returned.
@@ -35,10 +41,8 @@ fn run_on_screen(edit app: App, place: AlbumPlace?) -> ui.Ending {
   ending
 }
 
-fn main() -> u8 {
-  options = cli.read<Options>("high-five") catch e { return cli.report(e) }
-  place = AlbumPlace.find(options.album?.path())
-  var app = App.new(place?.load())
+// Returns the exit code.
+fn play(edit app: App, place: AlbumPlace?) -> u8 {
   ending = run_on_screen(edit app, place) catch e {
     return io.report(1, "high-five: can't use the terminal: {e}")
   }
@@ -50,4 +54,13 @@ fn main() -> u8 {
     :quit => 0
     :interrupted => 130  // as a shell reports Ctrl-C
   }
+}
+
+fn main() -> u8 {
+  options = cli.read<Options>("high-five") catch e { return cli.report(e) }
+  place = AlbumPlace.find(options.album?.path())
+  var app = App.new(place?.load())
+  exit_code = play(edit app, place)
+  if app.has_unsaved_best() { Log.line("A best ride couldn't be saved.") }
+  exit_code
 }

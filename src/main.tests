@@ -175,3 +175,14 @@ test "quitting says if a best ride still can't be saved, and prints its souvenir
     expect Log.lines.is_empty()
   }
 }
+
+test "a signal doesn't hide that a best ride is unsaved" {
+  run_as_written()  // If the signal were lost, the program would rightly keep running.
+  set_time_limit(120s)
+  Env.arguments = ["--album", "x/a"]
+  (Terminal.columns, Terminal.rows) = (1, 1)  // That's much quicker to draw.
+  type_ride_of_200()
+  Signals.after(100s, :term)
+  _ = main()
+  expect Log.lines == [unsaved] and Signals.exit_signal == :term
+}

@@ -18,7 +18,7 @@ import ./train { ticks_per_second }
 pub fn show(edit app: App) {
   if app.recording is some(current) {
     if current.ride.is_over() {
-      show_souvenir(current, is_unsaved: app.saving is :failed and not current.is_replay())
+      show_souvenir(current, if current.is_replay() { none } else { unsaved_notice(app) })
     } else {
       show_ride(current)
     }
@@ -110,7 +110,12 @@ fn show_ride(current: Recording) {
   )
 }
 
-fn show_souvenir(finished: Recording, is_unsaved: Bool) {
+fn unsaved_notice(app: App) -> Text? {
+  if app.saving is not :failed { return none }
+  "{if app.was_new_best { "This ride" } else { "An earlier best ride" }} couldn't be saved."
+}
+
+fn show_souvenir(finished: Recording, notice: Text?) {
   ui.canvas((edit frame) => {
     palette.clear(edit frame)
     rows = souvenir.rows(finished)
@@ -121,9 +126,8 @@ fn show_souvenir(finished: Recording, is_unsaved: Bool) {
     }
 
     if finished.is_replay() { draw_replay_mark(edit frame) }
-    if is_unsaved {
-      notice = "This ride couldn't be saved."
-      palette.put_centered(edit frame, top + rows.size + 1, notice, on_night(palette.red, true))
+    if notice is some(text) {
+      palette.put_centered(edit frame, top + rows.size + 1, text, on_night(palette.red, true))
     }
   })
 }

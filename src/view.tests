@@ -350,9 +350,9 @@ test "a damaged album is left alone, whether that happens before a game or durin
   player.ride(1, early_taps())
   player.expect_shown(["╔", "200 points.", "╝", unsaved])
 
-  // This one isn't a best ride, so there's nothing to save.
+  // This one isn't a best ride.
   player.ride(1, early_taps())
-  expect not player.screen().contains(unsaved)
+  expect player.notices() == [earlier_unsaved]
   player.press("m")
   player.expect_shown(["Little Dippers   best 200.", unreadable])
   player.press("w" + right.repeat(4))
