@@ -588,3 +588,48 @@ test "the advice says when the brake works on every lift, and not in the station
       == (current.red.motion is not :coasting and current.red.tie < station)
   }
 }
+
+test "the countdown ends as red gets to the stretch, even if blue is far behind" {
+  (tick, when, advice_text) = each(
+    (600, "in 2 s", "Far ahead. Brake!"),
+    (641, "in 1 s", "Far ahead. Brake!"),
+    (642, "right now", "That's it for this stretch."),
+    (685, "right now", "That's it for this stretch."),
+  )
+  lines = lines_for(ridden(:camelback_twins, [], stop_tick: tick))
+  expect lines[1].trim().starts_with("Stretch 2 of 4, {when}")
+  expect lines[7].trim() == advice_text and lines[5].ends_with("  52.9 m ahead")
+}
+
+test "the countdown ends before the first high five" {
+  (tick, when) = each((300, "in 4 s"), (393, "in 1 s"), (394, "right now"), (407, "right now"))
+  current = ridden(:little_dippers, helpers.early_taps(), stop_tick: tick)
+  lines = lines_for(current)
+  expect lines[1].trim().starts_with("Stretch 1 of 3, {when}")
+  expect lines[5].ends_with("  7.5 m ahead")
+  if tick == 407 { expect current.chart.slaps.first()?.tick == 407 }
+}
+
+test "obeying the advice to brake from 54 s on Midnight Gemini still gets home" {
+  var current = ridden(:midnight_gemini, [], stop_tick: 1350), taps = 0
+  while advice_for(current) == "Far ahead. Brake!" {
+    if current.ticks % 5 == 0 {
+      current.squeeze_brake(:full)
+      taps += 1
+    }
+
+    expect not warning.is_on(current)
+    current.tick()
+  }
+
+  expect (taps, current.ticks) == (9, 1393)
+  expect lines_for(current)[1].trim() == "Stretch 3 of 5, right now"
+  expect advice_for(current) == "That's it for this stretch."
+  expect energy_reading(current) == "2.8 m to spare"
+  while not current.is_over() {
+    expect not warning.is_on(current)
+    current.tick()
+  }
+
+  expect current.red.is_home()
+}
