@@ -285,12 +285,29 @@ test "the speed gauge and the advice go by the closest speeds at which new frien
   attempt.for_each_look(expect_honest_needle)
 }
 
+// How long it really is until red's front seat gets to the stretch.
+fn Look.ticks_to_stretch(self) -> Int {
+  start = @now.course.stretches[@stretch].start
+  if @now.red.tie + 75 >= start { 0 } else { 1 + @later.count(at => at.red.tie + 75 < start) }
+}
+
+fn expect_honest_countdown(look: Look) {
+  name = "Stretch {look.stretch + 1} of {look.now.course.stretches.size}"
+  seconds = look.ticks_to_stretch().ceil_div(25)
+  if seconds == 0 {
+    expect look.lines[1].trim() == "{name}, right now"
+  } else {
+    expect look.lines[1].trim() == "{name}, in {seconds} s, if you leave the brake alone"
+    expect look.now.chart.slaps.all(slap => slap.stretch != look.stretch)
+  }
+}
+
 // The whole line of advice, from who goes on to slap hands and at what speeds.
 fn expect_honest_advice(look: Look) {
   seating = look.now.coaster.seating()
   new_slaps = look.final_chart().slaps[look.now.chart.slaps.size..].map(slap => slap.pair)
   friends = new_slaps.filter(pair => seating.are_friends(pair))
-  is_on_stretch = look.lines[1].ends_with("right now")
+  is_on_stretch = look.ticks_to_stretch() == 0
   expected: Text = match look.faster_by() {
     _ if look.now.red.is_on_lift() => lift_advice
     _ if not friends.is_empty() =>
@@ -422,6 +439,7 @@ test "the gauges are honest after any braking" (coaster: Coaster, seed: u64) {
   look_ahead(any_ride(coaster, seed), look => {
     expect_honest_letters(look)
     expect_honest_needle(look)
+    expect_honest_countdown(look)
     expect_honest_advice(look)
     expect_honest_hearts(look)
     expect_hearts_on_cars_of_friends_who_met(look)

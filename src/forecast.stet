@@ -69,6 +69,15 @@ spec fn lists_who_met(meeting: Meeting, before: Chart, after: Chart) -> Bool {
   }
 }
 
+// Unless it has stalled, red's front seat has got to the stretch just when the time is up.
+spec fn arrives_on_time(now: Ride, stretch: Stretch, ticks_away: Int) -> Bool {
+  ticks_away >= 0 and every later: Ride {
+    if leads_to(now, later) and not later.red.is_stalled() {
+      (later.red.tie + 75 >= stretch.start) == (later.ticks >= now.ticks + ticks_away)
+    }
+  }
+}
+
 pub fn outlook(current: Ride) -> Outlook {
   claim terminates
 
@@ -94,6 +103,16 @@ pub fn outlook(current: Ride) -> Outlook {
         meeting.faster_by is some(difference) and -1500 <= difference <= 1500
       }
     }
+  }
+
+  // **An honest countdown.** It comes true, and nobody has slapped hands there while it runs.
+  claim if result is :meeting(meeting) {
+    current.course.stretches.get(meeting.stretch) is some(next)
+      and arrives_on_time(current, next, meeting.ticks_away)
+  }
+
+  claim if result is :meeting(meeting) and meeting.ticks_away != 0 {
+    every slap in current.chart.slaps { slap.stretch != meeting.stretch }
   }
 
   stretches = current.course.stretches
