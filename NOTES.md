@@ -4,7 +4,7 @@
 None.
 
 ## Rules that must always hold
-After going back, rules 1 to 11 and 17 are about the ride that's left.
+After going back, rules 1 to 11, 17 and 20 are about the ride that's left.
 
 1. **Once.** A pair of riders scores once in a ride, and never loses its high five.
 2. **In reach.** A pair scores when their seats are alongside each other on a side-by-side stretch and their speeds are close enough, and at no other time.
@@ -25,6 +25,7 @@ After going back, rules 1 to 11 and 17 are about the ride that's left.
 17. **Three light taps make one.** Light taps on three ticks in a row, with no other braking near them, do just what one tap of Space on the first of those ticks does.
 18. **The same Space.** A ride in which I use only Space is exactly as it was before there were light taps.
 19. **No silent loss.** When I quit by Q or Ctrl-C, each of my best rides has been saved, or the album has one as good, or I'm told that one couldn't be saved.
+20. **An honest countdown.** If I leave the brake alone, it comes true. Nobody ever slaps hands on a stretch while it's still counting down to that stretch.
 
 ## Other rules
 - The trains wait for each other at the top of each lift, and leave together. Nobody scores on a lift.

@@ -20,7 +20,7 @@ fn lines_for(current: Ride) -> List<Text> { lines_of(frame_for(current)) }
 test "it shows the next meeting, and names the friends who will slide into line" {
   lines = lines_for(ridden(:little_dippers, presses(210, 4) + [330], stop_tick: 340))
   expect lines[1..] == [
-    "              Stretch 1 of 3, in 4 s, if you leave the brake alone",
+    "              Stretch 1 of 3, in 3 s, if you leave the brake alone",
     "                        Flo   Eve   Bob   Abe   Dev   Cy",
     "",
     "                                 Fay   Eli   Dot   Cal   Bea   Ada",

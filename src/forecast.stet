@@ -22,6 +22,8 @@ pub type Outlook =
 pub data Meeting {
   // A position in the course's list.
   stretch: Size,
+  // How long it is until red's front seat gets to the stretch, wherever blue is. It's 0 from then
+  // on.
   ticks_away: Int,
   // How many ties red is ahead by, when both trains have got to the stretch and when the first one
   // leaves it.
@@ -122,11 +124,15 @@ pub fn outlook(current: Ride) -> Outlook {
   if not current.red.is_on_lift() and ties_before.any(tie => tie.has_chain) { return :lift }
 
   var future = Future { from: current, stretch, ride: copy current }
+  future.run_until(at => seat_tie(at.red.tie, 0) >= stretch.start)
+  ticks_away = future.ride.ticks - current.ticks
+  proof arrives_once(future)
+
   future.run_until(at => {
     min(at.red.tie, at.blue.tie) >= stretch.start or at.red.tie >= stretch.end
   })
 
-  (ticks_away, first_gap) = (future.ride.ticks - current.ticks, gap(future.ride))
+  first_gap = gap(future.ride)
   are_together = stretch.has(future.ride.red.tie) and stretch.has(future.ride.blue.tie)
   on_arrival = if are_together { some(speed_difference(future.ride)) } else { none }
 
@@ -174,7 +180,17 @@ fn Future.is_done(self) -> Bool {
   has_left(@ride, @stretch) or @ride.red.is_stalled() or @ride.is_over()
 }
 
-fn Future.run_until(edit self, is_there: fn(Ride) -> Bool) {
+fn Future.run_until(edit self, is_there: pure fn(Ride) -> Bool) {
+  claim identical(@from, old @from) and @stretch == old @stretch
+
+  // It stops at the first such moment.
+  claim is_there(@ride) or @is_done()
+  claim every sooner: Ride {
+    if leads_to(@from, sooner) and old @ride.ticks <= sooner.ticks < @ride.ticks {
+      not is_there(sooner)
+    }
+  }
+
   while not is_there(@ride) and not @is_done() {
     decreases ticks_left(@ride)
 

@@ -31,6 +31,10 @@ pub type Ride {
 }
   // Each train is on its own track.
   claim identical(@red.track, @course.red) and identical(@blue.track, @course.blue)
+  // Nobody has slapped hands on a stretch that red's front seat hasn't got to yet.
+  claim @red.is_stalled() or every slap in @chart.slaps {
+    @course.stretches.get(slap.stretch) is some(stretch) and stretch.start <= @red.tie + 75
+  }
   // Presses don't pile up.
   claim @brake_ticks_left <= 3
   // Blue never stalls, and only a stall cuts a ride short.

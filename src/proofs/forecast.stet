@@ -40,3 +40,26 @@ proof fn comes_true(future: Future, meeting: Meeting) {
     }
   }
 }
+
+// Red's front seat never goes back from the stretch, unless the train stalls.
+proof fn arrives_once(future: Future) {
+  spec now = future.from
+
+  require future.ride.red.tie + 75 >= future.stretch.start or future.ride.red.is_stalled()
+  require every sooner: Ride {
+    if leads_to(now, sooner) and sooner.ticks < future.ride.ticks {
+      sooner.red.tie + 75 < future.stretch.start
+    }
+  }
+
+  claim arrives_on_time(now, future.stretch, future.ride.ticks - now.ticks)
+
+  prove every later: Ride {
+    if leads_to(now, later) and later.ticks >= future.ride.ticks and not later.red.is_stalled() {
+      later.red.tie + 75 >= future.stretch.start
+    }
+  } by {
+    one_future(now, future.ride, later)
+    only_goes_on(future.ride, later)
+  }
+}
