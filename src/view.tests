@@ -694,6 +694,44 @@ test "a saved ride's light tap is replayed, and is dropped by taking over before
   player.expect_shown([" {points} points.", "With 1 retry."])
 }
 
+// The sparks are the only such marks in the scene.
+fn has_sparks(screen: Str) -> Bool { screen.lines()[1..14].any(line => line.contains("*")) }
+
+test "a replay shows BRAKING and sparks at just the ticks that were braked" {
+  set_time_limit(120s)
+  (key, taps, braked) = each(
+    ("l", presses(200, 11), presses(200, 11)),
+    (" ", early_taps(), presses(220, 3) + presses(221, 3) + presses(222, 3)),
+  )
+  var player = Player.riding()
+  player.press_at(taps, key)
+  player.ride_until([])
+  player.expect_shown([" 200 points."])
+
+  player.press("mw")
+  while player.app.is_running() {
+    is_braked = braked.has(player.tick_pressing([]))
+    screen = player.screen()
+    expect screen.contains("BRAKING") == is_braked
+    if player.app.is_running() { expect has_sparks(screen) == is_braked }
+  }
+}
+
+test "T drops the light tap that a replay is showing" {
+  var player = Player.riding()
+  player.press_at(presses(200, 11), "l")
+  player.ride_until([])
+  player.press("mw")
+  player.ride_until([], stop_tick: 250)
+  player.expect_shown(["BRAKING", "7.2 m ahead"])
+
+  player.press("t")
+  expect player.screen().contains("7.6 m ahead") and not player.screen().contains("BRAKING")
+  player.press("p")
+  player.ride_until([])
+  player.expect_shown([" 100 points.", "With 1 retry."])
+}
+
 table Key | typed: Str {
   up      | "\x1b[A"
   down    | "\x1b[B"
