@@ -28,13 +28,9 @@ pub type Recording {
 }
   claim identical(some(@start), start_of(@ride.coaster))
   claim @start.coaster == @ride.coaster and @start.ticks == 0 and not @start.is_over()
-  // **One unbroken ride.** The player's own press counts at once, and a replay's with the next
-  // tick.
+  // **One unbroken ride** and **the same braking.** A press counts at once, even in a replay.
   claim unbroken(@start, @presses, @ride.ticks) is some(now)
-    and identical(
-      @ride,
-      if @mode is :riding { pressed(now, @presses.get(@ride.ticks)) } else { now },
-    )
+    and identical(@ride, pressed(now, @presses.get(@ride.ticks)))
   // No press that was dropped can come back.
   claim every tick: Int {
     if @presses.has(tick) and tick >= @ride.ticks {

@@ -732,6 +732,41 @@ test "T drops the light tap that a replay is showing" {
   player.expect_shown([" 100 points.", "With 1 retry."])
 }
 
+// What's typed in one tick.
+table Tapping | typed: Str {
+  nothing     | ""
+  space       | " "
+  light       | "l"
+  both        | " l"
+}
+
+type Tappings = List<Tapping> where it.size <= 20
+type FirstTick = Int where 0 <= it <= 2000
+
+test "at each moment, a replay looks as its ride did once that moment's keys were pressed" (
+  coaster: Coaster,
+  first_tick: FirstTick,
+  tappings: Tappings,
+) {
+  set_time_limit(120s)
+  var player = Player.new(), seen = List<List<List<tui.Run>>>()
+  player.press("{Int(coaster) + 1}")
+  for _ in 0..first_tick { player.app.tick() }
+  for tapping in tappings + [:nothing, :nothing, :nothing] {
+    player.press(tapping.typed)
+    seen.push(player.frame().runs()[1..23])
+    player.app.tick()
+  }
+
+  player.ride_until([])
+  player.press("mw")
+  for _ in 0..first_tick { player.app.tick() }
+  for rows in seen {
+    expect player.frame().runs()[1..23] == rows
+    player.app.tick()
+  }
+}
+
 table Key | typed: Str {
   up      | "\x1b[A"
   down    | "\x1b[B"
