@@ -26,6 +26,7 @@ After going back, rules 1 to 11, 17 and 20 are about the ride that's left.
 18. **The same Space.** A ride in which I use only Space is exactly as it was before there were light taps.
 19. **No silent loss.** When I quit by Q or Ctrl-C, each of my best rides has been saved, or the album has one as good, or I'm told that one couldn't be saved.
 20. **An honest countdown.** If I leave the brake alone, it comes true. Nobody ever slaps hands on a stretch while it's still counting down to that stretch.
+21. **The same braking.** A replay shows the braking at just the moments when its ride did.
 
 ## Other rules
 - The trains wait for each other at the top of each lift, and leave together. Nobody scores on a lift.

@@ -54,7 +54,7 @@ A missing file is an empty album. If it's damaged or can't be read, the menu say
 
 If a save fails, the souvenir's screen says "This ride couldn't be saved." The game tries again whenever a ride of your own ends, and when you quit by Q or Ctrl-C. Until that works, a ride that isn't a new best says "An earlier best ride couldn't be saved.", and quitting writes "A best ride couldn't be saved." to standard error, after the souvenir and with the usual exit code. A game that has found its album unreadable gives these messages too, but never writes to it.
 
-W replays a best ride, which changes nothing. T makes it yours, just as if you had gone back to that moment, and its retries count on from the kept ride's.
+W replays a best ride, which changes nothing. At each moment it shows BRAKING, the sparks and the gauges as the ride did once that moment's keys were pressed. T makes it yours, just as if you had gone back to that moment, and its retries count on from the kept ride's.
 
 ## What's proved
 These rules are about what the game works out. Drawing that on the screen, and which key does what, are only tested. A tick is 0.04 s, and after going back, "the ride" is the one that's left.

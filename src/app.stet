@@ -2,7 +2,7 @@
 import ./album { Album, has_offered, is_new_best }
 import ./hands_off { leads_on, leads_to, ticked }
 import ./park { Coaster }
-import ./recording { Recording, has_cut, is_same_ride, pressed }
+import ./recording { Recording, has_cut, is_same_moment, is_same_ride, pressed }
 import ./ride { Press, squeezed, ticks_left }
 
 // Where the player's best rides stand with the album's file.
@@ -161,11 +161,12 @@ pub fn App.tick(edit self) {
 
   // A running ride gets exactly one tick, with no press of the brake but a replay's own.
   claim if (old self).is_running() and old @recording is some(before) {
-    press = if before.is_replay() { before.presses.get(before.ride.ticks) } else { none }
+    press = if before.is_replay() { before.presses.get(before.ride.ticks + 1) } else { none }
     @recording is some(after)
       and has_waited(before, after)
       and 0 <= ticks_left(after.ride) < ticks_left(before.ride)
-      and identical(some(after.ride), ticked(pressed(before.ride, press)))
+      and ticked(before.ride) is some(next)
+      and identical(after.ride, pressed(next, press))
   } else {
     identical(self, old self)
   }
@@ -224,7 +225,7 @@ pub fn App.take_over(edit self) {
   claim if old @recording is some(before) and before.is_replay() and not before.ride.is_over() {
     @is_paused
       and @recording is some(after)
-      and identical(after.ride, before.ride)
+      and is_same_moment(before, after)
       and has_cut(before, after)
   } else {
     identical(self, old self)

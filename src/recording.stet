@@ -54,7 +54,7 @@ spec fn unbroken(start: Ride, presses: Presses, tick: Int) -> Ride? {
   ticked(pressed(before, presses.get(tick - 1)))
 }
 
-pub spec fn pressed(before: Ride, press: Press?) -> Ride {
+pub fn pressed(before: Ride, press: Press?) -> Ride {
   if press is some(made) { squeezed(before, made) } else { before }
 }
 
@@ -77,6 +77,19 @@ pub proof fn ends_the_same(kept: Recording, watched: Recording) {
 
   was_not_over(kept.start, kept.presses, kept.ride.ticks, watched.ride.ticks)
   was_not_over(kept.start, kept.presses, watched.ride.ticks, kept.ride.ticks)
+}
+
+// **The same braking.** At each moment, a replay is just as its ride was after that moment's
+// presses.
+pub proof fn brakes_the_same(ridden: Recording, watched: Recording) {
+  spec now = ridden.ride.ticks
+
+  require watched.ride.coaster == ridden.ride.coaster and watched.ride.ticks == now
+  require every tick in 0..=now { watched.presses.get(tick) == ridden.presses.get(tick) }
+
+  claim identical(watched.ride, ridden.ride)
+
+  later_presses_change_nothing(ridden.start, watched.presses, ridden.presses, now)
 }
 
 // **Three light taps make one.**
@@ -119,7 +132,12 @@ pub fn Recording.finished(coaster: Coaster, presses: Presses, retries: Size) -> 
 pub fn Recording.replay(self) -> Recording {
   claim is_same_ride(result, self) and result.ride.ticks == 0 and result.mode is :watching
 
-  Recording { ..self, ride: @start, last_top: none, mode: :watching }
+  @replay_with(@presses)
+}
+
+fn Recording.replay_with(self, presses: Presses) -> Recording {
+  ride = pressed(@start, presses.get(0))
+  Recording { start: @start, ride, presses, retries: @retries, mode: :watching }
 }
 
 pub fn Recording.is_replay(self) -> Bool { @mode is :watching }
@@ -141,8 +159,8 @@ pub fn Recording.tick(edit self) {
   claim is_same_ride(self, old self) and @mode == old @mode
 
   if @ride.is_at_top() { @last_top = @ride.ticks }
-  if @mode is :watching and @presses.get(@ride.ticks) is some(press) { @ride.squeeze_brake(press) }
   @ride.tick()
+  if @mode is :watching and @presses.get(@ride.ticks) is some(press) { @ride.squeeze_brake(press) }
 }
 
 // Goes back to the latest top, if there is one. Only a replay keeps the presses from then on.
@@ -160,16 +178,33 @@ pub fn Recording.go_back(edit self) {
   }
 
   top = @last_top else return
-  var again = @replay()
-  while again.ride.ticks < top {
-    invariant is_same_ride(again, self) and again.is_replay() and again.ride.ticks <= top
+  @ride_again(top, if @is_replay() { :watching } else { :gone_back })
+}
 
-    proof was_not_over(@start, @presses, again.ride.ticks, top)
+// Rides from the start to this tick. Only a replay keeps the presses from then on.
+fn Recording.ride_again(edit self, until: Size, mode: Mode) {
+  proved require mode is not :riding
+  proved require until < @ride.ticks or (until == @ride.ticks and not @ride.is_over())
+  claim @ride.ticks == until and @mode == mode and identical(@start, old @start)
+  claim if mode is :watching { is_same_ride(self, old self) } else { has_cut(old self, self) }
+  claim identical(unbroken(@start, @presses, until), unbroken(@start, old @presses, until))
+
+  var left = copy @presses
+  if mode is :gone_back { left.retain((tick, _) => tick < until) }
+  proof later_presses_change_nothing(@start, @presses, left, until)
+  proof was_not_over(@start, @presses, until, @ride.ticks)
+
+  var again = @replay_with(left)
+  while again.ride.ticks < until {
+    invariant again.is_replay() and again.ride.ticks <= until
+    invariant identical(again.presses, left) and again.retries == @retries
+    invariant again.ride.coaster == @ride.coaster
+
+    proof was_not_over(@start, left, again.ride.ticks, until)
     again.tick()
   }
 
-  if not @is_replay() { again.take_over() }
-  self = again
+  self = Recording { ..again, mode }
 }
 
 // The ride is the player's to carry on, with just the presses from before its present moment.
@@ -183,14 +218,17 @@ pub spec fn has_cut(before: Recording, after: Recording) -> Bool {
     }
 }
 
+// The ride is just as it was, but for any press that was made in this very tick.
+pub spec fn is_same_moment(before: Recording, after: Recording) -> Bool {
+  identical(before.ride, pressed(after.ride, before.presses.get(before.ride.ticks)))
+}
+
+// A press in this very tick has already been made, so dropping it takes riding here again.
 pub fn Recording.take_over(edit self) {
   proved require @is_replay() and not @ride.is_over()
-  claim identical(@ride, old @ride) and has_cut(old self, self)
+  claim is_same_moment(old self, self) and has_cut(old self, self)
 
-  now = @ride.ticks
-  @presses.retain((tick, _) => tick < now)
-  @mode = :gone_back
-  proof later_presses_change_nothing(@start, old @presses, @presses, now)
+  @ride_again(@ride.ticks, :gone_back)
 }
 
 // Goes on to the next top, or else to the end.

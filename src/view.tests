@@ -793,7 +793,7 @@ type Steps = List<Step> where it.size <= 24
 data Earned { ride: Ride, retries: Int, history: List<Ride> }
 
 // README.md's table of keys, with none of App's code. It keeps no presses, and goes back or
-// replays by keeping a copy of the ride as it got to each tick.
+// replays by keeping a copy of the ride at each tick, once that tick's keys were pressed.
 type Model {
   position: Int = 0,
   ride: Ride? = none,
@@ -842,7 +842,13 @@ fn Model.go_back(edit self) {
 fn Model.take_over(edit self) {
   current = @ride else return
   if current.is_over() { return }
-  @history.truncate(current.ticks + 1)
+
+  // This tick's keys are dropped, along with all that came later.
+  @history.truncate(current.ticks)
+  var untouched = @history.last() else Ride.new(current.coaster)
+  if current.ticks > 0 { untouched.tick() }
+  @history.push(untouched)
+  @ride = untouched
   (@is_replay, @is_paused, @has_gone_back) = (false, true, true)
 }
 
@@ -878,6 +884,7 @@ fn Model.press(edit self, key: Key) {
     :enter => while @running() is some(current) and current.red.is_stalled() { @tick() }
     :space | :light if @running() is not none and not @is_replay => if edit @ride is some(current) {
       current.squeeze_brake(if key is :space { :full } else { :light })
+      @history[current.ticks] = current
     }
     :pause if not is_in_menu => {
       if @has_gone_back { @retries += 1 }
