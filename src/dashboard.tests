@@ -6,6 +6,7 @@ import ./park { Coaster }
 import ./ride { Press }
 
 const lift_advice = "The brake works once you leave the lift."
+const all_met_advice = "All the friends have met. Other pairs still score 10."
 
 fn frame_for(current: Ride) -> Frame {
   var frame = Frame.new((80, height))
@@ -650,4 +651,16 @@ test "obeying the advice to brake from 54 s on Midnight Gemini still gets home" 
   }
 
   expect current.red.is_home()
+}
+
+test "the advice stops going on about friends once they have all met" {
+  perfect = perfect_presses(:little_dippers)
+  expect advice_for(ridden(:little_dippers, perfect, stop_tick: 1500)) == lift_advice
+
+  lines = lines_for(ridden(:little_dippers, perfect, stop_tick: 1625))
+  expect lines[7].trim() == all_met_advice
+  expect lines[5].ends_with("  6.7 m ahead") and lines[6].ends_with("  3.3 m/s fast")
+
+  expect advice_for(ridden(:little_dippers, helpers.early_taps(), stop_tick: 1625))
+    .starts_with("Too fast for friends.")
 }
