@@ -274,6 +274,11 @@ fn expect_honest_needle(look: Look) {
     return
   }
 
+  if look.unmet_friends().is_empty() and faster_by is not none {
+    expect advice_line.trim() == all_met_advice
+    return
+  }
+
   expect advice_line.contains("Too fast") == (faster_by is some(fast) and fast > 1500)
   expect advice_line.contains("Too slow") == (faster_by is some(slow) and slow < -1500)
   expect (advice_line.contains("Lined up") or advice_line.contains("speeds match")) == is_close
@@ -313,6 +318,7 @@ fn expect_honest_advice(look: Look) {
     _ if look.now.red.is_on_lift() => lift_advice
     _ if not friends.is_empty() =>
       "♥ Lined up: {friends.map(pair => seating.names(pair)).join(", ")} ♥"
+    some(_) if look.unmet_friends().is_empty() => all_met_advice
     some(difference) if difference > 1500 =>
       "Too fast for friends. Brake early to drop back, or late to keep your place."
     some(difference) if difference < -1500 => "Too slow for friends. Keep off the brake."
@@ -329,6 +335,19 @@ fn expect_honest_advice(look: Look) {
 test "the advice rules out only the slaps that don't happen" (attempt: Attempt) {
   set_time_limit(120s)
   attempt.for_each_look(expect_honest_advice)
+}
+
+// From the top of the last lift on Little Dippers, to the stretch after it.
+type LastHillsTick = Int where 1542 <= it <= 1900
+type ManyTaps = Int where 0 <= it <= 25
+
+test "the advice is honest after any braking that follows the sixth pair" (
+  first_tick: LastHillsTick,
+  taps: ManyTaps,
+) {
+  set_time_limit(120s)
+  press_ticks = perfect_presses(:little_dippers) + presses(first_tick, taps)
+  look_ahead(ridden(:little_dippers, press_ticks, first_tick + 5 * taps), expect_honest_advice)
 }
 
 // The column of the middle of a rider's car in the view from above, if it's on the screen.
