@@ -30,7 +30,7 @@ The gauges show the next stretch as it will be if you leave the brake alone:
 - **Countdown.** The heading counts the seconds, rounded up, until red's front seat gets to the stretch, wherever blue is. From then on it says "right now".
 - **Gap.** Friends share an initial, and each letter marks the gap that lines those two up. A letter is lit, as a block of pink, just when they'll meet, and "Lined up" then names them. A green or gold band covers the gaps that you'll slide through, but a letter that will miss stays dark even inside it. The needle is a ●. When it's in a letter's column, that letter is underlined instead, whether or not it's lit.
 - **Speed.** If any friends who haven't met will have their seats alongside, it reads the smallest difference in speed at which any of them will. Otherwise it reads the difference once both trains are on the stretch. The needle is on the double line just when that's within 1.5 m/s before rounding, so a reading of 1.5 can be on it or off it.
-- **Advice.** The line under the speed is about friends, so other riders may still touch when it says "Too fast for friends." or "Too slow for friends." When the speed gauge has nothing to read, it says "Far ahead." or "Far behind." until the countdown ends. After that it says "No new friends, but more hands to slap." until the last new pair has touched, and then "That's it for this stretch." On a lift it says "The brake works once you leave the lift."
+- **Advice.** The line under the speed is about friends, so other riders may still touch when it says "Too fast for friends." or "Too slow for friends." Once all six pairs have met, "All the friends have met. Other pairs still score 10." takes the place of the lines about speed. When the speed gauge has nothing to read, it says "Far ahead." or "Far behind." until the countdown ends. After that it says "No new friends, but more hands to slap." until the last new pair has touched, and then "That's it for this stretch." On a lift it says "The brake works once you leave the lift."
 - **Energy.** "To spare" is the least energy of motion that you'll have at any crest before your next lift or the station, if you stop braking. It's in meters: how much higher that crest could be before it stalled you. A crest is the top of a climb on red's track, and only those still ahead count, so the figure goes up only when you pass the tightest. The bar follows it, and below 1 m the row adds "Close to a stall!" With no crest left, it says "No more hills to climb." Your speed, or BRAKING, is beside it. On a lift it says "The chain has you.", and the stall warning takes over the whole row whenever it's on.
 - **From above.** Over the gauges, the trains are drawn at the gap that's shown. Level riders who have slapped hands in this ride, or will on this stretch, are joined by ♥ if they're friends and by │ if not. The others get ×.
 

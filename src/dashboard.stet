@@ -240,6 +240,8 @@ fn meeting_advice(current: Ride, meeting: Meeting) -> (Text, Color) {
     none if meeting.ticks_away == 0 => "No new friends, but more hands to slap."
     none if meeting.first_gap > 0 => "Far ahead. Brake!"
     none => "Far behind. Keep off the brake."
+    some(_) if current.friends_met() == seat_count =>
+      "All the friends have met. Other pairs still score 10."
     some(difference) if are_speeds_close(difference) =>
       "The speeds match, but no new friends line up."
     some(difference) if difference < 0 => "Too slow for friends. Keep off the brake."
