@@ -683,3 +683,8 @@ test "the advice stops going on about friends once they have all met" {
   expect advice_for(ridden(:little_dippers, helpers.early_taps(), stop_tick: 1625))
     .starts_with("Too fast for friends.")
 }
+
+test "a gap of over 100 m behind shows whole" {
+  held = List.filled_by(81, tick => 180 + tick)
+  expect lines_for(ridden(:little_dippers, held, stop_tick: 300))[5].ends_with(" 117.3 m behind")
+}
