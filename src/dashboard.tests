@@ -3,7 +3,7 @@ import ./chart { Chart }
 import ./course { Stretch }
 import ./helpers { perfect_presses, presses, ridden, too_many_presses }
 import ./park { Coaster }
-import ./ride { Press }
+import ./ride { Press, squeezed }
 
 const lift_advice = "The brake works once you leave the lift."
 const all_met_advice = "All the friends have met. Other pairs still score 10."
@@ -408,6 +408,10 @@ fn expect_honest_gap(look: Look) {
   (last_red, last_blue) = ties[arriving..].first_where(((red, blue)) => max(red, blue) >= end)
     else panic("red gets past the stretch")
 
+  tenths = (first_red - first_blue).abs()
+  side = if first_red < first_blue { "behind" } else { "ahead" }
+  expect look.lines[5].ends_with(" {tenths / 10}.{tenths % 10} m {side}")
+
   // A column is half a meter, and the needle stays on the gauge.
   first = 40 + (first_red - first_blue + 2).floor_div(5)
   last = 40 + (last_red - last_blue + 2).floor_div(5)
@@ -464,6 +468,26 @@ test "the gauges are honest after any braking" (coaster: Coaster, seed: u64) {
     expect_honest_hearts(look)
     expect_hearts_on_cars_of_friends_who_met(look)
     expect_honest_gap(look)
+  })
+}
+
+type HoldTick = Int where 150 <= it <= 1900
+
+test "the readings show whole after the hardest braking that doesn't stall" (
+  coaster: Coaster,
+  first_tick: HoldTick,
+) {
+  set_time_limit(120s)
+  var current = ridden(coaster, [], stop_tick: first_tick)
+  while not current.is_over() and not warning.is_on(squeezed(current, :light)) {
+    current.squeeze_brake(:light)
+    current.tick()
+  }
+
+  look_ahead(current, look => {
+    expect_honest_gap(look)
+    expect_honest_needle(look)
+    expect look.lines[8].ends_with(" km/h")
   })
 }
 
