@@ -181,7 +181,11 @@ fn speed_offset(difference: Int) -> Int {
 
 fn draw_captions(edit frame: Frame, row: Int, name: Str, reading: Str) {
   frame.put(frame.columns / 2 - gauge_reach - name.size - 2, row, name, on_night(palette.faint))
-  frame.put(frame.columns / 2 + gauge_reach + 3, row, reading, on_night(palette.ink))
+
+  // The longest readings, such as "117.3 m behind", have to be closer to fit in 80 columns.
+  gauge_end = frame.columns / 2 + gauge_reach + 1
+  margin = if gauge_end + 2 + reading.size <= frame.columns { 2 } else { 1 }
+  frame.put(gauge_end + margin, row, reading, on_night(palette.ink))
 }
 
 fn needle_style(meeting: Meeting) -> Style {
