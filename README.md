@@ -56,6 +56,11 @@ If a save fails, the souvenir's screen says "This ride couldn't be saved." The g
 
 W replays a best ride, which changes nothing. At each moment it shows BRAKING, the sparks and the gauges as the ride did once that moment's keys were pressed. T makes it yours, just as if you had gone back to that moment, and its retries count on from the kept ride's.
 
+## Limits
+- The advice follows the speed needle, so it may say to keep off the brake where one more tap would line friends up.
+- An unreadable album that's put right during a game needs a new game.
+- The album in the usual place can't be a link to another folder. `--album` can name one.
+
 ## What's proved
 These rules are about what the game works out. Drawing that on the screen, and which key does what, are only tested. A tick is 0.04 s, and after going back, "the ride" is the one that's left.
 
@@ -69,6 +74,7 @@ These rules are about what the game works out. Drawing that on the screen, and w
 - **A stalled train gathers speed as it rolls down any slope.** That it does roll back, and swings forward again before the ride ends, is only tested.
 - **Every ride ends,** however it's braked, and moving the trains and scoring can't crash the game. It ends only with both trains home, or after 12 s of rocking. The proof allows it hours, so that it takes under five minutes is only tested.
 - **The forecast comes true.** Unless a lift comes first, it says rightly whether red, left alone, will get past the next stretch without stalling. If so, it lists exactly the new pairs who will meet there. That a stalled train scores nothing, even if it rolls back to a stretch, is only tested.
+- **The countdown comes true.** With no more presses, red's front seat gets to the stretch in just as many ticks as the forecast says, and nobody has slapped hands there while any are left. Rounding them up to seconds is only tested.
 - **The needle doesn't deny a high five.** If the forecast says that friends will meet, the speed gauge's difference is within 1.5 m/s. The needle is on the double line just when that difference is within 1.5 m/s. That it's the smallest difference at which friends pass is only tested.
 - **The advice doesn't call a stretch over too soon.** It says "That's it for this stretch." only if the forecast lists no new pair, and "No new friends, but more hands to slap." only if it lists some and none are friends. That they show when they should, and the rest of the advice, is only tested.
 - **The souvenir's mark for a pair** says whether they met, whether they're friends, and on which stretch they touched.
@@ -77,7 +83,9 @@ These rules are about what the game works out. Drawing that on the screen, and w
 - **A ride is always one unbroken ride.** However often you go back or take over, the trains and the chart are just what the presses that are left make from the start. Going back lands on the latest top before the present moment, and drops exactly the presses from then on, or none in a replay. Which moments count as tops is only tested.
 - **Retries are counted fairly.** A fresh ride has none, and the count changes only when you carry on after going back or taking over, by one.
 - **A replay ends as its ride did,** with the same chart, stall and retries, unless you take it over. Watching doesn't change the album. That a ride reads back from the file as it was saved is only tested.
-- **A better ride becomes your best.** As a ride of your own ends, it becomes the best just when it's the coaster's first, has a higher score, or has the same with fewer retries. A save keeps each ride that it reads from the file, or a better one, and gives up if it finds the file damaged. The rest of saving is only tested: that your new best is kept and written, that damage is noticed, and that games take turns.
+- **A replay brakes when its ride did.** At each moment, its trains, its chart and its brake are just as the ride's were after that moment's presses.
+- **A better ride becomes your best.** As a ride of your own ends, it becomes the best just when it's the coaster's first, has a higher score, or has the same with fewer retries. A save keeps each ride that it reads from the file, or a better one, and each of your best rides, or one as good. It gives up if it finds the file damaged. The rest of saving is only tested: that those rides are written, that damage is noticed, and that games take turns.
+- **An unsaved best ride isn't forgotten.** It counts as unsaved until a save is reported to have worked, and each ride of your own that ends meanwhile calls for another. That the report is true, the try on quitting and the messages are only tested.
 
 The proofs of the warning and of "to spare" share one gap. That a second press, made before the first has worn off, can't clear the warning or raise the figure is only tested.
 
@@ -89,7 +97,7 @@ Whenever the album is read, its checksum is checked, and each ride is ridden aga
 ## What's only tested
 - That all six pairs of friends can meet on each coaster, and none do without braking.
 - The coasters' hills and seating, and how hard the brake bites.
-- The forecast's gaps and its time to go.
+- The forecast's gaps.
 - Everything that's drawn, including the lit and underlined letters, the hearts, the warning and the row of energy. The dashboard is compared with what then happens, on rides with generated braking.
 - That a crash, a power cut or a failing disk leaves the old album or the new one, and that games which save at once keep each other's rides. Those run on a simulated disk.
 - That an album from before light taps opens, and its rides earn the same souvenirs.

@@ -1,4 +1,5 @@
 # Reviews
+The bugs below have been fixed, and the ticket in 6c845f1 settled the questions. README.md gives the limits that stay.
 
 ## 2027-01-08, at 3e0d11a
 Two bugs, both small and both in what's drawn. I saw no wrong score, no panic and no damage to an album. Times are the ride's own, and taps are 0.2 s apart unless it says otherwise.
