@@ -732,6 +732,16 @@ test "T drops the light tap that a replay is showing" {
   player.expect_shown([" 100 points.", "With 1 retry."])
 }
 
+test "a replay starts with a press from the very first tick, and T drops it" {
+  var player = Player.riding()
+  player.press("l")
+  player.ride_until([])
+  player.press("mw")
+  expect player.app.recording?.ride.brake_ticks_left == 1
+  player.press("t")
+  expect player.app.recording?.ride == Ride.new(:little_dippers)
+}
+
 // What's typed in one tick.
 table Tapping | typed: Str {
   nothing     | ""
@@ -826,6 +836,7 @@ fn Model.watch(edit self) {
   best = @best(Coaster.all[@position]) else return
   @start(@position)
   (@history, @retries, @is_replay) = (best.history, best.retries, true)
+  @ride = @history[0]
 }
 
 fn is_top(at: Ride) -> Bool {
