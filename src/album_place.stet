@@ -30,6 +30,8 @@ pub fn AlbumPlace.load(self) -> Album? {
 }
 
 pub fn save_if_due(edit state: App, place: AlbumPlace?) {
+  claim if not old state.is_album_readable { album_file.save never called }
+
   if state.saving is :due { save_if_unsaved(edit state, place) }
 }
 
