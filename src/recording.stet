@@ -28,7 +28,7 @@ pub type Recording {
 }
   claim identical(some(@start), start_of(@ride.coaster))
   claim @start.coaster == @ride.coaster and @start.ticks == 0 and not @start.is_over()
-  // **One unbroken ride** and **the same braking.** A press counts at once, even in a replay.
+  // **One unbroken ride** and **a true replay.** A press counts at once, even in a replay.
   claim unbroken(@start, @presses, @ride.ticks) is some(now)
     and identical(@ride, pressed(now, @presses.get(@ride.ticks)))
   // No press that was dropped can come back.
@@ -79,8 +79,7 @@ pub proof fn ends_the_same(kept: Recording, watched: Recording) {
   was_not_over(kept.start, kept.presses, watched.ride.ticks, kept.ride.ticks)
 }
 
-// **The same braking.** At each moment, a replay is just as its ride was after that moment's
-// presses.
+// **A true replay.** At each moment, it's just as its ride was after that moment's presses.
 pub proof fn brakes_the_same(ridden: Recording, watched: Recording) {
   spec now = ridden.ride.ticks
 

@@ -40,7 +40,7 @@ pub type Ride {
   // Blue never stalls, and only a stall cuts a ride short.
   claim not is_stalling(@blue)
   claim @ticks_rocked <= rocking_ticks and (@ticks_rocked == 0 or @red.is_stalled())
-  // **Every ride ends.** However it's braked, the length of its tracks limits its ticks.
+  // **A true souvenir.** Every ride ends, since the length of its tracks limits its ticks.
   claim @ticks + ticks_left(self) <= 40 * (@course.red.ties.size + @course.blue.ties.size + 1) + 300
 
 // A ride is over after this many more ticks, at most.
@@ -121,7 +121,7 @@ pub fn Ride.tick(edit self) {
   proved require not @is_over()
   claim @coaster == old @coaster and identical(@course, old @course) and @ticks == old @ticks + 1
 
-  // **Every ride ends.**
+  // **A true souvenir.** Each tick brings the ride closer to its end.
   claim terminates
   claim never panics
   claim 0 <= ticks_left(self) < ticks_left(old self)

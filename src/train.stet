@@ -185,7 +185,7 @@ pub fn Train.roll(edit self) {
   claim if is_stalling(old self) { not @is_on_lift() }
   claim if (old self).is_stalled() { @is_stalled() }
 
-  // **Every ride ends.** A train that has neither stalled nor stopped to wait gets closer to home.
+  // Every ride ends, since a train that has neither stalled nor stopped gets closer to home.
   claim if old @motion is :on_chain | :coasting { ticks_to_roll(self) < ticks_to_roll(old self) }
   claim if old @motion is :waiting { identical(self, old self) }
   claim moves_forward(old self, self)
@@ -244,7 +244,7 @@ fn Train.coast(edit self) {
 fn Train.rock(edit self, direction: Direction) {
   require @is_stalled()
 
-  // **Rocking.** A stalled train gathers speed down any slope, however gentle.
+  // A stalled train gathers speed down any slope, however gentle.
   claim if @track.ties[@tie].height < @track.ties[old @tie].height {
     @energy_of_motion() > (old self).energy_of_motion()
   }
