@@ -712,3 +712,40 @@ test "a gap of over 100 m behind shows whole" {
   held = List.filled_by(81, tick => 180 + tick)
   expect lines_for(ridden(:little_dippers, held, stop_tick: 300))[5].ends_with(" 117.3 m behind")
 }
+
+test "the route shows the lifts, the stretches and the red train" {
+  expect lines_for(ridden(:little_dippers, [], stop_tick: 300))[0]
+    == "////─────●─────════──────///────────────═══────────///──────────────═══────────/"
+}
+
+test "the chain has you on the way up a lift, and while you wait at its top" {
+  (tick, speed) = each((50, "25 km/h"), (800, "0 km/h"))
+  current = ridden(:little_dippers, [], stop_tick: tick)
+  expect energy_reading(current) == "The chain has you."
+  expect lines_for(current)[8].ends_with("  {speed}")
+}
+
+test "with no stretch ahead, the advice says whether a lift or the station comes next" {
+  (tick, advice_text) = each(
+    (600, "No more stretches before the lift. Keep your speed."),
+    (2050, "That was the last stretch. Coast home."),
+  )
+  expect lines_for(ridden(:little_dippers, [], stop_tick: tick))[4].trim() == advice_text
+}
+
+test "the stall warning blinks between a block of red and red letters" {
+  var current = ridden(:little_dippers, presses(195, 42), stop_tick: 425)
+  while current.ticks < 450 {
+    run = frame_for(current).runs()[8].first_where(run => run.text.contains("STALL WARNING"))
+      else panic("there's no warning")
+    expect run.style.color == palette.red and run.style.background == palette.night
+    expect run.style.reverse == (current.ticks <= 440)
+    current.tick()
+  }
+}
+
+test "after a stall, the advice says that the crew is coming" {
+  lines = lines_for(ridden(:little_dippers, presses(195, 42), stop_tick: 750))
+  expect lines[8].trim() == "STALLED"
+  expect lines[4].trim() == "Back and forth. The crew is on its way."
+}

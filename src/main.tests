@@ -109,6 +109,37 @@ test "a best ride is saved in the usual place, or where --album says" {
   expect album_file.load(file).rides.values() == [recorded(:midnight_gemini, presses(150, 40))]
 }
 
+test "LOCALAPPDATA comes after XDG_DATA_HOME and before HOME, and only one is written to" {
+  run_as_written()  // A late or lost key would make it a different ride.
+  set_time_limit(120s)
+  Env.vars["HOME"] = "/home/ann"
+  Env.vars["LOCALAPPDATA"] = "/local"
+  var folder: Path = "/local/high-five"
+  if each(false, true) {
+    Env.vars["XDG_DATA_HOME"] = "/data"
+    folder = "/data/high-five"
+  }
+
+  (Terminal.columns, Terminal.rows) = (1, 1)  // That's much quicker to draw.
+  type_ride_of_200()
+  Stdin.after(100s, "q")
+  expect main() == 0
+  expect album_file.load("{folder}/album").rides.values()
+    == [recorded(:little_dippers, early_taps())]
+  expect Fs.files.keys().all(name => name.starts_with("{folder}/"))
+}
+
+test "with no place for an album, the menu, the souvenir and quitting each say so" {
+  run_as_written()  // A late or lost key would make it a different ride.
+  set_time_limit(120s)
+  type_ride_of_200()
+  Stdin.after(100s, "q")
+  expect main() == 0 and Fs.files.is_empty()
+  expect Stdout.out.contains("Your album can't be read, so nothing will be saved.")
+  expect Stdout.out.contains("This ride couldn't be saved.")
+  expect Log.lines == [unsaved]
+}
+
 test "a saved ride can be watched in the next game, which then prints no souvenir" {
   run_as_written()  // If the q were lost, the program would rightly keep running.
   var kept = album.Album.new()

@@ -981,3 +981,46 @@ test "any keys, at any point of a ride, do what a plain model does" (first: Coas
     expect_agreement(edit player, model)
   }
 }
+
+test "the scene cheers each pair of friends for two seconds, under their stretch's banner" {
+  var player = Player.riding()
+  for (tick, cheer) in [
+    (406, ""),
+    (407, "SLAP! Cal & Cy"),
+    (413, "SLAP! Cal & Cy"),
+    (414, "SLAP! Cal & Cy, Dot & Dev"),
+    (456, "SLAP! Cal & Cy, Dot & Dev"),
+    (457, "SLAP! Dot & Dev"),
+    (463, "SLAP! Dot & Dev"),
+    (464, ""),
+  ] {
+    player.ride_until(early_taps(), stop_tick: tick)
+    screen = player.screen()
+    [_, banner, below, ..] = screen.lines() else panic("the screen has 24 rows")
+    expect screen.contains("SLAP!") == not cheer.is_empty()
+    expect below.pad_end(80).contains(" {cheer} ")
+    if tick == 407 { expect banner.contains("HIGH FIVE 1") }
+  }
+}
+
+test "a long reading moves closer to its gauge only if it has to, and the speed stays put" {
+  (columns, margin) = each((80, " "), (81, "  "))
+  var player = Player.riding()
+  player.session.resize((columns, 24))
+  player.ride_until(List.filled_by(81, tick => 180 + tick), stop_tick: 300)
+  player.expect_shown(["─{margin}117.3 m behind", "13 km/h"])
+  expect player.screen().lines()[22].cut_text("13 km/h").0.char_count() == 67
+}
+
+test "on a short screen the menu loses its top, and can still be used" {
+  var player = Player.new()
+  player.session.resize((80, 10))
+  expect not player.screen().contains("H I G H")
+  player.expect_shown(["1  Little Dippers", "2  Camelback Twins", "3  Midnight Gemini"])
+  player.expect_shown(["↑↓ choose   Enter or 1-3 ride   Q quit"])
+
+  player.press("\x1b[A")
+  player.expect_shown(["> 3  Midnight Gemini", "Five short stretches, and hills that bite."])
+  player.press("\r")
+  expect player.app.is_running() and player.screen().starts_with(" Midnight Gemini")
+}
