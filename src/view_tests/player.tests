@@ -1,0 +1,108 @@
+// Plays the game for the tests in this folder. A Session runs the view with no terminal.
+import extra/term_ui as ui
+import extra/tui { Frame }
+import ../album { Album }
+import ../album_place { AlbumPlace }
+import ../app { App }
+import ../palette
+import ../view { show }
+
+pub const left = "\x1b[D"
+pub const right = "\x1b[C"
+
+pub data Player { app: App, session: ui.Session, place: AlbumPlace? = none }
+
+pub fn Player.new() -> Player {
+  var player = Player { app: App.new(Album.new()), session: ui.Session.new((80, 24)) }
+  _ = player.screen()
+  player
+}
+
+// Starts a game that saves its rides, for which the test has to provide a disk.
+pub fn Player.with_album(file: Path = "album") -> Player {
+  var player = Player.new()
+  player.place = AlbumPlace.find(file)
+  player.app = App.new(player.place?.load())
+  player
+}
+
+pub fn Player.riding() -> Player {
+  var player = Player.new()
+  player.press("\r")
+  player
+}
+
+pub fn Player.frame(edit self) -> Frame {
+  @session.render((edit provider) => {
+    with ui.View = edit provider { show(edit @app) }
+    if @place is not none { album_place.save_if_due(edit @app, @place) }
+  })
+}
+
+pub fn Player.screen(edit self) -> Text { @frame().text() }
+
+pub fn Player.keys(edit self) -> Text { copy @screen().lines()[23].trim() }
+
+// The letters that are lit on the gauge of the gap.
+pub fn Player.lit_letters(edit self) -> Text {
+  marked = @frame().runs()[19].filter(run => run.style.reverse and run.style.color == palette.pink)
+  marked.flat_map(run => run.text.char_list()).sorted().map(letter => "{letter}").join("")
+}
+
+pub fn Player.press(edit self, keys: Str) {
+  @session.send_keys(keys)
+  _ = @screen()
+}
+
+pub fn Player.wait(edit self, ticks: Int) {
+  for _ in 0..ticks {
+    @session.advance(40ms)
+    _ = @screen()
+  }
+}
+
+// This doesn't draw, so it's much quicker than `wait`. It returns the ride's new count of ticks.
+pub fn Player.tick_pressing(edit self, press_ticks: [Int]) -> Int {
+  ticks = @app.recording?.ride.ticks else panic("there's no ride")
+  if press_ticks.has(ticks) { @app.brake(:full) }
+  @app.tick()
+  ticks + 1
+}
+
+// Rides on to the souvenir, or until `stop_tick`.
+pub fn Player.ride_until(edit self, press_ticks: [Int], stop_tick: Int? = none) {
+  while @app.is_running() and some(@tick_pressing(press_ticks)) != stop_tick {}
+  _ = @screen()
+}
+
+// Rides on to each of these ticks, and types the keys there.
+pub fn Player.press_at(edit self, ticks: [Int], keys: Str) {
+  for tick in ticks {
+    @ride_until([], stop_tick: tick)
+    @press(keys)
+  }
+}
+
+// Rides the coaster that has this number, from the start to the souvenir.
+pub fn Player.ride(edit self, number: Int, press_ticks: [Int]) {
+  @press("m{number}")
+  @ride_until(press_ticks)
+}
+
+pub fn Player.ride_until_stalled(edit self, press_ticks: [Int]) {
+  while @app.is_running() and @app.recording?.ride.red.is_stalled() == some(false) {
+    _ = @tick_pressing(press_ticks)
+  }
+
+  @expect_shown(["STALLED"])
+}
+
+pub fn Player.expect_shown(edit self, texts: [Str]) {
+  screen = @screen()
+  for text in texts { expect screen.contains(text) }
+}
+
+pub fn Player.expect_paused(edit self, tick: Int, score: Int) {
+  expect @app.recording?.ride.ticks == tick
+  @expect_shown(["PAUSED", "Score {score}"])
+}
