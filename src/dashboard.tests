@@ -1,6 +1,7 @@
 import random
 import ./chart { Chart }
 import ./course { Stretch }
+import ./dashboard_tests/readout { Readout, Row, readout_of }
 import ./helpers { perfect_presses, presses, ridden, too_many_presses }
 import ./park { Coaster }
 import ./ride { Press, squeezed }
@@ -8,19 +9,9 @@ import ./ride { Press, squeezed }
 const lift_advice = "The brake works once you leave the lift."
 const all_met_advice = "All the friends have met. Other pairs still score 10."
 
-fn frame_for(current: Ride) -> Frame {
-  var frame = Frame.new((80, height))
-  draw(edit frame, current)
-  frame
-}
-
-fn lines_of(frame: Frame) -> List<Text> { frame.text().lines().map(line => copy line.trim_end()) }
-
-fn lines_for(current: Ride) -> List<Text> { lines_of(frame_for(current)) }
-
 test "it shows the next meeting, and names the friends who will slide into line" {
-  lines = lines_for(ridden(:little_dippers, presses(210, 4) + [330], stop_tick: 340))
-  expect lines[1..] == [
+  shown = readout_of(ridden(:little_dippers, presses(210, 4) + [330], stop_tick: 340))
+  expect shown.lines[1..] == [
     "              Stretch 1 of 3, in 3 s, if you leave the brake alone",
     "                        Flo   Eve   Bob   Abe   Dev   Cy",
     "",
@@ -33,21 +24,22 @@ test "it shows the next meeting, and names the friends who will slide into line"
 }
 
 test "it tells a player who is too fast to brake, and one who is too slow not to" {
-  expect lines_for(ridden(:little_dippers, [], stop_tick: 300))[7].contains("Too fast")
-  expect lines_for(ridden(:little_dippers, presses(210, 30), stop_tick: 370))[7]
+  expect readout_of(ridden(:little_dippers, [], stop_tick: 300)).advice().contains("Too fast")
+  expect readout_of(ridden(:little_dippers, presses(210, 30), stop_tick: 370))
+    .advice()
     .contains("Too slow")
 }
 
 test "the stall warning is on the screen just when the train will stall, after a caution" {
   var current = Ride.new(:midnight_gemini), was_cautioned = false
   while not current.red.is_stalled() {
-    line = lines_for(current)[8]
+    line = readout_of(current).line(:energy)
     expect line.contains("STALL WARNING") == helpers.stalls_if_left_alone(current)
     if line.contains("Close to a stall") { was_cautioned = true }
     helpers.tick_pressing(edit current, too_many_presses())
   }
 
-  expect was_cautioned and lines_for(current)[8].contains("STALLED")
+  expect was_cautioned and readout_of(current).line(:energy).contains("STALLED")
 }
 
 // A coaster, the tick of the first tap and the number of taps.
@@ -68,21 +60,6 @@ fn reported_ride(number: Int) -> Ride {
   ridden(coaster, presses(first_tick, count), stop_tick: 300)
 }
 
-// The initials on the gauge of the gap that look lit. Reverse video makes each a block of pink,
-// which nothing else on the gauge is, and shows without colors too.
-fn lit_letters(frame: Frame) -> Text {
-  var letters = List<Char>()
-  for run in frame.runs()[5] {
-    for char in run.text.chars {
-      is_letter = char is 'A'..='F'
-      expect (run.style.color == palette.pink) == is_letter
-      if is_letter and run.style.reverse { letters.push(char) }
-    }
-  }
-
-  letters.sorted().map(letter => "{letter}").join("")
-}
-
 test "the reported rides light the letters of the friends who go on to meet" {
   (number, letters, score) = each(
     (1, "", 20),
@@ -95,10 +72,10 @@ test "the reported rides light the letters of the friends who go on to meet" {
     (8, "", 0),
   )
   var current = reported_ride(number)
-  frame = frame_for(current)
+  shown = readout_of(current)
   while current.ticks < 540 { current.tick() }
   expect current.score() == score
-  expect lit_letters(frame) == letters
+  expect shown.lit_letters() == letters
 }
 
 test "the reported rides read the speed at which friends pass each other" {
@@ -111,31 +88,22 @@ test "the reported rides read the speed at which friends pass each other" {
     (7, "1.7 m/s fast", "Too fast"),
     (8, "3.2 m/s fast", "Too fast"),
   )
-  lines = lines_for(reported_ride(number))
-  expect lines[6].ends_with("  {reading}")
-  expect lines[7].contains(advice_text)
-  if number == 8 { expect lines[5].ends_with("  14.5 m ahead") }
-}
-
-// The double line is the 19 columns in the middle of the screen.
-fn is_needle_on_double_line(speed_gauge: Str) -> Bool {
-  marks = speed_gauge.char_list()
-  for column, mark in marks {
-    if mark != '●' { expect (mark == '═') == (31 <= column <= 49) }
-  }
-
-  marks.find('●') is some(needle) and 31 <= needle <= 49
+  shown = readout_of(reported_ride(number))
+  expect shown.line(:speed).ends_with("  {reading}")
+  expect shown.advice().contains(advice_text)
+  if number == 8 { expect shown.line(:gap).ends_with("  14.5 m ahead") }
 }
 
 test "the reported rides have the needle on the double line just when the speeds are close" {
   number = each(1..=8)
-  expect is_needle_on_double_line(lines_for(reported_ride(number))[6]) == (2 <= number <= 6)
+  expect readout_of(reported_ride(number)).is_needle_on_double_line() == (2 <= number <= 6)
 }
 
 test "the reported rides join only the riders who go on to slap hands" {
   (number, marks) =
     each((2, "×     ×     ×     │     │     │"), (5, "×     ♥     │     │     │     │"))
-  expect lines_for(reported_ride(number))[2..5].map(line => copy line.trim())
+  shown = readout_of(reported_ride(number))
+  expect [Row.blue_cars, :hands, :red_cars].map(row => copy shown.line(row).trim())
     == ["Flo   Eve   Bob   Abe   Dev   Cy", marks, "Fay   Eli   Dot   Cal   Bea   Ada"]
 }
 
@@ -153,8 +121,7 @@ type Taps = Int where 0 <= it <= 10
 
 // The dashboard at one tick, and what really happens afterward with the brake left alone.
 type Look {
-  frame: Frame,
-  lines: List<Text>,
+  shown: Readout,
   now: Ride,
   // The position of the stretch that the heading names.
   stretch: Int,
@@ -184,16 +151,15 @@ fn look_ahead(take current: Ride, check: fn(Look)) {
   states.push(current)
   for index, now in states[..states.size - 1] {
     if index % 25 != 0 and now.red.tie < first_tie - 100 { continue }
-    frame = frame_for(now)
-    lines = lines_of(frame)
+    shown = readout_of(now)
     later = states[index + 1..]
 
     // The gauges may be missing only if a lift or a stall comes first, and then nobody misses out.
     is_lift_first = not now.red.is_on_lift() and later.any(state => state.red.is_on_lift())
     has_gauges = not is_lift_first and not current.red.is_stalled()
-    expect lines[1].contains("Stretch {stretch + 1} of") == has_gauges
+    expect shown.line(:heading).contains("Stretch {stretch + 1} of") == has_gauges
     if has_gauges {
-      check(Look { frame, lines, now, stretch, later })
+      check(Look { shown, now, stretch, later })
     } else if not is_lift_first {
       expect current.chart.slaps == now.chart.slaps
     }
@@ -215,12 +181,12 @@ fn expect_honest_letters(look: Look) {
   for pair in look.unmet_friends() {
     will_meet = chart.slap_of(pair)?.stretch == look.stretch
     if will_meet { letters.add(red_name(pair.red)[..1]) }
-    expect look.lines[5].contains(red_name(pair.red)[..1])
-    expect look.lines[7].contains(red_name(pair.red)) == will_meet
+    expect look.shown.line(:gap).contains(red_name(pair.red)[..1])
+    expect look.shown.advice().contains(red_name(pair.red)) == will_meet
   }
 
-  expect lit_letters(look.frame) == letters
-  expect letters.is_empty() or is_needle_on_double_line(look.lines[6])
+  expect look.shown.lit_letters() == letters
+  expect letters.is_empty() or look.shown.is_needle_on_double_line()
 }
 
 test "letters are lit, and named as lined up, just for the friends who go on to meet" (
@@ -258,7 +224,7 @@ fn Look.faster_by(self) -> Int? {
 }
 
 fn expect_honest_needle(look: Look) {
-  (gauge, advice_line) = (look.lines[6], look.lines[7])
+  (gauge, advice_line) = (look.shown.line(:speed), look.shown.advice())
   faster_by = look.faster_by()
   if faster_by is some(difference) {
     side = if difference < 0 { "slow" } else { "fast" }
@@ -268,7 +234,7 @@ fn expect_honest_needle(look: Look) {
   }
 
   is_close = faster_by is some(close) and close.abs() <= 1500
-  expect is_needle_on_double_line(gauge) == is_close
+  expect look.shown.is_needle_on_double_line() == is_close
   if look.now.red.is_on_lift() {
     expect advice_line.trim() == lift_advice
     return
@@ -301,9 +267,10 @@ fn expect_honest_countdown(look: Look) {
   name = "Stretch {look.stretch + 1} of {look.now.course.stretches.size}"
   seconds = look.ticks_to_stretch().ceil_div(25)
   if seconds == 0 {
-    expect look.lines[1].trim() == "{name}, right now"
+    expect look.shown.line(:heading).trim() == "{name}, right now"
   } else {
-    expect look.lines[1].trim() == "{name}, in {seconds} s, if you leave the brake alone"
+    expect look.shown.line(:heading).trim()
+      == "{name}, in {seconds} s, if you leave the brake alone"
     expect look.now.chart.slaps.all(slap => slap.stretch != look.stretch)
   }
 }
@@ -325,11 +292,11 @@ fn expect_honest_advice(look: Look) {
     some(_) => "The speeds match, but no new friends line up."
     none if is_on_stretch and new_slaps.is_empty() => "That's it for this stretch."
     none if is_on_stretch => "No new friends, but more hands to slap."
-    none if look.lines[5].ends_with("ahead") => "Far ahead. Brake!"
+    none if look.shown.line(:gap).ends_with("ahead") => "Far ahead. Brake!"
     none => "Far behind. Keep off the brake."
   }
 
-  expect look.lines[7].trim() == expected
+  expect look.shown.advice() == expected
 }
 
 test "the advice rules out only the slaps that don't happen" (attempt: Attempt) {
@@ -359,13 +326,14 @@ fn car_column(line: Str, name: Str) -> Int? {
 fn expect_honest_hearts(look: Look) {
   seating = look.now.coaster.seating()
   chart = look.final_chart()
-  marks = look.lines[3].pad_end(80).char_list()
+  marks = look.shown.line(:hands).pad_end(80).char_list()
   var expected = List.filled(80, ' ')
   for blue in 0..seat_count {
-    column = car_column(look.lines[2], seating.blue_name(blue)) else panic("blue is always shown")
+    column = car_column(look.shown.line(:blue_cars), seating.blue_name(blue))
+      else panic("blue is always shown")
     for red in 0..seat_count {
       pair = Pair { red, blue }
-      offset = (car_column(look.lines[4], red_name(red)) else continue) - column
+      offset = (car_column(look.shown.line(:red_cars), red_name(red)) else continue) - column
 
       // Cars that are drawn a column apart may be in reach or just out of it.
       is_level = offset == 0 or (offset.abs() == 1 and marks[column] != ' ')
@@ -389,11 +357,11 @@ fn expect_hearts_on_cars_of_friends_who_met(look: Look) {
   seating = look.now.coaster.seating()
   for blue, red in seating.friends {
     has_met = look.now.chart.has(Pair { red, blue })
-    expect look.lines[2].contains("♥{seating.blue_name(blue)}") == has_met
+    expect look.shown.line(:blue_cars).contains("♥{seating.blue_name(blue)}") == has_met
 
     // The edge of the screen can cut off a red car's heart.
-    if car_column(look.lines[4], red_name(red)) is some(column) and column >= 2 {
-      expect look.lines[4].contains("♥{red_name(red)}") == has_met
+    if car_column(look.shown.line(:red_cars), red_name(red)) is some(column) and column >= 2 {
+      expect look.shown.line(:red_cars).contains("♥{red_name(red)}") == has_met
     }
   }
 }
@@ -410,12 +378,12 @@ fn expect_honest_gap(look: Look) {
 
   tenths = (first_red - first_blue).abs()
   side = if first_red < first_blue { "behind" } else { "ahead" }
-  expect look.lines[5].ends_with(" {tenths / 10}.{tenths % 10} m {side}")
+  expect look.shown.line(:gap).ends_with(" {tenths / 10}.{tenths % 10} m {side}")
 
   // A column is half a meter, and the needle stays on the gauge.
   first = 40 + (first_red - first_blue + 2).floor_div(5)
   last = 40 + (last_red - last_blue + 2).floor_div(5)
-  cells = look.frame.runs()[5].flat_map(run => run.text.char_list().map(char => (char, run.style)))
+  cells = look.shown.runs(:gap).flat_map(run => run.text.char_list().map(char => (char, run.style)))
   needle = if first < 16 { '<' } else if first > 64 { '>' } else { '●' }
   for column in 16..=64 {
     (char, style) = cells[column]
@@ -431,8 +399,8 @@ fn expect_honest_gap(look: Look) {
     }
   }
 
-  if look.lines[7].contains("Far ") {
-    expect look.lines[7].contains("Far ahead") == (first_red > first_blue)
+  if look.shown.advice().contains("Far ") {
+    expect look.shown.advice().contains("Far ahead") == (first_red > first_blue)
   }
 }
 
@@ -487,7 +455,7 @@ test "the readings show whole after the hardest braking that doesn't stall" (
   look_ahead(current, look => {
     expect_honest_gap(look)
     expect_honest_needle(look)
-    expect look.lines[8].ends_with(" km/h")
+    expect look.shown.line(:energy).ends_with(" km/h")
   })
 }
 
@@ -497,10 +465,10 @@ test "the warning, the energy to spare and the advice agree with the hills ahead
 ) {
   var current = any_ride(coaster, seed)
   if current.red.motion is not :coasting { return }
-  lines = lines_for(current)
+  shown = readout_of(current)
 
   if helpers.stalls_if_left_alone(current) {
-    expect lines[8].trim() == "STALL WARNING: too little energy for the hills ahead"
+    expect shown.line(:energy).trim() == "STALL WARNING: too little energy for the hills ahead"
   } else {
     gauge = if helpers.crests_passed(current).map(crest => crest.energy).min() is some(least) {
       bar = "■".repeat(min(least.ceil_div(250), 32))
@@ -510,18 +478,20 @@ test "the warning, the energy to spare and the advice agree with the hills ahead
       "No more hills to climb."
     }
 
-    expect lines[8].starts_with("        energy  {gauge}  ")
+    expect shown.line(:energy).starts_with("        energy  {gauge}  ")
   }
 
   while current.red.motion is :coasting { current.tick() }
-  expect lines[8].contains("STALL WARNING") == current.red.is_stalled()
-  says_all_is_well = lines[4].contains("Keep your speed") or lines[4].contains("Coast home")
+  expect shown.line(:energy).contains("STALL WARNING") == current.red.is_stalled()
+  says_all_is_well = shown.line(:lone_advice).contains("Keep your speed")
+    or shown.line(:lone_advice).contains("Coast home")
   expect not (says_all_is_well and current.red.is_stalled())
 }
 
 test "it says when braking after the last stretch before a lift was too much" {
-  lines = lines_for(ridden(:midnight_gemini, presses(480, 20), stop_tick: 590))
-  expect lines[4].contains("That was too much brake.") and lines[8].contains("STALL WARNING")
+  shown = readout_of(ridden(:midnight_gemini, presses(480, 20), stop_tick: 590))
+  expect shown.line(:lone_advice).contains("That was too much brake.")
+    and shown.line(:energy).contains("STALL WARNING")
 }
 
 test "the warning comes on with the tap that's one too many" {
@@ -531,27 +501,22 @@ test "the warning comes on with the tap that's one too many" {
     (Coaster.midnight_gemini, 480, 11),
   )
   var current = ridden(coaster, presses(first_tick, safe_taps), first_tick + 5 * safe_taps)
-  expect lines_for(current)[8].contains("Close to a stall")
+  expect readout_of(current).line(:energy).contains("Close to a stall")
 
   current.squeeze_brake(:full)
   while not current.red.is_stalled() {
-    lines = lines_for(current)
-    expect lines[8].contains("STALL WARNING")
-    expect lines[4].contains(if first_tick == 195 { "You won't make it" } else { "too much brake" })
+    shown = readout_of(current)
+    expect shown.line(:energy).contains("STALL WARNING")
+    expect shown.line(:lone_advice)
+      .contains(if first_tick == 195 { "You won't make it" } else { "too much brake" })
     current.tick()
   }
-}
-
-// What the row of energy says after its bar, without the speed.
-fn energy_reading(current: Ride) -> Text {
-  marks = lines_for(current)[8].pad_end(80).char_list()
-  copy marks[16..66].filter(mark => mark != '■').map(mark => "{mark}").join("").trim()
 }
 
 test "to spare holds steady from the lift to the tightest crest" {
   var current = ridden(:midnight_gemini, [], stop_tick: 150)
   while current.ticks <= 550 {
-    expect energy_reading(current) == "4.9 m to spare"
+    expect readout_of(current).reserve() == "4.9 m to spare"
     current.tick()
   }
 }
@@ -565,35 +530,33 @@ test "to spare counts only the crests before the next lift" {
     (Coaster.midnight_gemini, 12, 700, "0.0 m to spare. Close to a stall!"),
     (Coaster.midnight_gemini, 12, 810, "No more hills to climb."),
   )
-  expect energy_reading(ridden(coaster, presses(215, taps), stop_tick)) == reading
+  expect readout_of(ridden(coaster, presses(215, taps), stop_tick)).reserve() == reading
 }
 
 test "with no hills left, the row has no bar, and still has the speed or the brake" {
   var current = ridden(:little_dippers, [], stop_tick: 600)
   row = "        energy  No more hills to climb.                            "
-  expect lines_for(current)[8] == row + "56 km/h"
+  expect readout_of(current).line(:energy) == row + "56 km/h"
 
   current.squeeze_brake(:full)
-  expect lines_for(current)[8] == row + "BRAKING"
+  expect readout_of(current).line(:energy) == row + "BRAKING"
 }
 
 test "a ride that only just clears its last hill is never warned of a stall" {
   var current = Ride.new(:midnight_gemini)
   while not current.is_over() {
-    expect not lines_for(current)[8].contains("STALL")
+    expect not readout_of(current).line(:energy).contains("STALL")
     helpers.tick_pressing(edit current, presses(215, 12))
   }
 }
 
-fn advice_for(current: Ride) -> Text { copy lines_for(current)[7].trim() }
-
 test "the advice waits for the last slap before it says that's it" {
   taps = presses(210, 7)
-  expect advice_for(ridden(:midnight_gemini, taps, stop_tick: 530))
+  expect readout_of(ridden(:midnight_gemini, taps, stop_tick: 530)).advice()
     == "No new friends, but more hands to slap."
 
   done = ridden(:midnight_gemini, taps, stop_tick: 540)
-  expect advice_for(done) == "That's it for this stretch." and done.score() == 140
+  expect readout_of(done).advice() == "That's it for this stretch." and done.score() == 140
 
   last = ridden(:midnight_gemini, taps).chart.slaps.last_where(slap => slap.stretch == 0)
     else panic("nobody met")
@@ -608,19 +571,13 @@ fn first_score(take current: Ride) -> Int {
 
 test "a speed that's wrong for friends doesn't rule out other riders" {
   fast = ridden(:midnight_gemini, presses(230, 9), stop_tick: 300)
-  expect advice_for(fast)
+  expect readout_of(fast).advice()
     == "Too fast for friends. Brake early to drop back, or late to keep your place."
   expect first_score(fast) == 60
 
   slow = ridden(:camelback_twins, presses(190, 12), stop_tick: 300)
-  expect advice_for(slow) == "Too slow for friends. Keep off the brake."
+  expect readout_of(slow).advice() == "Too slow for friends. Keep off the brake."
   expect first_score(slow) == 20
-}
-
-// All that's underlined, anywhere on the dashboard.
-fn underlined(frame: Frame) -> Text {
-  runs = frame.runs().flat_map(row => row)
-  runs.filter(run => run.style.underline).map(run => run.text).join("")
 }
 
 test "a letter in the needle's column is underlined, whether it's lit or not" {
@@ -629,16 +586,16 @@ test "a letter in the needle's column is underlined, whether it's lit or not" {
     (Coaster.little_dippers, 195, 7, "0.6 m ahead", "F", ""),
     (Coaster.camelback_twins, 190, 12, "7.9 m behind", "", ""),
   )
-  frame = frame_for(ridden(coaster, presses(first_tick, taps), stop_tick: 300))
-  gauge = lines_of(frame)[5]
+  shown = readout_of(ridden(coaster, presses(first_tick, taps), stop_tick: 300))
+  gauge = shown.line(:gap)
   expect gauge.ends_with("  {reading}") and gauge.contains("●") == letter.is_empty()
-  expect lit_letters(frame) == lit
-  expect underlined(frame) == letter
+  expect shown.lit_letters() == lit
+  expect shown.underlined() == letter
 }
 
 test "the advice says when the brake works on every lift, and not in the station" {
   set_time_limit(120s)
-  expect advice_for(ridden(:little_dippers, [], stop_tick: 60)) == lift_advice
+  expect readout_of(ridden(:little_dippers, [], stop_tick: 60)).advice() == lift_advice
 
   var current = Ride.new(each(Coaster.all))
   station = current.red.track.ties.size - 150
@@ -646,7 +603,7 @@ test "the advice says when the brake works on every lift, and not in the station
     motion = current.red.motion
     current.tick()
     if current.red.motion == motion and current.ticks % 25 != 0 { continue }
-    expect frame_for(current).text().contains(lift_advice)
+    expect readout_of(current).lines.any(line => line.contains(lift_advice))
       == (current.red.motion is not :coasting and current.red.tie < station)
   }
 }
@@ -658,23 +615,23 @@ test "the countdown ends as red gets to the stretch, even if blue is far behind"
     (642, "right now", "That's it for this stretch."),
     (685, "right now", "That's it for this stretch."),
   )
-  lines = lines_for(ridden(:camelback_twins, [], stop_tick: tick))
-  expect lines[1].trim().starts_with("Stretch 2 of 4, {when}")
-  expect lines[7].trim() == advice_text and lines[5].ends_with("  52.9 m ahead")
+  shown = readout_of(ridden(:camelback_twins, [], stop_tick: tick))
+  expect shown.line(:heading).trim().starts_with("Stretch 2 of 4, {when}")
+  expect shown.advice() == advice_text and shown.line(:gap).ends_with("  52.9 m ahead")
 }
 
 test "the countdown ends before the first high five" {
   (tick, when) = each((300, "in 4 s"), (393, "in 1 s"), (394, "right now"), (407, "right now"))
   current = ridden(:little_dippers, helpers.early_taps(), stop_tick: tick)
-  lines = lines_for(current)
-  expect lines[1].trim().starts_with("Stretch 1 of 3, {when}")
-  expect lines[5].ends_with("  7.5 m ahead")
+  shown = readout_of(current)
+  expect shown.line(:heading).trim().starts_with("Stretch 1 of 3, {when}")
+  expect shown.line(:gap).ends_with("  7.5 m ahead")
   if tick == 407 { expect current.chart.slaps.first()?.tick == 407 }
 }
 
 test "obeying the advice to brake from 54 s on Midnight Gemini still gets home" {
   var current = ridden(:midnight_gemini, [], stop_tick: 1350), taps = 0
-  while advice_for(current) == "Far ahead. Brake!" {
+  while readout_of(current).advice() == "Far ahead. Brake!" {
     if current.ticks % 5 == 0 {
       current.squeeze_brake(:full)
       taps += 1
@@ -685,9 +642,9 @@ test "obeying the advice to brake from 54 s on Midnight Gemini still gets home" 
   }
 
   expect (taps, current.ticks) == (9, 1393)
-  expect lines_for(current)[1].trim() == "Stretch 3 of 5, right now"
-  expect advice_for(current) == "That's it for this stretch."
-  expect energy_reading(current) == "2.8 m to spare"
+  expect readout_of(current).line(:heading).trim() == "Stretch 3 of 5, right now"
+  expect readout_of(current).advice() == "That's it for this stretch."
+  expect readout_of(current).reserve() == "2.8 m to spare"
   while not current.is_over() {
     expect not warning.is_on(current)
     current.tick()
@@ -698,31 +655,35 @@ test "obeying the advice to brake from 54 s on Midnight Gemini still gets home" 
 
 test "the advice stops going on about friends once they have all met" {
   perfect = perfect_presses(:little_dippers)
-  expect advice_for(ridden(:little_dippers, perfect, stop_tick: 1500)) == lift_advice
+  expect readout_of(ridden(:little_dippers, perfect, stop_tick: 1500)).advice() == lift_advice
 
-  lines = lines_for(ridden(:little_dippers, perfect, stop_tick: 1625))
-  expect lines[7].trim() == all_met_advice
-  expect lines[5].ends_with("  6.7 m ahead") and lines[6].ends_with("  3.3 m/s fast")
+  shown = readout_of(ridden(:little_dippers, perfect, stop_tick: 1625))
+  expect shown.advice() == all_met_advice
+  expect shown.line(:gap).ends_with("  6.7 m ahead")
+    and shown.line(:speed).ends_with("  3.3 m/s fast")
 
-  expect advice_for(ridden(:little_dippers, helpers.early_taps(), stop_tick: 1625))
+  expect readout_of(ridden(:little_dippers, helpers.early_taps(), stop_tick: 1625))
+    .advice()
     .starts_with("Too fast for friends.")
 }
 
 test "a gap of over 100 m behind shows whole" {
   held = List.filled_by(81, tick => 180 + tick)
-  expect lines_for(ridden(:little_dippers, held, stop_tick: 300))[5].ends_with(" 117.3 m behind")
+  expect readout_of(ridden(:little_dippers, held, stop_tick: 300))
+    .line(:gap)
+    .ends_with(" 117.3 m behind")
 }
 
 test "the route shows the lifts, the stretches and the red train" {
-  expect lines_for(ridden(:little_dippers, [], stop_tick: 300))[0]
+  expect readout_of(ridden(:little_dippers, [], stop_tick: 300)).line(:route)
     == "////─────●─────════──────///────────────═══────────///──────────────═══────────/"
 }
 
 test "the chain has you on the way up a lift, and while you wait at its top" {
   (tick, speed) = each((50, "25 km/h"), (800, "0 km/h"))
   current = ridden(:little_dippers, [], stop_tick: tick)
-  expect energy_reading(current) == "The chain has you."
-  expect lines_for(current)[8].ends_with("  {speed}")
+  expect readout_of(current).reserve() == "The chain has you."
+  expect readout_of(current).line(:energy).ends_with("  {speed}")
 }
 
 test "with no stretch ahead, the advice says whether a lift or the station comes next" {
@@ -730,13 +691,14 @@ test "with no stretch ahead, the advice says whether a lift or the station comes
     (600, "No more stretches before the lift. Keep your speed."),
     (2050, "That was the last stretch. Coast home."),
   )
-  expect lines_for(ridden(:little_dippers, [], stop_tick: tick))[4].trim() == advice_text
+  expect readout_of(ridden(:little_dippers, [], stop_tick: tick)).line(:red_cars).trim()
+    == advice_text
 }
 
 test "the stall warning blinks between a block of red and red letters" {
   var current = ridden(:little_dippers, presses(195, 42), stop_tick: 425)
   while current.ticks < 450 {
-    run = frame_for(current).runs()[8].first_where(run => run.text.contains("STALL WARNING"))
+    run = readout_of(current).runs(:energy).first_where(run => run.text.contains("STALL WARNING"))
       else panic("there's no warning")
     expect run.style.color == palette.red and run.style.background == palette.night
     expect run.style.reverse == (current.ticks <= 440)
@@ -745,7 +707,7 @@ test "the stall warning blinks between a block of red and red letters" {
 }
 
 test "after a stall, the advice says that the crew is coming" {
-  lines = lines_for(ridden(:little_dippers, presses(195, 42), stop_tick: 750))
-  expect lines[8].trim() == "STALLED"
-  expect lines[4].trim() == "Back and forth. The crew is on its way."
+  shown = readout_of(ridden(:little_dippers, presses(195, 42), stop_tick: 750))
+  expect shown.line(:energy).trim() == "STALLED"
+  expect shown.line(:lone_advice).trim() == "Back and forth. The crew is on its way."
 }

@@ -1,7 +1,7 @@
 // The scene and the top line, and how a ride fits on screens of other sizes.
 import ../helpers { early_taps, perfect_presses, presses, too_many_presses }
 import ../park { Coaster }
-import ./player { Player }
+import ./player { Player, scene_of }
 
 test "both trains start in the station, with their front cars on the foot of the lift" {
   var player = Player.riding()
@@ -23,7 +23,7 @@ test "the scene cheers each pair of friends for two seconds, under their stretch
   ] {
     player.ride_until(early_taps(), stop_tick: tick)
     screen = player.screen()
-    [_, banner, below, ..] = screen.lines() else panic("the screen has 24 rows")
+    [banner, below, ..] = scene_of(screen) else panic("the scene has more rows than that")
     expect screen.contains("SLAP!") == not cheer.is_empty()
     expect below.pad_end(80).contains(" {cheer} ")
     if tick == 407 { expect banner.contains("HIGH FIVE 1") }
@@ -42,7 +42,7 @@ test "a long reading moves closer to its gauge only if it has to, and the speed 
   player.session.resize((columns, 24))
   player.ride_until(List.filled_by(81, tick => 180 + tick), stop_tick: 300)
   player.expect_shown(["─{margin}117.3 m behind", "13 km/h"])
-  expect player.screen().lines()[22].cut_text("13 km/h").0.char_count() == 67
+  expect player.dashboard().line(:energy).cut_text("13 km/h").0.char_count() == 67
 }
 
 test "every part of every ride can be drawn, on a screen of any size" {

@@ -1,4 +1,5 @@
 // L, and **three light taps make one.**
+import ../dashboard_tests/readout { Row }
 import ../helpers { presses }
 import ./player { Player }
 
@@ -6,14 +7,14 @@ test "L, in either case, brakes for one tick, and the gauges answer at once" {
   var player = Player.riding()
   player.ride_until([], stop_tick: 220)
   player.expect_shown(["14.5 m ahead"])
-  before = player.screen().lines().map(line => copy line)
+  before = player.dashboard()
   player.press(each("l", "L"))
   player.expect_shown(["BRAKING"])
 
-  // These are the readings of the gap, the speed and what's to spare.
-  for (row, unit) in [(19, " m ahead"), (20, " m/s"), (22, " m to spare")] {
-    expect before[row].contains(unit)
-    expect player.screen().lines()[row].cut_text(unit).0 != before[row].cut_text(unit).0
+  after = player.dashboard()
+  for (row, unit) in [(Row.gap, " m ahead"), (Row.speed, " m/s"), (Row.energy, " m to spare")] {
+    expect before.line(row).contains(unit)
+    expect after.line(row).cut_text(unit).0 != before.line(row).cut_text(unit).0
   }
 
   player.wait(1)
@@ -57,7 +58,7 @@ test "a light tap lights C and D, where three taps of Space are too few and four
   player.ride_until([], stop_tick: 300)
   player.expect_shown(["{gap} m ahead"])
   if key == "l" { player.expect_shown(["0.6 m/s fast"]) }
-  expect player.lit_letters() == letters
+  expect player.dashboard().lit_letters() == letters
 
   player.ride_until([])
   player.expect_shown([" {points} points.", "{letters.size} of 6 friends, and 0 others"])
@@ -70,7 +71,7 @@ test "L alone lights one letter, and then another" {
   player.press_at(presses(200, taps), "l")
   player.ride_until([], stop_tick: 300)
   player.expect_shown(["{gap} m ahead"])
-  expect player.lit_letters() == letters
+  expect player.dashboard().lit_letters() == letters
 
   player.ride_until([])
   player.expect_shown([" {points} points."])
@@ -84,7 +85,7 @@ test "on Midnight Gemini, a light tap beats both no tap and Space" {
   player.press_at([255], key)
   player.ride_until([], stop_tick: 300)
   if key == "l" {
-    expect player.screen().contains("5.0 m behind") and player.lit_letters() == "AB"
+    expect player.screen().contains("5.0 m behind") and player.dashboard().lit_letters() == "AB"
   }
 
   player.ride_until([])

@@ -1,14 +1,23 @@
 // Plays the game for the tests in this folder. A Session runs the view with no terminal.
 import extra/term_ui as ui
-import extra/tui { Frame }
+import extra/tui { Frame, Run }
 import ../album { Album }
 import ../album_place { AlbumPlace }
 import ../app { App }
-import ../palette
+import ../dashboard_tests/readout { Readout }
 import ../view { show }
 
 pub const left = "\x1b[D"
 pub const right = "\x1b[C"
+
+// A ride's screen has the score at the top, and then the scene, the dashboard and the keys.
+const scene_top = 1
+const dashboard_top = 14
+const keys_row = 23
+
+pub fn scene_of(screen: Str) -> List<Text> {
+  screen.lines()[scene_top..dashboard_top].map(line => line.pad_end(80))
+}
 
 pub data Player { app: App, session: ui.Session, place: AlbumPlace? = none }
 
@@ -41,13 +50,16 @@ pub fn Player.frame(edit self) -> Frame {
 
 pub fn Player.screen(edit self) -> Text { @frame().text() }
 
-pub fn Player.keys(edit self) -> Text { copy @screen().lines()[23].trim() }
-
-// The letters that are lit on the gauge of the gap.
-pub fn Player.lit_letters(edit self) -> Text {
-  marked = @frame().runs()[19].filter(run => run.style.reverse and run.style.color == palette.pink)
-  marked.flat_map(run => run.text.char_list()).sorted().map(letter => "{letter}").join("")
+pub fn Player.dashboard(edit self) -> Readout {
+  Readout.new(@frame().runs()[dashboard_top..keys_row])
 }
+
+// These are the parts that a replay shows just as its ride did.
+pub fn Player.scene_and_dashboard(edit self) -> List<List<Run>> {
+  @frame().runs()[scene_top..keys_row]
+}
+
+pub fn Player.keys(edit self) -> Text { copy @screen().lines()[keys_row].trim() }
 
 pub fn Player.press(edit self, keys: Str) {
   @session.send_keys(keys)

@@ -5,7 +5,7 @@ import extra/tui
 import ../helpers { early_taps, late_taps, presses, too_many_presses }
 import ../park { Coaster }
 import ../ride { Ride }
-import ./player { Player, left, right }
+import ./player { Player, left, right, scene_of }
 
 with Fs, Disk, FileInfo, FileControl = FakeDisk.new()
 
@@ -29,7 +29,7 @@ fn Player.with_perfect_ride() -> Player {
 }
 
 // The sparks are the only such marks in the scene.
-fn has_sparks(screen: Str) -> Bool { screen.lines()[1..14].any(line => line.contains("*")) }
+fn has_sparks(scene: [Text]) -> Bool { scene.any(line => line.contains("*")) }
 
 test "a replay shows what its ride showed, and brakes only where that did" {
   set_time_limit(120s)
@@ -39,7 +39,7 @@ test "a replay shows what its ride showed, and brakes only where that did" {
     watcher.ride_until([], stop_tick: tick)
     rider.ride_until(early_taps() + late_taps(), stop_tick: tick)
     watcher.expect_shown(["REPLAY"])
-    expect watcher.screen().lines()[1..23] == rider.screen().lines()[1..23]
+    expect watcher.scene_and_dashboard() == rider.scene_and_dashboard()
     expect watcher.screen().contains("BRAKING") == [221, 857, 897].has(tick)
   }
 }
@@ -60,7 +60,7 @@ test "a replay shows BRAKING and sparks at just the ticks that were braked" {
     is_braked = braked.has(player.tick_pressing([]))
     screen = player.screen()
     expect screen.contains("BRAKING") == is_braked
-    if player.app.is_running() { expect has_sparks(screen) == is_braked }
+    if player.app.is_running() { expect has_sparks(scene_of(screen)) == is_braked }
   }
 }
 
@@ -86,7 +86,7 @@ test "at each moment, a replay looks as its ride did once that moment's keys wer
   for _ in 0..first_tick { player.app.tick() }
   for tapping in tappings + [:nothing, :nothing, :nothing] {
     player.press(tapping.typed)
-    seen.push(player.frame().runs()[1..23])
+    seen.push(player.scene_and_dashboard())
     player.app.tick()
   }
 
@@ -94,7 +94,7 @@ test "at each moment, a replay looks as its ride did once that moment's keys wer
   player.press("mw")
   for _ in 0..first_tick { player.app.tick() }
   for rows in seen {
-    expect player.frame().runs()[1..23] == rows
+    expect player.scene_and_dashboard() == rows
     player.app.tick()
   }
 }
