@@ -42,67 +42,58 @@ test "the stall warning is on the screen just when the train will stall, after a
   expect was_cautioned and readout_of(current).line(:energy).contains("STALLED")
 }
 
-// A coaster, the tick of the first tap and the number of taps.
-const reported_rides: List<(Coaster, Int, Int)> = [
-  (:little_dippers, 200, 5),
-  (:little_dippers, 195, 7),
-  (:midnight_gemini, 210, 2),
-  (:little_dippers, 220, 3),
-  (:little_dippers, 180, 9),
-  (:camelback_twins, 225, 5),
-  (:midnight_gemini, 200, 6),
-  (:little_dippers, 0, 0),
-]
-
-// One of the rides in which a player checked the gauges, counting from 1, at 12 s.
-fn reported_ride(number: Int) -> Ride {
-  (coaster, first_tick, count) = reported_rides[number - 1]
-  ridden(coaster, presses(first_tick, count), stop_tick: 300)
-}
-
-test "the reported rides light the letters of the friends who go on to meet" {
-  (number, letters, score) = each(
-    (1, "", 20),
-    (2, "", 80),
-    (3, "D", 100),
-    (4, "CD", 200),
-    (5, "E", 190),
-    (6, "BCF", 350),
-    (7, "", 0),
-    (8, "", 0),
+test "after one burst of taps, the lit letters are those of the friends who go on to meet" {
+  (coaster, first_tick, count, letters, score) = each(
+    (Coaster.little_dippers, 0, 0, "", 0),
+    (Coaster.little_dippers, 200, 5, "", 20),
+    (Coaster.little_dippers, 195, 7, "", 80),
+    (Coaster.little_dippers, 220, 3, "CD", 200),
+    (Coaster.little_dippers, 180, 9, "E", 190),
+    (Coaster.camelback_twins, 225, 5, "BCF", 350),
+    (Coaster.midnight_gemini, 210, 2, "D", 100),
+    (Coaster.midnight_gemini, 200, 6, "", 0),
   )
-  var current = reported_ride(number)
-  shown = readout_of(current)
+  var current = ridden(coaster, presses(first_tick, count), stop_tick: 300)
+  expect readout_of(current).lit_letters() == letters
+
   while current.ticks < 540 { current.tick() }
   expect current.score() == score
-  expect shown.lit_letters() == letters
 }
 
-test "the reported rides read the speed at which friends pass each other" {
-  (number, reading, advice_text) = each(
-    (1, "1.5 m/s fast", "Too fast"),
-    (2, "0.8 m/s fast", "The speeds match"),
-    (3, "1.4 m/s fast", "Lined up: Dot & Dev ♥"),
-    (4, "0.6 m/s fast", "Lined up: Cal & Cy, Dot & Dev ♥"),
-    (5, "0.8 m/s fast", "Lined up: Eli & Eve ♥"),
-    (7, "1.7 m/s fast", "Too fast"),
-    (8, "3.2 m/s fast", "Too fast"),
+test "after one burst of taps, it reads the speed at which friends pass each other" {
+  (coaster, first_tick, count, reading, is_close) = each(
+    (Coaster.little_dippers, 0, 0, "3.2 m/s fast", false),
+    (Coaster.little_dippers, 200, 5, "1.5 m/s fast", false),
+    (Coaster.little_dippers, 195, 7, "0.8 m/s fast", true),
+    (Coaster.little_dippers, 220, 3, "0.6 m/s fast", true),
+    (Coaster.little_dippers, 180, 9, "0.8 m/s fast", true),
+    (Coaster.camelback_twins, 225, 5, "0.0 m/s fast", true),
+    (Coaster.midnight_gemini, 210, 2, "1.4 m/s fast", true),
+    (Coaster.midnight_gemini, 200, 6, "1.7 m/s fast", false),
   )
-  shown = readout_of(reported_ride(number))
+  shown = readout_of(ridden(coaster, presses(first_tick, count), stop_tick: 300))
   expect shown.line(:speed).ends_with("  {reading}")
-  expect shown.advice().contains(advice_text)
-  if number == 8 { expect shown.line(:gap).ends_with("  14.5 m ahead") }
+  expect shown.is_needle_on_double_line() == is_close
 }
 
-test "the reported rides have the needle on the double line just when the speeds are close" {
-  number = each(1..=8)
-  expect readout_of(reported_ride(number)).is_needle_on_double_line() == (2 <= number <= 6)
+test "after one burst of taps, the advice names who's lined up, or else goes by the speed" {
+  (coaster, first_tick, count, words) = each(
+    (Coaster.little_dippers, 0, 0, "Too fast"),
+    (Coaster.little_dippers, 200, 5, "Too fast"),
+    (Coaster.little_dippers, 195, 7, "The speeds match"),
+    (Coaster.little_dippers, 220, 3, "Lined up: Cal & Cy, Dot & Dev ♥"),
+    (Coaster.little_dippers, 180, 9, "Lined up: Eli & Eve ♥"),
+    (Coaster.midnight_gemini, 210, 2, "Lined up: Dot & Dev ♥"),
+    (Coaster.midnight_gemini, 200, 6, "Too fast"),
+  )
+  shown = readout_of(ridden(coaster, presses(first_tick, count), stop_tick: 300))
+  expect shown.advice().contains(words)
 }
 
-test "the reported rides join only the riders who go on to slap hands" {
-  (number, marks) =
-    each((2, "×     ×     ×     │     │     │"), (5, "×     ♥     │     │     │     │"))
-  shown = readout_of(reported_ride(number))
+test "after one burst of taps, only the riders who go on to slap hands are joined" {
+  (first_tick, count, marks) =
+    each((195, 7, "×     ×     ×     │     │     │"), (180, 9, "×     ♥     │     │     │     │"))
+  shown = readout_of(ridden(:little_dippers, presses(first_tick, count), stop_tick: 300))
   expect [Row.blue_cars, :hands, :red_cars].map(row => copy shown.line(row).trim())
     == ["Flo   Eve   Bob   Abe   Dev   Cy", marks, "Fay   Eli   Dot   Cal   Bea   Ada"]
 }
@@ -224,7 +215,7 @@ fn Look.faster_by(self) -> Int? {
 }
 
 fn expect_honest_needle(look: Look) {
-  (gauge, advice_line) = (look.shown.line(:speed), look.shown.advice())
+  gauge = look.shown.line(:speed)
   faster_by = look.faster_by()
   if faster_by is some(difference) {
     side = if difference < 0 { "slow" } else { "fast" }
@@ -235,24 +226,12 @@ fn expect_honest_needle(look: Look) {
 
   is_close = faster_by is some(close) and close.abs() <= 1500
   expect look.shown.is_needle_on_double_line() == is_close
-  if look.now.red.is_on_lift() {
-    expect advice_line.trim() == lift_advice
-    return
-  }
 
-  if look.unmet_friends().is_empty() and faster_by is not none {
-    expect advice_line.trim() == all_met_advice
-    return
-  }
-
-  expect advice_line.contains("Too fast") == (faster_by is some(fast) and fast > 1500)
-  expect advice_line.contains("Too slow") == (faster_by is some(slow) and slow < -1500)
-  expect (advice_line.contains("Lined up") or advice_line.contains("speeds match")) == is_close
+  // It never denies a high five.
+  expect is_close or not look.unmet_friends().any(pair => look.final_chart().has(pair))
 }
 
-test "the speed gauge and the advice go by the closest speeds at which new friends pass" (
-  attempt: Attempt,
-) {
+test "the speed gauge goes by the closest speeds at which new friends pass" (attempt: Attempt) {
   set_time_limit(120s)
   attempt.for_each_look(expect_honest_needle)
 }
@@ -455,6 +434,7 @@ test "the readings show whole after the hardest braking that doesn't stall" (
   look_ahead(current, look => {
     expect_honest_gap(look)
     expect_honest_needle(look)
+    expect_honest_advice(look)
     expect look.shown.line(:energy).ends_with(" km/h")
   })
 }
@@ -710,4 +690,9 @@ test "after a stall, the advice says that the crew is coming" {
   shown = readout_of(ridden(:little_dippers, presses(195, 42), stop_tick: 750))
   expect shown.line(:energy).trim() == "STALLED"
   expect shown.line(:lone_advice).trim() == "Back and forth. The crew is on its way."
+}
+
+test "with no braking, red is on course to be far ahead" {
+  shown = readout_of(ridden(:little_dippers, [], stop_tick: 300))
+  expect shown.line(:gap).ends_with("  14.5 m ahead")
 }
