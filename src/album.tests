@@ -1,8 +1,9 @@
-import ./helpers { early_taps, late_taps, recorded }
+import ./helpers { recorded }
+import ./taps { Tap, early_taps, full_taps, late_taps }
 
 test "the higher score wins, then fewer retries, then the older ride" {
   perfect = early_taps() + late_taps()
-  worst_first: List<(List<Int>, Int)> = [
+  worst_first: List<(List<Tap>, Int)> = [
     ([], 0),
     (early_taps(), 1),
     (early_taps(), 0),
@@ -13,7 +14,8 @@ test "the higher score wins, then fewer retries, then the older ride" {
   older = recorded(:little_dippers, worst_first[first].0, worst_first[first].1)
 
   // A tap after the last stretch tells the rides apart, and doesn't change the score.
-  newer = recorded(:little_dippers, worst_first[second].0 + [2000], worst_first[second].1)
+  newer =
+    recorded(:little_dippers, worst_first[second].0 + full_taps(2000, 1), worst_first[second].1)
   var best = Album.new()
   expect best.offer(older)
   expect best.offer(newer) == (second > first)

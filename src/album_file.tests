@@ -2,7 +2,8 @@ import codec
 import sim
 import system { FakeDisk }
 import tasks
-import ./helpers { early_taps, perfect_presses, recorded, too_many_presses }
+import ./helpers { recorded }
+import ./taps { Tap, early_taps, full_taps, light_taps, perfect_taps, too_many_taps }
 
 with Fs, Disk, FileInfo, FileControl = FakeDisk.new()
 
@@ -12,7 +13,7 @@ fn album_of(rides: [Recording]) -> Album {
   kept
 }
 
-fn perfect(coaster: Coaster) -> Recording { recorded(coaster, perfect_presses(coaster)) }
+fn perfect(coaster: Coaster) -> Recording { recorded(coaster, perfect_taps(coaster)) }
 
 fn modest() -> Recording { recorded(:little_dippers, early_taps()) }
 
@@ -35,9 +36,9 @@ test "any ride reads back just as it was" (
   retries: Retries,
 ) {
   set_time_limit(120s)
-  press_ticks = bursts.flat_map(burst => helpers.presses(burst.first_tick, burst.taps))
-  light_ticks = helpers.presses(light.first_tick, light.taps)
-  ours = album_of([recorded(coaster, perfect_presses(coaster) + press_ticks, retries, light_ticks)])
+  taps = bursts.flat_map(burst => full_taps(burst.first_tick, burst.taps))
+  light_ones = light_taps(light.first_tick, light.taps)
+  ours = album_of([recorded(coaster, perfect_taps(coaster) + taps + light_ones, retries)])
   expect save("album", ours) == ours and load("album") == ours
 }
 
@@ -54,8 +55,8 @@ const first_album: List<Text> = [
 test "an album from before light taps opens, with the same rides" {
   Fs.files["album"] = codec.from_hex(first_album.join("")) else panic("it's hex")
   expect load("album") == album_of([
-    recorded(:little_dippers, perfect_presses(:little_dippers), retries: 1),
-    recorded(:midnight_gemini, helpers.presses(215, 13)),
+    recorded(:little_dippers, perfect_taps(:little_dippers), retries: 1),
+    recorded(:midnight_gemini, full_taps(215, 13)),
   ])
 }
 
@@ -76,12 +77,13 @@ test "an album that's cut short, or has any byte changed, is refused and left al
 
 test "presses that don't earn the souvenir that was saved with them are refused" {
   saved = saved_form(modest())
-  presses = Set.of(each(List<Int>(), early_taps() + helpers.presses(850, 80)))
+  taps = each(List<Tap>(), early_taps() + full_taps(850, 80))
+  presses = Set.of(taps.map(tap => tap.tick))
   expect restored(:little_dippers, SavedRide { ..saved, presses }) fails Damaged {}
 }
 
 test "of two equal rides, the one that was saved first stays" {
-  first = save("album", album_of([recorded(:little_dippers, too_many_presses())]))
+  first = save("album", album_of([recorded(:little_dippers, too_many_taps())]))
   expect save("album", album_of([recorded(:little_dippers, [])])) == first
   expect load("album") == first
 }

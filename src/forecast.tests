@@ -1,5 +1,6 @@
-import ./helpers { perfect_presses, presses, ridden, too_many_presses }
+import ./helpers { ridden }
 import ./park { Coaster }
+import ./taps { full_taps, perfect_taps, too_many_taps }
 
 fn meeting_of(current: Ride) -> Meeting {
   :meeting(found) = outlook(current) else panic("there's no meeting ahead")
@@ -14,15 +15,15 @@ test "left alone, red comes to the first stretch early and too fast" {
 
 // Both are in valleys, since the brake hardly bites on a crest.
 test "braking early gives up more ground than braking late" {
-  early = meeting_of(ridden(:little_dippers, presses(215, 5), stop_tick: 340))
-  late = meeting_of(ridden(:little_dippers, presses(310, 5), stop_tick: 340))
+  early = meeting_of(ridden(:little_dippers, full_taps(215, 5), stop_tick: 340))
+  late = meeting_of(ridden(:little_dippers, full_taps(310, 5), stop_tick: 340))
   expect early.first_gap < late.first_gap
 }
 
 test "the pairs that it foretells are the ones that slap" {
   coaster = each(Coaster.all)
   stop_tick = each(100, 228, 300, 400, 910, 1170, 1300, 1400)
-  made = perfect_presses(coaster).filter(tick => tick < stop_tick)
+  made = perfect_taps(coaster).filter(tap => tap.tick < stop_tick)
   so_far = ridden(coaster, made, stop_tick)
   if outlook(so_far) is :meeting(ahead) {
     later = ridden(coaster, made).chart.slaps[so_far.chart.slaps.size..]
@@ -33,7 +34,7 @@ test "the pairs that it foretells are the ones that slap" {
 }
 
 test "it says when there's no meeting to look forward to" {
-  expect outlook(ridden(:midnight_gemini, too_many_presses(), stop_tick: 250)) is :stall
+  expect outlook(ridden(:midnight_gemini, too_many_taps(), stop_tick: 250)) is :stall
   expect outlook(ridden(:little_dippers, [], stop_tick: 540)) is :lift
   expect outlook(ridden(:little_dippers, [])) is :home
 }

@@ -1,83 +1,43 @@
-// Rides for the tests to share. They have full presses at `press_ticks`, and light ones at
-// `light_ticks`.
+// Rides for the tests to share.
 import ./park { Coaster }
 import ./recording { Recording }
 import ./ride { Ride }
+import ./taps { Tap, presses_at }
 
-// `count` presses of the brake, five a second, from this tick on.
-pub fn presses(first_tick: Int, count: Int) -> List<Int> {
-  List.filled_by(count, press => first_tick + 5 * press)
-}
-
-// The two halves of a perfect ride on Little Dippers, one for each of its first two lifts.
-pub fn early_taps() -> List<Int> { presses(220, 3) }
-
-pub fn late_taps() -> List<Int> { presses(855, 6) + presses(890, 3) }
-
-// The ticks at which to press the brake so that all six pairs of friends meet.
-pub fn perfect_presses(coaster: Coaster) -> List<Int> {
-  match coaster {
-    :little_dippers => early_taps() + late_taps()
-    :camelback_twins => presses(225, 5) + [750] + presses(1230, 10) + [1680]
-    :midnight_gemini => [
-      presses(215, 6),
-      presses(1095, 7),
-      presses(1160, 1),
-      presses(1295, 7),
-      presses(1360, 2),
-      presses(2035, 7),
-    ].flat_map(burst => burst)
-  }
-}
-
-// Enough braking after the first lift to stall on any coaster.
-pub fn too_many_presses() -> List<Int> { presses(150, 80) }
-
-pub fn tick_pressing(edit current: Ride, press_ticks: [Int]) {
-  if press_ticks.has(current.ticks) { current.squeeze_brake(:full) }
+pub fn tick_pressing(edit current: Ride, taps: [Tap]) {
+  for press in presses_at(current.ticks, taps) { current.squeeze_brake(press) }
   current.tick()
 }
 
-// Rides to the end, or until `stop_tick`.
-pub fn ridden(coaster: Coaster, press_ticks: [Int], stop_tick: Int? = none) -> Ride {
+// Rides to the end, or until `stop_tick`, whose taps it doesn't make.
+pub fn ridden(coaster: Coaster, taps: [Tap], stop_tick: Int? = none) -> Ride {
   var current = Ride.new(coaster)
   while not current.is_over() and some(current.ticks) != stop_tick {
-    tick_pressing(edit current, press_ticks)
+    tick_pressing(edit current, taps)
   }
 
   current
 }
 
 // Rides on to the end, or until `stop_tick`.
-pub fn record_until(
-  edit current: Recording,
-  press_ticks: [Int],
-  stop_tick: Int? = none,
-  light_ticks: [Int] = [],
-) {
-  while not current.ride.is_over() and some(current.ride.ticks) != stop_tick {
-    if press_ticks.has(current.ride.ticks) { current.brake(:full) }
-    if light_ticks.has(current.ride.ticks) { current.brake(:light) }
-    current.tick()
+pub fn record_until(edit recording: Recording, taps: [Tap], stop_tick: Int? = none) {
+  while not recording.ride.is_over() and some(recording.ride.ticks) != stop_tick {
+    for press in presses_at(recording.ride.ticks, taps) { recording.brake(press) }
+    recording.tick()
   }
 }
 
 // A whole ride. For each retry, it's ridden again in the same way from its last top.
-pub fn recorded(
-  coaster: Coaster,
-  press_ticks: [Int],
-  retries: Int = 0,
-  light_ticks: [Int] = [],
-) -> Recording {
-  var current = Recording.new(coaster)
-  record_until(edit current, press_ticks, light_ticks: light_ticks)
+pub fn recorded(coaster: Coaster, taps: [Tap], retries: Int = 0) -> Recording {
+  var recording = Recording.new(coaster)
+  record_until(edit recording, taps)
   for _ in 0..retries {
-    current.go_back()
-    current.carry_on()
-    record_until(edit current, press_ticks, light_ticks: light_ticks)
+    recording.go_back()
+    recording.carry_on()
+    record_until(edit recording, taps)
   }
 
-  current
+  recording
 }
 
 // Rides on with no more presses, until red stalls or a chain takes hold of it.

@@ -4,9 +4,10 @@ import system { FakeDisk, FakeEnv, FakeLog, FakeStdin, FakeStdout }
 import tasks
 import unix { FakeTerminal }
 import extra/tui
-import ./helpers { early_taps, perfect_presses, presses, recorded }
 import ./album_file
 import ./album
+import ./helpers { recorded }
+import ./taps { Tap, early_taps, full_taps, key_for, perfect_taps }
 
 with Env = FakeEnv.new(),
   Fs, Disk, FileInfo, FileControl = FakeDisk.new(),
@@ -15,6 +16,25 @@ with Env = FakeEnv.new(),
   Stdin = FakeStdin { input: [], stays_open: true },
   Stdout, Console = FakeStdout.new(),
   Terminal = FakeTerminal.new()
+
+const unsaved = "A best ride couldn't be saved."
+
+table Quitting | typed: Str | exit_code: u8 {
+  by_q         | "q"        | 0
+  by_ctrl_c    | "\x03"     | 130
+}
+
+// Starts the coaster that has this number a second into the game, and types the taps. With
+// `early_taps`, Little Dippers is over by 95 s.
+fn type_ride(number: Int, taps: [Tap]) {
+  (start, tick_length) = (1s, 40ms)
+  Stdin.after(start, "{number}")
+
+  // Each key comes halfway through its tick, so that it can't race with the game's timer.
+  for tap in taps {
+    Stdin.after(start + tick_length * tap.tick + tick_length / 2, key_for(tap.press))
+  }
+}
 
 test "q quits, and the terminal is put back" {
   // If the q were lost, the program would rightly keep running.
@@ -46,13 +66,12 @@ test "it says so if there's no terminal" {
 test "the keys of a perfect ride earn its souvenir, which is left in the terminal" {
   run_as_written()  // A late or lost key would make it a different ride.
   set_time_limit(120s)
-  Stdin.after(1s, "1")
-  for tick in perfect_presses(:little_dippers) { Stdin.after(1020ms + 40ms * tick, " ") }
+  type_ride(1, perfect_taps(:little_dippers))
   Stdin.after(2m, "mq")
   expect main() == 0
   expect Stdout.out.contains("SLAP!")
   expect Stdout.out.ends_with(
-    souvenir.text(recorded(:little_dippers, perfect_presses(:little_dippers))) + "\n"
+    souvenir.text(recorded(:little_dippers, perfect_taps(:little_dippers))) + "\n"
   )
 }
 
@@ -72,8 +91,7 @@ test "the terminal underlines the letter at the gap's needle, with colors or wit
   has_colors = each(true, false)
   Env.vars["TERM"] = "xterm-256color"
   if not has_colors { Env.vars["NO_COLOR"] = "1" }
-  Stdin.after(1s, "1")
-  for tick in presses(180, 9) { Stdin.after(1020ms + 40ms * tick, " ") }
+  type_ride(1, full_taps(180, 9))
   Stdin.after(13_020ms, "q")
   expect main() == 0
 
@@ -102,11 +120,10 @@ test "a best ride is saved in the usual place, or where --album says" {
   }
 
   // Holding Space stalls the train, and Enter then ends the ride just before the game is left.
-  Stdin.after(1s, "3")
-  for tick in presses(150, 40) { Stdin.after(1020ms + 40ms * tick, " ") }
+  type_ride(3, full_taps(150, 40))
   Stdin.after(20s, "\rq")
   expect main() == 0
-  expect album_file.load(file).rides.values() == [recorded(:midnight_gemini, presses(150, 40))]
+  expect album_file.load(file).rides.values() == [recorded(:midnight_gemini, full_taps(150, 40))]
 }
 
 test "LOCALAPPDATA comes after XDG_DATA_HOME and before HOME, and only one is written to" {
@@ -121,7 +138,7 @@ test "LOCALAPPDATA comes after XDG_DATA_HOME and before HOME, and only one is wr
   }
 
   (Terminal.columns, Terminal.rows) = (1, 1)  // That's much quicker to draw.
-  type_ride_of_200()
+  type_ride(1, early_taps())
   Stdin.after(100s, "q")
   expect main() == 0
   expect album_file.load("{folder}/album").rides.values()
@@ -132,7 +149,7 @@ test "LOCALAPPDATA comes after XDG_DATA_HOME and before HOME, and only one is wr
 test "with no place for an album, the menu, the souvenir and quitting each say so" {
   run_as_written()  // A late or lost key would make it a different ride.
   set_time_limit(120s)
-  type_ride_of_200()
+  type_ride(1, early_taps())
   Stdin.after(100s, "q")
   expect main() == 0 and Fs.files.is_empty()
   expect Stdout.out.contains("Your album can't be read, so nothing will be saved.")
@@ -143,7 +160,7 @@ test "with no place for an album, the menu, the souvenir and quitting each say s
 test "a saved ride can be watched in the next game, which then prints no souvenir" {
   run_as_written()  // If the q were lost, the program would rightly keep running.
   var kept = album.Album.new()
-  kept.offer(recorded(:little_dippers, perfect_presses(:little_dippers), retries: 2))
+  kept.offer(recorded(:little_dippers, perfect_taps(:little_dippers), retries: 2))
   _ = album_file.save("rides", kept)
   Env.arguments = ["--album", "rides"]
   Stdin.after(1s, "w" + "\x1b[C".repeat(4))
@@ -155,25 +172,12 @@ test "a saved ride can be watched in the next game, which then prints no souveni
   expect printed is some(rest) and not rest.contains("SOUVENIR")
 }
 
-const unsaved = "A best ride couldn't be saved."
-
-table Quitting | typed: Str | exit_code: u8 {
-  by_q         | "q"        | 0
-  by_ctrl_c    | "\x03"     | 130
-}
-
-// It's over within 95 s.
-fn type_ride_of_200() {
-  Stdin.after(1s, "1")
-  for tick in early_taps() { Stdin.after(1020ms + 40ms * tick, " ") }
-}
-
 test "quitting saves a best ride that couldn't be saved before" {
   run_as_written()  // A late or lost key would make it a different ride.
   set_time_limit(120s)
   quitting = each(Quitting.all)
   Env.arguments = ["--album", "x/a"]
-  type_ride_of_200()
+  type_ride(1, early_taps())
   Stdin.after(100s, quitting.typed)
   (exit_code, _) = tasks.all(
     () => main(),
@@ -195,7 +199,7 @@ test "quitting says if a best ride still can't be saved, and prints its souvenir
   Fs.files["empty"] = []
   Env.arguments = ["--album", if each(true, false) { "x/a" } else { "empty" }]
   (Terminal.columns, Terminal.rows) = (1, 1)  // That's much quicker to draw.
-  type_ride_of_200()
+  type_ride(1, early_taps())
   Stdin.after(if has_finished { 100s } else { 11s }, quitting.typed)
   expect main() == quitting.exit_code and io.read("empty").is_empty()
 
@@ -212,7 +216,7 @@ test "a signal doesn't hide that a best ride is unsaved" {
   set_time_limit(120s)
   Env.arguments = ["--album", "x/a"]
   (Terminal.columns, Terminal.rows) = (1, 1)  // That's much quicker to draw.
-  type_ride_of_200()
+  type_ride(1, early_taps())
   Signals.after(100s, :term)
   _ = main()
   expect Log.lines == [unsaved] and Signals.exit_signal == :term

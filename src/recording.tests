@@ -1,35 +1,24 @@
-import ./helpers { presses }
+import ./helpers { record_until, ridden, tick_pressing }
+import ./taps { Tap, full_taps, perfect_taps, presses_at }
 
 type Step = tap(Press) | wait(Ticks) | brake_hard | near_top(Early) | back
 type Steps = List<Step> where it.size <= 24
 type Ticks = Int where 1 <= it <= 900
 type Early = Int where -1 <= it <= 3
 
-data Tap { tick: Int, press: Press }
-
-fn full_taps(ticks: [Int]) -> List<Tap> { ticks.map(tick => Tap { tick, press: :full }) }
-
-fn make_due_taps(edit current: Ride, taps: [Tap]) {
-  for tap in taps {
-    if tap.tick == current.ticks and not current.is_over() { current.squeeze_brake(tap.press) }
-  }
-}
-
 // The ticks at which the second train gets to the top of a lift, found by when both then set off.
 fn tops(coaster: Coaster, taps: [Tap]) -> List<Int> {
   var current = Ride.new(coaster), found = List<Int>()
   while not current.is_over() {
     was_held = current.blue.motion is :waiting
-    make_due_taps(edit current, taps)
-    current.tick()
+    tick_pressing(edit current, taps)
     if was_held and current.blue.motion is :coasting { found.push(current.ticks - 1) }
   }
 
   found
 }
 
-expect tops(:little_dippers, full_taps(helpers.perfect_presses(:little_dippers)))
-  == [144, 826, 1542]
+expect tops(:little_dippers, perfect_taps(:little_dippers)) == [144, 826, 1542]
 
 test "however often it goes back, it's one unbroken ride with the presses that are left" (
   coaster: Coaster,
@@ -48,9 +37,9 @@ test "however often it goes back, it's one unbroken ride with the presses that a
       }
       :wait(ticks) => stop_tick += ticks
       :brake_hard => {
-        left += full_taps(presses(now, 60))
+        left += full_taps(now, 60)
         stop_tick += 300
-        helpers.record_until(edit current, presses(now, 60), stop_tick)
+        record_until(edit current, full_taps(now, 60), stop_tick)
       }
       :near_top(early) => if tops(coaster, left).first_where(top => top - early > now)
           is some(top) {
@@ -65,12 +54,10 @@ test "however often it goes back, it's one unbroken ride with the presses that a
       }
     }
 
-    helpers.record_until(edit current, [], stop_tick)
-    var unbroken = Ride.new(coaster)
-    loop {
-      make_due_taps(edit unbroken, left)
-      if unbroken.is_over() or unbroken.ticks == stop_tick { break }
-      unbroken.tick()
+    record_until(edit current, [], stop_tick)
+    var unbroken = ridden(coaster, left, stop_tick)
+    if not unbroken.is_over() {
+      for press in presses_at(stop_tick, left) { unbroken.squeeze_brake(press) }
     }
 
     expect current.ride == unbroken
@@ -79,7 +66,7 @@ test "however often it goes back, it's one unbroken ride with the presses that a
 
 test "after going back, a tap counts only once the player has carried on" {
   var current = Recording.new(:camelback_twins)
-  helpers.record_until(edit current, presses(0, 60), stop_tick: 300)
+  record_until(edit current, full_taps(0, 60), stop_tick: 300)
   current.go_back()
   current.brake(:full)
   expect current.ride.brake_ticks_left == 0 and not current.presses.has(144)
@@ -91,7 +78,7 @@ test "after going back, a tap counts only once the player has carried on" {
 
 test "both kinds of press in one tick are kept as a full one, in either order" {
   var current = Recording.new(:little_dippers)
-  helpers.record_until(edit current, [], stop_tick: 220)
+  record_until(edit current, [], stop_tick: 220)
   for press in each([Press.full, :light], [Press.light, :full]) { current.brake(press) }
   expect current.ride.brake_ticks_left == 3 and current.presses.values() == [:full]
 }

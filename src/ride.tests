@@ -1,10 +1,11 @@
 import ./chart { Slap }
-import ./helpers { perfect_presses, presses, ridden, tick_pressing, too_many_presses }
+import ./helpers { ridden, tick_pressing }
+import ./taps { Tap, full_taps, perfect_taps, too_many_taps }
 import ./warning
 
 test "good braking brings all six pairs of friends together, and gets home" {
   coaster = each(Coaster.all)
-  finished = ridden(coaster, perfect_presses(coaster))
+  finished = ridden(coaster, perfect_taps(coaster))
   expect finished.friends_met() == 6 and finished.red.is_home() and finished.blue.is_home()
 }
 
@@ -29,7 +30,7 @@ test "a full press brakes for three ticks and a light one for one, and they don'
 test "three light taps in a row do what one full press does, from any tick of a ride" {
   set_time_limit(120s)
   var current = Ride.new(each(Coaster.all))
-  press_ticks = each(perfect_presses(current.coaster), too_many_presses())
+  taps = each(perfect_taps(current.coaster), too_many_taps())
   while not current.is_over() {
     var pressed = squeezed(current, :full), tapped = copy current
     for _ in 0..3 {
@@ -41,16 +42,16 @@ test "three light taps in a row do what one full press does, from any tick of a 
     }
 
     expect tapped == pressed or (tapped.is_over() and pressed.is_over())
-    tick_pressing(edit current, press_ticks)
+    tick_pressing(edit current, taps)
   }
 }
 
 test "the first train to the top of a lift waits for the other" {
   var current = Ride.new(each(Coaster.all)), releases = 0
-  press_ticks = each(List<Int>(), presses(150, 8))
+  taps = each(List<Tap>(), full_taps(150, 8))
   while not current.is_over() {
     was_waiting = (current.red.motion is :waiting, current.blue.motion is :waiting)
-    tick_pressing(edit current, press_ticks)
+    tick_pressing(edit current, taps)
     red_left = was_waiting.0 and current.red.motion is :coasting
     expect red_left == (was_waiting.1 and current.blue.motion is :coasting)
     if red_left { releases += 1 }
@@ -62,7 +63,7 @@ test "the first train to the top of a lift waits for the other" {
 test "too much braking leaves the train rocking back and forth, and ends the ride" {
   var current = Ride.new(each(Coaster.all)), directions = List<train.Direction>()
   while not current.is_over() {
-    tick_pressing(edit current, too_many_presses())
+    tick_pressing(edit current, too_many_taps())
     if current.red.motion is :rocking(direction) { directions.push(direction) }
   }
 
@@ -72,14 +73,14 @@ test "too much braking leaves the train rocking back and forth, and ends the rid
 }
 
 test "a train that only just stalls still rocks before the ride ends" {
-  (coaster, press_ticks) = each(
-    (Coaster.little_dippers, presses(195, 42)),
-    (Coaster.camelback_twins, presses(1644, 24)),
-    (Coaster.midnight_gemini, presses(1188, 19)),
+  (coaster, taps) = each(
+    (Coaster.little_dippers, full_taps(195, 42)),
+    (Coaster.camelback_twins, full_taps(1644, 24)),
+    (Coaster.midnight_gemini, full_taps(1188, 19)),
   )
   var current = Ride.new(coaster), has_swung_forward = false
   while not current.is_over() {
-    tick_pressing(edit current, press_ticks)
+    tick_pressing(edit current, taps)
     if current.red.motion is :rocking(:forward) { has_swung_forward = true }
   }
 

@@ -1,9 +1,10 @@
-import ./helpers { perfect_presses, recorded, too_many_presses }
+import ./helpers { recorded }
 import ./park { Coaster }
+import ./taps { perfect_taps, too_many_taps }
 
 test "each cell says whether its two riders met, and where" {
   coaster = each(Coaster.all)
-  finished = recorded(coaster, each(perfect_presses(coaster), [], too_many_presses()))
+  finished = recorded(coaster, each(perfect_taps(coaster), [], too_many_taps()))
   printed = text(finished)
   lines = printed.lines()
   blue_names = lines[3].words().list()
@@ -34,7 +35,7 @@ test verdict {
 }
 
 test "it adds up the friends, the others and the points" {
-  printed = text(recorded(:little_dippers, perfect_presses(:little_dippers)))
+  printed = text(recorded(:little_dippers, perfect_taps(:little_dippers)))
   expect printed.contains("6 of 6 friends, and 7 others")
   expect printed.contains("670 points. A perfect ride!")
 }
@@ -45,7 +46,7 @@ test "it says how many retries the ride took" {
 }
 
 test "a stall is remembered" {
-  expect text(recorded(:little_dippers, too_many_presses())).contains("Stalled in a valley.")
+  expect text(recorded(:little_dippers, too_many_taps())).contains("Stalled in a valley.")
 }
 
 test "the same braking always gives the same souvenir" {
@@ -87,7 +88,7 @@ test "the same braking always gives the same souvenir" {
       ],
     ),
   )
-  finished = recorded(coaster, perfect_presses(coaster))
+  finished = recorded(coaster, perfect_taps(coaster))
   printed = text(finished)
   for red, line in printed.lines()[4..10] {
     expect line.words().list()[2..8].join(" ") == expected[red]

@@ -1,16 +1,16 @@
 import ./helpers { CrestPassed, crests_passed, ridden }
 import ./park { Coaster }
 import ./ride { Press }
+import ./taps { Tap, presses_at, taps_of }
 import ./warning
 
-// Presses the brake at these ticks, with each of `kinds` in turn, and looks at every tick until a
-// lift or the stall warning.
-fn expect_honest_reserve(take current: Ride, press_ticks: [Int], kinds: [Press]) {
+// Makes the taps, and looks at every tick until a lift or the stall warning.
+fn expect_honest_reserve(take current: Ride, taps: [Tap]) {
   var crests = crests_passed(current)
   while current.red.motion is :coasting {
-    if press_ticks.find(current.ticks) is some(index) {
+    for press in presses_at(current.ticks, taps) {
       before = at_tightest_crest(current)
-      current.squeeze_brake(kinds[index % kinds.size])
+      current.squeeze_brake(press)
       expect match (before, at_tightest_crest(current)) {
         (some(more), some(less)) => less <= more
         (_, after) => after == before
@@ -45,8 +45,7 @@ test "at every tick it's what red goes on to have at its tightest crest, and no 
   set_time_limit(120s)
   expect_honest_reserve(
     ridden(tapping.coaster, [], stop_tick: tapping.start),
-    List.filled_by(tapping.taps, tap => tapping.start + tap * tapping.interval),
-    tapping.kinds,
+    taps_of(tapping.kinds, tapping.start, tapping.taps, tapping.interval),
   )
 }
 
@@ -61,8 +60,9 @@ test "a press that lasts over a crest counts there only as far as the crest" {
     current.tick()
     if was_on_lift { crests += crests_passed(current) }
     if crests.any(crest => 0 <= crest.tie - current.red.tie <= 20) {
-      expect_honest_reserve(current, [current.ticks], kinds)
-      expect_honest_reserve(current, [current.ticks, current.ticks + 1], kinds)
+      for count in 1..=2 {
+        expect_honest_reserve(current, taps_of(kinds, current.ticks, count, interval: 1))
+      }
     }
   }
 

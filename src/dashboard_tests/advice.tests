@@ -1,9 +1,10 @@
 // **Honest advice.** What it says when a stall is coming is tested with the warning, in
 // energy.tests.
 import ../course { Stretch }
-import ../helpers { perfect_presses, presses, ridden }
+import ../helpers { ridden }
 import ../park { Coaster }
 import ../ride { Ride }
+import ../taps { early_taps, full_taps, perfect_taps }
 import ../warning
 import ./looks { Attempt, Look, look_ahead }
 import ./readout { readout_of }
@@ -52,16 +53,16 @@ type ManyTaps = Int where 0 <= it <= 25
 
 test "the advice is honest after any braking that follows the sixth pair" (
   first_tick: LastHillsTick,
-  taps: ManyTaps,
+  count: ManyTaps,
 ) {
   set_time_limit(120s)
-  press_ticks = perfect_presses(:little_dippers) + presses(first_tick, taps)
-  look_ahead(ridden(:little_dippers, press_ticks, first_tick + 5 * taps), expect_honest_advice)
+  taps = perfect_taps(:little_dippers) + full_taps(first_tick, count)
+  look_ahead(ridden(:little_dippers, taps, first_tick + 5 * count), expect_honest_advice)
 }
 
 test "it tells a player who is too fast to brake, and one who is too slow not to" {
   expect readout_of(ridden(:little_dippers, [], stop_tick: 300)).advice().contains("Too fast")
-  expect readout_of(ridden(:little_dippers, presses(210, 30), stop_tick: 370))
+  expect readout_of(ridden(:little_dippers, full_taps(210, 30), stop_tick: 370))
     .advice()
     .contains("Too slow")
 }
@@ -76,23 +77,23 @@ test "after one burst of taps, the advice names who's lined up, or else goes by 
     (Coaster.midnight_gemini, 210, 2, "Lined up: Dot & Dev ♥"),
     (Coaster.midnight_gemini, 200, 6, "Too fast"),
   )
-  shown = readout_of(ridden(coaster, presses(first_tick, count), stop_tick: 300))
+  shown = readout_of(ridden(coaster, full_taps(first_tick, count), stop_tick: 300))
   expect shown.advice().contains(words)
 }
 
 test "a speed that's wrong for friends doesn't rule out other riders" {
-  fast = ridden(:midnight_gemini, presses(230, 9), stop_tick: 300)
+  fast = ridden(:midnight_gemini, full_taps(230, 9), stop_tick: 300)
   expect readout_of(fast).advice()
     == "Too fast for friends. Brake early to drop back, or late to keep your place."
   expect first_score(fast) == 60
 
-  slow = ridden(:camelback_twins, presses(190, 12), stop_tick: 300)
+  slow = ridden(:camelback_twins, full_taps(190, 12), stop_tick: 300)
   expect readout_of(slow).advice() == "Too slow for friends. Keep off the brake."
   expect first_score(slow) == 20
 }
 
 test "the advice waits for the last slap before it says that's it" {
-  taps = presses(210, 7)
+  taps = full_taps(210, 7)
   expect readout_of(ridden(:midnight_gemini, taps, stop_tick: 530)).advice()
     == "No new friends, but more hands to slap."
 
@@ -105,7 +106,7 @@ test "the advice waits for the last slap before it says that's it" {
 }
 
 test "the advice stops going on about friends once they have all met" {
-  perfect = perfect_presses(:little_dippers)
+  perfect = perfect_taps(:little_dippers)
   expect readout_of(ridden(:little_dippers, perfect, stop_tick: 1500)).advice() == lift_advice
 
   shown = readout_of(ridden(:little_dippers, perfect, stop_tick: 1625))
@@ -113,7 +114,7 @@ test "the advice stops going on about friends once they have all met" {
   expect shown.line(:gap).ends_with("  6.7 m ahead")
     and shown.line(:speed).ends_with("  3.3 m/s fast")
 
-  expect readout_of(ridden(:little_dippers, helpers.early_taps(), stop_tick: 1625))
+  expect readout_of(ridden(:little_dippers, early_taps(), stop_tick: 1625))
     .advice()
     .starts_with("Too fast for friends.")
 }
@@ -167,7 +168,7 @@ test "with no stretch ahead, the advice says whether a lift or the station comes
 }
 
 test "after a stall, the advice says that the crew is coming" {
-  shown = readout_of(ridden(:little_dippers, presses(195, 42), stop_tick: 750))
+  shown = readout_of(ridden(:little_dippers, full_taps(195, 42), stop_tick: 750))
   expect shown.line(:energy).trim() == "STALLED"
   expect shown.line(:lone_advice).trim() == "Back and forth. The crew is on its way."
 }

@@ -1,6 +1,7 @@
 // The heading, which is **an honest countdown.**
 import ../course { Stretch }
 import ../helpers { ridden }
+import ../taps { early_taps }
 import ./looks { Look }
 import ./readout { readout_of }
 
@@ -30,7 +31,7 @@ test "the countdown ends as red gets to the stretch, even if blue is far behind"
 
 test "the countdown ends before the first high five" {
   (tick, when) = each((300, "in 4 s"), (393, "in 1 s"), (394, "right now"), (407, "right now"))
-  current = ridden(:little_dippers, helpers.early_taps(), stop_tick: tick)
+  current = ridden(:little_dippers, early_taps(), stop_tick: tick)
   shown = readout_of(current)
   expect shown.line(:heading).trim().starts_with("Stretch 1 of 3, {when}")
   expect shown.line(:gap).ends_with("  7.5 m ahead")

@@ -1,8 +1,9 @@
 // The row of energy, which has **an honest warning** and **an honest reserve.**
-import ../helpers { presses, ridden, too_many_presses }
+import ../helpers { crests_passed, ridden, stalls_if_left_alone, tick_pressing }
 import ../palette
 import ../park { Coaster }
 import ../ride { Ride }
+import ../taps { full_taps, too_many_taps }
 import ./looks { any_ride }
 import ./readout { readout_of }
 
@@ -14,10 +15,10 @@ test "the warning, the energy to spare and the advice agree with the hills ahead
   if current.red.motion is not :coasting { return }
   shown = readout_of(current)
 
-  if helpers.stalls_if_left_alone(current) {
+  if stalls_if_left_alone(current) {
     expect shown.line(:energy).trim() == "STALL WARNING: too little energy for the hills ahead"
   } else {
-    gauge = if helpers.crests_passed(current).map(crest => crest.energy).min() is some(least) {
+    gauge = if crests_passed(current).map(crest => crest.energy).min() is some(least) {
       bar = "■".repeat(min(least.ceil_div(250), 32))
       caution = if least < 1000 { ". Close to a stall!" } else { "" }
       "{bar} {(F64(least) / 1000.0).to_fixed(1)} m to spare{caution}"
@@ -39,9 +40,9 @@ test "the stall warning is on the screen just when the train will stall, after a
   var current = Ride.new(:midnight_gemini), was_cautioned = false
   while not current.red.is_stalled() {
     line = readout_of(current).line(:energy)
-    expect line.contains("STALL WARNING") == helpers.stalls_if_left_alone(current)
+    expect line.contains("STALL WARNING") == stalls_if_left_alone(current)
     if line.contains("Close to a stall") { was_cautioned = true }
-    helpers.tick_pressing(edit current, too_many_presses())
+    tick_pressing(edit current, too_many_taps())
   }
 
   expect was_cautioned and readout_of(current).line(:energy).contains("STALLED")
@@ -53,7 +54,7 @@ test "the warning comes on with the tap that's one too many" {
     (Coaster.little_dippers, 1900, 26),
     (Coaster.midnight_gemini, 480, 11),
   )
-  var current = ridden(coaster, presses(first_tick, safe_taps), first_tick + 5 * safe_taps)
+  var current = ridden(coaster, full_taps(first_tick, safe_taps), first_tick + 5 * safe_taps)
   expect readout_of(current).line(:energy).contains("Close to a stall")
 
   current.squeeze_brake(:full)
@@ -67,7 +68,7 @@ test "the warning comes on with the tap that's one too many" {
 }
 
 test "it says when braking after the last stretch before a lift was too much" {
-  shown = readout_of(ridden(:midnight_gemini, presses(480, 20), stop_tick: 590))
+  shown = readout_of(ridden(:midnight_gemini, full_taps(480, 20), stop_tick: 590))
   expect shown.line(:lone_advice).contains("That was too much brake.")
     and shown.line(:energy).contains("STALL WARNING")
 }
@@ -76,12 +77,12 @@ test "a ride that only just clears its last hill is never warned of a stall" {
   var current = Ride.new(:midnight_gemini)
   while not current.is_over() {
     expect not readout_of(current).line(:energy).contains("STALL")
-    helpers.tick_pressing(edit current, presses(215, 12))
+    tick_pressing(edit current, full_taps(215, 12))
   }
 }
 
 test "the stall warning blinks between a block of red and red letters" {
-  var current = ridden(:little_dippers, presses(195, 42), stop_tick: 425)
+  var current = ridden(:little_dippers, full_taps(195, 42), stop_tick: 425)
   while current.ticks < 450 {
     run = readout_of(current).runs(:energy).first_where(run => run.text.contains("STALL WARNING"))
       else panic("there's no warning")
@@ -100,7 +101,7 @@ test "to spare holds steady from the lift to the tightest crest" {
 }
 
 test "to spare counts only the crests before the next lift" {
-  (coaster, taps, stop_tick, reading) = each(
+  (coaster, count, stop_tick, reading) = each(
     (Coaster.midnight_gemini, 0, 625, "No more hills to climb."),
     (Coaster.little_dippers, 0, 410, "10.0 m to spare"),
     (Coaster.little_dippers, 0, 600, "No more hills to climb."),
@@ -108,7 +109,7 @@ test "to spare counts only the crests before the next lift" {
     (Coaster.midnight_gemini, 12, 700, "0.0 m to spare. Close to a stall!"),
     (Coaster.midnight_gemini, 12, 810, "No more hills to climb."),
   )
-  expect readout_of(ridden(coaster, presses(215, taps), stop_tick)).reserve() == reading
+  expect readout_of(ridden(coaster, full_taps(215, count), stop_tick)).reserve() == reading
 }
 
 test "with no hills left, the row has no bar, and still has the speed or the brake" {

@@ -1,7 +1,8 @@
 // The reading, the band and the needle on the gauge of the gap.
 import ../course { Stretch }
-import ../helpers { presses, ridden }
+import ../helpers { ridden }
 import ../park { Coaster }
+import ../taps { full_taps, taps_of }
 import ./looks { Attempt, Look }
 import ./readout { readout_of }
 
@@ -56,7 +57,7 @@ test "a letter in the needle's column is underlined, whether it's lit or not" {
     (Coaster.little_dippers, 195, 7, "0.6 m ahead", "F", ""),
     (Coaster.camelback_twins, 190, 12, "7.9 m behind", "", ""),
   )
-  shown = readout_of(ridden(coaster, presses(first_tick, taps), stop_tick: 300))
+  shown = readout_of(ridden(coaster, full_taps(first_tick, taps), stop_tick: 300))
   gauge = shown.line(:gap)
   expect gauge.ends_with("  {reading}") and gauge.contains("●") == letter.is_empty()
   expect shown.lit_letters() == lit
@@ -69,7 +70,7 @@ test "with no braking, red is on course to be far ahead" {
 }
 
 test "a gap of over 100 m behind shows whole" {
-  held = List.filled_by(81, tick => 180 + tick)
+  held = taps_of([:full], 180, 81, interval: 1)
   expect readout_of(ridden(:little_dippers, held, stop_tick: 300))
     .line(:gap)
     .ends_with(" 117.3 m behind")

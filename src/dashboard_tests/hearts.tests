@@ -1,6 +1,7 @@
 // The trains from above, which have **honest hearts.**
-import ../helpers { presses, ridden }
+import ../helpers { ridden }
 import ../riders { Pair, red_name, seat_count }
+import ../taps { full_taps }
 import ./looks { Attempt, Look }
 import ./readout { Row, readout_of }
 
@@ -56,7 +57,7 @@ test "from above, level riders are joined if they have slapped hands or will, an
 test "after one burst of taps, only the riders who go on to slap hands are joined" {
   (first_tick, count, marks) =
     each((195, 7, "×     ×     ×     │     │     │"), (180, 9, "×     ♥     │     │     │     │"))
-  shown = readout_of(ridden(:little_dippers, presses(first_tick, count), stop_tick: 300))
+  shown = readout_of(ridden(:little_dippers, full_taps(first_tick, count), stop_tick: 300))
   expect [Row.blue_cars, :hands, :red_cars].map(row => copy shown.line(row).trim())
     == ["Flo   Eve   Bob   Abe   Dev   Cy", marks, "Fay   Eli   Dot   Cal   Bea   Ada"]
 }

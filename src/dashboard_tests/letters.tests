@@ -1,7 +1,8 @@
 // The initials on the gauge of the gap, which are **honest letters.**
-import ../helpers { presses, ridden }
+import ../helpers { ridden }
 import ../park { Coaster }
 import ../riders { red_name }
+import ../taps { full_taps }
 import ./looks { Attempt, Look }
 import ./readout { readout_of }
 
@@ -37,7 +38,7 @@ test "after one burst of taps, the lit letters are those of the friends who go o
     (Coaster.midnight_gemini, 210, 2, "D", 100),
     (Coaster.midnight_gemini, 200, 6, "", 0),
   )
-  var current = ridden(coaster, presses(first_tick, count), stop_tick: 300)
+  var current = ridden(coaster, full_taps(first_tick, count), stop_tick: 300)
   expect readout_of(current).lit_letters() == letters
 
   while current.ticks < 540 { current.tick() }

@@ -3,10 +3,11 @@
 import random
 import ../chart { Chart }
 import ../course { Stretch }
-import ../helpers { perfect_presses, presses, ridden }
+import ../helpers { ridden }
 import ../park { Coaster }
 import ../ride { Press, Ride }
 import ../riders { Pair, seat_count }
+import ../taps { full_taps, perfect_taps }
 import ./readout { Readout, readout_of }
 
 // The dashboard at one tick, and what really happens afterward with the brake left alone.
@@ -96,31 +97,32 @@ pub data Attempt {
   coaster: Coaster,
   near_press: u8,
   shift: Shift,
-  taps: Taps,
+  count: FewTaps,
   has_ridden_well_so_far: Bool,
 }
 
 pub type Shift = Int where -30 <= it <= 30
-pub type Taps = Int where 0 <= it <= 10
+pub type FewTaps = Int where 0 <= it <= 10
 
 pub fn Attempt.for_each_look(self, check: fn(Look)) {
-  perfect = perfect_presses(@coaster)
-  start = perfect[Int(@near_press) % perfect.size] + @shift
-  earlier = perfect.filter(tick => @has_ridden_well_so_far and tick < start)
-  look_ahead(ridden(@coaster, earlier + presses(start, @taps), stop_tick: start + 5 * @taps), check)
+  perfect = perfect_taps(@coaster)
+  start = perfect[Int(@near_press) % perfect.size].tick + @shift
+  earlier = perfect.filter(tap => @has_ridden_well_so_far and tap.tick < start)
+  look_ahead(
+    ridden(@coaster, earlier + full_taps(start, @count), stop_tick: start + 5 * @count),
+    check,
+  )
 }
 
 // Bursts of taps anywhere in a ride, stopped at any tick, even in the middle of a press.
 pub fn any_ride(coaster: Coaster, seed: u64) -> Ride {
   var rng = random.new(seed)
   stop_tick = rng.below(2400)
-  var press_ticks = perfect_presses(coaster).filter(_ => rng.below(4) > 0)
-  if rng.below(2) == 0 { press_ticks.clear() }
-  for _ in 0..rng.below(5) {
-    press_ticks += presses(stop_tick - rng.below(400), rng.below(16))
-  }
+  var taps = perfect_taps(coaster).filter(_ => rng.below(4) > 0)
+  if rng.below(2) == 0 { taps.clear() }
+  for _ in 0..rng.below(5) { taps += full_taps(stop_tick - rng.below(400), rng.below(16)) }
 
-  var current = ridden(coaster, press_ticks, stop_tick)
+  var current = ridden(coaster, taps, stop_tick)
   if rng.below(2) == 0 { current.squeeze_brake(Press.all[rng.below(2)]) }
   current
 }

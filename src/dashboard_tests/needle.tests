@@ -1,6 +1,7 @@
 // The gauge of speed, which has **an honest needle.**
-import ../helpers { presses, ridden }
+import ../helpers { ridden }
 import ../park { Coaster }
+import ../taps { full_taps }
 import ./looks { Attempt, Look }
 import ./readout { readout_of }
 
@@ -37,7 +38,7 @@ test "after one burst of taps, it reads the speed at which friends pass each oth
     (Coaster.midnight_gemini, 210, 2, "1.4 m/s fast", true),
     (Coaster.midnight_gemini, 200, 6, "1.7 m/s fast", false),
   )
-  shown = readout_of(ridden(coaster, presses(first_tick, count), stop_tick: 300))
+  shown = readout_of(ridden(coaster, full_taps(first_tick, count), stop_tick: 300))
   expect shown.line(:speed).ends_with("  {reading}")
   expect shown.is_needle_on_double_line() == is_close
 }

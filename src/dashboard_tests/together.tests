@@ -1,8 +1,9 @@
 // The dashboard as a whole, with each gauge's check from the other files in this folder.
 import ../course { Stretch }
-import ../helpers { presses, ridden }
+import ../helpers { ridden }
 import ../park { Coaster }
 import ../ride { squeezed }
+import ../taps { full_taps }
 import ../warning
 import ./advice { expect_honest_advice }
 import ./countdown { expect_honest_countdown }
@@ -14,7 +15,7 @@ import ./needle { expect_honest_needle }
 import ./readout { readout_of }
 
 test "it shows the next meeting, and names the friends who will slide into line" {
-  shown = readout_of(ridden(:little_dippers, presses(210, 4) + [330], stop_tick: 340))
+  shown = readout_of(ridden(:little_dippers, full_taps(210, 4) + full_taps(330, 1), stop_tick: 340))
   expect shown.lines[1..] == [
     "              Stretch 1 of 3, in 3 s, if you leave the brake alone",
     "                        Flo   Eve   Bob   Abe   Dev   Cy",

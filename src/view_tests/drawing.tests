@@ -1,6 +1,6 @@
 // The scene and the top line, and how a ride fits on screens of other sizes.
-import ../helpers { early_taps, perfect_presses, presses, too_many_presses }
 import ../park { Coaster }
+import ../taps { early_taps, full_taps, perfect_taps, taps_of, too_many_taps }
 import ./player { Player, scene_of }
 
 test "both trains start in the station, with their front cars on the foot of the lift" {
@@ -32,7 +32,7 @@ test "the scene cheers each pair of friends for two seconds, under their stretch
 
 test "the top line counts the friends who have met, and the score" {
   var player = Player.riding()
-  while player.tick_pressing(presses(180, 9)) < 540 {}
+  while player.tick_pressing(full_taps(180, 9)) < 540 {}
   expect player.screen().lines()[0].contains("Friends ♥·····   Score 190")
 }
 
@@ -40,7 +40,7 @@ test "a long reading moves closer to its gauge only if it has to, and the speed 
   (columns, margin) = each((80, " "), (81, "  "))
   var player = Player.riding()
   player.session.resize((columns, 24))
-  player.ride_until(List.filled_by(81, tick => 180 + tick), stop_tick: 300)
+  player.ride_until(taps_of([:full], 180, 81, interval: 1), stop_tick: 300)
   player.expect_shown(["─{margin}117.3 m behind", "13 km/h"])
   expect player.dashboard().line(:energy).cut_text("13 km/h").0.char_count() == 67
 }
@@ -48,7 +48,7 @@ test "a long reading moves closer to its gauge only if it has to, and the speed 
 test "every part of every ride can be drawn, on a screen of any size" {
   set_time_limit(120s)
   coaster = each(Coaster.all)
-  press_ticks = each(perfect_presses(coaster), too_many_presses())
+  taps = each(perfect_taps(coaster), too_many_taps())
   var player = Player.new()
   sizes = [(0, 0), (1, 1), (7, 12), (40, 10), (80, 24), (79, 3), (250, 70)]
   for size in sizes {
@@ -58,7 +58,7 @@ test "every part of every ride can be drawn, on a screen of any size" {
 
   player.app.start_ride(coaster)
   while player.app.is_running() {
-    ticks = player.tick_pressing(press_ticks)
+    ticks = player.tick_pressing(taps)
     for index, size in sizes {
       if ticks % 70 != 10 * index and player.app.is_running() { continue }
       player.session.resize(size)

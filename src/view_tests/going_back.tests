@@ -1,6 +1,6 @@
 // Going back by ←: **one unbroken ride** and **honest retries.**
 import system { FakeDisk }
-import ../helpers { early_taps, late_taps, presses }
+import ../taps { early_taps, full_taps, late_taps }
 import ./player { Player, left }
 
 with Fs, Disk, FileInfo, FileControl = FakeDisk.new()
@@ -53,7 +53,7 @@ test "a ride can be taken up again from its souvenir, and is the best in the nex
 test "going back undoes a stall, but leaves the stalled ride in the album" {
   var player = Player.new()
   player.press("3")
-  player.ride_until(presses(215, 6) + presses(1000, 30))
+  player.ride_until(full_taps(215, 6) + full_taps(1000, 30))
   player.expect_shown(["200 points. Stalled in a valley.", "In one go."])
   player.press(left)
   player.expect_paused(tick: 871, score: 200)
@@ -66,9 +66,9 @@ test "going back undoes a stall, but leaves the stalled ride in the album" {
 }
 
 test "going back keeps a press from just before the top, and drops one from the top itself" {
-  (tap, first_gap, second_gap) = each((143, "14.4", "14.4"), (144, "14.2", "14.5"))
+  (tick, first_gap, second_gap) = each((143, "14.4", "14.4"), (144, "14.2", "14.5"))
   var player = Player.riding()
-  player.ride_until([tap], stop_tick: 300)
+  player.ride_until(full_taps(tick, 1), stop_tick: 300)
   player.expect_shown(["{first_gap} m ahead"])
   player.press(left + "p")
   player.ride_until([], stop_tick: 300)

@@ -1,5 +1,5 @@
 // The everyday keys, and the line that lists them. model.tests tries all the keys in any order.
-import ../helpers { too_many_presses }
+import ../taps { too_many_taps }
 import ./player { Player, right }
 
 test "the ride runs at 25 ticks a second, and P pauses it" {
@@ -59,7 +59,7 @@ test "the menu and each screen of a ride list the keys that work there" {
   player.ride_until([], stop_tick: 145)
   expect player.keys()
     == "Space brake   L light tap   P pause   ← last lift   R restart   M menu   Q quit"
-  player.ride_until_stalled(too_many_presses())
+  player.ride_until_stalled(too_many_taps())
   expect player.keys() == "Enter souvenir   P pause   ← last lift   R restart   M menu   Q quit"
   player.press("p")
   expect player.keys() == "PAUSED   P carry on   ← last lift   R restart   M menu   Q quit"
@@ -69,7 +69,7 @@ test "the menu and each screen of a ride list the keys that work there" {
 
 test "each screen of a replay lists the keys that work there" {
   var player = Player.new()
-  player.ride(1, too_many_presses())
+  player.ride(1, too_many_taps())
   player.press("m")
   expect player.keys() == "↑↓ choose   Enter or 1-3 ride   W watch best ride   Q quit"
   player.press("w")

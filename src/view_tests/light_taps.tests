@@ -1,6 +1,7 @@
 // L, and **three light taps make one.**
 import ../dashboard_tests/readout { Row }
-import ../helpers { presses }
+import ../helpers { ridden }
+import ../taps { full_taps, light_taps, taps_of }
 import ./player { Player }
 
 test "L, in either case, brakes for one tick, and the gauges answer at once" {
@@ -28,18 +29,18 @@ test "L does nothing on the menu, on a lift or while paused" {
   expect player.screen() == before
 
   player.press("1")
-  player.press_at([60, 143], "l")
-  player.press_at([225], "plp")
+  for tick in [60, 143] { player.press_at(tick, "l") }
+  player.press_at(225, "plp")
   player.ride_until([], stop_tick: 300)
   player.expect_shown(["14.5 m ahead"])
-  expect player.app.recording?.ride == helpers.ridden(:little_dippers, [], stop_tick: 300)
+  expect player.app.recording?.ride == ridden(:little_dippers, [], stop_tick: 300)
 }
 
 test "light taps in threes do what taps of Space do" {
   var light = Player.riding(), full = Player.riding()
-  light.press_at([220, 221, 222, 225, 226, 227, 230, 231, 232], "l")
+  for tick in [220, 225, 230] { light.type_taps(taps_of([:light], tick, 3, interval: 1)) }
   light.ride_until([], stop_tick: 300)
-  full.ride_until(presses(220, 3), stop_tick: 300)
+  full.ride_until(full_taps(220, 3), stop_tick: 300)
   light.expect_shown(["7.5 m ahead", "6.6 m to spare"])
   expect light.screen() == full.screen()
 
@@ -53,8 +54,8 @@ test "a light tap lights C and D, where three taps of Space are too few and four
   (key, gap, letters, points) =
     each(("l", "7.3", "CD", 200), ("", "8.1", "", 0), (" ", "5.8", "", 0))
   var player = Player.riding()
-  player.press_at(presses(205, 3), " ")
-  player.press_at([220], key)
+  player.type_taps(full_taps(205, 3))
+  player.press_at(220, key)
   player.ride_until([], stop_tick: 300)
   player.expect_shown(["{gap} m ahead"])
   if key == "l" { player.expect_shown(["0.6 m/s fast"]) }
@@ -65,10 +66,10 @@ test "a light tap lights C and D, where three taps of Space are too few and four
 }
 
 test "L alone lights one letter, and then another" {
-  (taps, gap, letters, points) =
+  (count, gap, letters, points) =
     each((9, "8.2", "", 0), (10, "7.6", "C", 100), (11, "7.2", "CD", 200))
   var player = Player.riding()
-  player.press_at(presses(200, taps), "l")
+  player.type_taps(light_taps(200, count))
   player.ride_until([], stop_tick: 300)
   player.expect_shown(["{gap} m ahead"])
   expect player.dashboard().lit_letters() == letters
@@ -81,8 +82,8 @@ test "on Midnight Gemini, a light tap beats both no tap and Space" {
   (key, points) = each(("l", 250), ("", 160), (" ", 150))
   var player = Player.new()
   player.press("3")
-  player.press_at(presses(220, 7), " ")
-  player.press_at([255], key)
+  player.type_taps(full_taps(220, 7))
+  player.press_at(255, key)
   player.ride_until([], stop_tick: 300)
   if key == "l" {
     expect player.screen().contains("5.0 m behind") and player.dashboard().lit_letters() == "AB"
@@ -98,15 +99,15 @@ test "near a stall, one light tap gets home, and a second brings the warning at 
   var player = Player.new()
   player.press("3")
   while player.app.is_running() {
-    if player.tick_pressing(presses(215, 12)) == 275 { player.press("l") }
+    if player.tick_pressing(full_taps(215, 12)) == 275 { player.press("l") }
     expect not player.screen().contains("STALL")
   }
 
   expect player.app.recording?.ride.red.is_home() == true
 
   player.press("r")
-  player.press_at(presses(215, 12), " ")
-  player.press_at([275, 280], "l")
+  player.type_taps(full_taps(215, 12))
+  player.type_taps(light_taps(275, 2))
   player.expect_shown(["STALL WARNING"])
   player.ride_until_stalled([])
 }

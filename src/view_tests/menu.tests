@@ -1,5 +1,5 @@
 // What the menu shows, and choosing a coaster.
-import ../helpers { perfect_presses, too_many_presses }
+import ../taps { perfect_taps, too_many_taps }
 import ./player { Player }
 
 test "the menu explains the gauges, with all of it on the smallest screen" {
@@ -47,9 +47,9 @@ test "a coaster is chosen with the arrows, or by its number" {
 
 test "the menu keeps the best score of the rides that were finished" {
   var player = Player.new()
-  for press_ticks in [perfect_presses(:little_dippers), too_many_presses()] {
+  for taps in [perfect_taps(:little_dippers), too_many_taps()] {
     player.app.start_ride(:little_dippers)
-    while player.app.is_running() { _ = player.tick_pressing(press_ticks) }
+    while player.app.is_running() { _ = player.tick_pressing(taps) }
   }
 
   player.press("m2m")

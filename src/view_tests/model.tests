@@ -1,8 +1,8 @@
 // Any keys in any order, compared with a plain model of the game.
-import ../helpers { perfect_presses, too_many_presses }
 import ../park { Coaster }
 import ../ride { Ride }
 import ../souvenir
+import ../taps { Tap, perfect_taps, presses_at, too_many_taps }
 import ./player { Player, left, right }
 
 table Key | typed: Str {
@@ -141,18 +141,21 @@ fn Model.press(edit self, key: Key) {
 
 fn ride_on(edit player: Player, edit model: Model, braking: Braking, until: Until) {
   coaster = model.ride?.coaster else return
-  press_ticks: List<Int> = match braking {
-    :well => perfect_presses(coaster)
-    :too_much => too_many_presses()
+  taps: List<Tap> = match braking {
+    :well => perfect_taps(coaster)
+    :too_much => too_many_taps()
     :not_at_all => []
   }
 
   for _ in 0..if until is :stall_or_ten_seconds { 250 } else { 10_000 } {
     current = model.running() else return
     if current.red.is_stalled() and until is not :end { return }
-    if press_ticks.has(current.ticks) { model.press(:space) }
+    for press in presses_at(current.ticks, taps) {
+      model.press(if press is :full { :space } else { :light })
+    }
+
     model.tick()
-    _ = player.tick_pressing(press_ticks)
+    _ = player.tick_pressing(taps)
   }
 }
 

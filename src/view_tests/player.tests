@@ -5,6 +5,8 @@ import ../album { Album }
 import ../album_place { AlbumPlace }
 import ../app { App }
 import ../dashboard_tests/readout { Readout }
+import ../helpers { tick_pressing }
+import ../taps { Tap, key_for, presses_at }
 import ../view { show }
 
 pub const left = "\x1b[D"
@@ -73,37 +75,41 @@ pub fn Player.wait(edit self, ticks: Int) {
   }
 }
 
-// This doesn't draw, so it's much quicker than `wait`. It returns the ride's new count of ticks.
-pub fn Player.tick_pressing(edit self, press_ticks: [Int]) -> Int {
+// This neither draws nor types, so it's much quicker than `wait`. It returns the ride's new count
+// of ticks.
+pub fn Player.tick_pressing(edit self, taps: [Tap]) -> Int {
   ticks = @app.recording?.ride.ticks else panic("there's no ride")
-  if press_ticks.has(ticks) { @app.brake(:full) }
+  for press in presses_at(ticks, taps) { @app.brake(press) }
   @app.tick()
   ticks + 1
 }
 
 // Rides on to the souvenir, or until `stop_tick`.
-pub fn Player.ride_until(edit self, press_ticks: [Int], stop_tick: Int? = none) {
-  while @app.is_running() and some(@tick_pressing(press_ticks)) != stop_tick {}
+pub fn Player.ride_until(edit self, taps: [Tap], stop_tick: Int? = none) {
+  while @app.is_running() and some(@tick_pressing(taps)) != stop_tick {}
   _ = @screen()
 }
 
-// Rides on to each of these ticks, and types the keys there.
-pub fn Player.press_at(edit self, ticks: [Int], keys: Str) {
-  for tick in ticks {
-    @ride_until([], stop_tick: tick)
-    @press(keys)
-  }
+// Rides on to this tick, and types the keys there.
+pub fn Player.press_at(edit self, tick: Int, keys: Str) {
+  @ride_until([], stop_tick: tick)
+  @press(keys)
+}
+
+// Rides on as far as the last tap, and makes each one by its key.
+pub fn Player.type_taps(edit self, taps: [Tap]) {
+  for tap in taps { @press_at(tap.tick, key_for(tap.press)) }
 }
 
 // Rides the coaster that has this number, from the start to the souvenir.
-pub fn Player.ride(edit self, number: Int, press_ticks: [Int]) {
+pub fn Player.ride(edit self, number: Int, taps: [Tap]) {
   @press("m{number}")
-  @ride_until(press_ticks)
+  @ride_until(taps)
 }
 
-pub fn Player.ride_until_stalled(edit self, press_ticks: [Int]) {
+pub fn Player.ride_until_stalled(edit self, taps: [Tap]) {
   while @app.is_running() and @app.recording?.ride.red.is_stalled() == some(false) {
-    _ = @tick_pressing(press_ticks)
+    _ = @tick_pressing(taps)
   }
 
   @expect_shown(["STALLED"])

@@ -2,9 +2,9 @@
 import io
 import system { FakeDisk }
 import extra/tui
-import ../helpers { early_taps, late_taps, presses, too_many_presses }
 import ../park { Coaster }
 import ../ride { Ride }
+import ../taps { early_taps, full_taps, late_taps, light_taps, too_many_taps }
 import ./player { Player, left, right, scene_of }
 
 with Fs, Disk, FileInfo, FileControl = FakeDisk.new()
@@ -19,8 +19,8 @@ fn Player.with_perfect_ride() -> Player {
 
   player = Player.with_album()
   perfect = early_taps() + late_taps()
-  for press_ticks in [perfect, early_taps(), perfect + [2000]] {
-    player.ride(1, press_ticks)
+  for taps in [perfect, early_taps(), perfect + full_taps(2000, 1)] {
+    player.ride(1, taps)
     player.press("m")
     player.expect_shown(["best 670. In one go."])
   }
@@ -46,18 +46,16 @@ test "a replay shows what its ride showed, and brakes only where that did" {
 
 test "a replay shows BRAKING and sparks at just the ticks that were braked" {
   set_time_limit(120s)
-  (key, taps, braked) = each(
-    ("l", presses(200, 11), presses(200, 11)),
-    (" ", early_taps(), presses(220, 3) + presses(221, 3) + presses(222, 3)),
-  )
+  (taps, ticks_each) = each((light_taps(200, 11), 1), (early_taps(), 3))
   var player = Player.riding()
-  player.press_at(taps, key)
+  player.type_taps(taps)
   player.ride_until([])
   player.expect_shown([" 200 points."])
 
   player.press("mw")
   while player.app.is_running() {
-    is_braked = braked.has(player.tick_pressing([]))
+    now = player.tick_pressing([])
+    is_braked = taps.any(tap => tap.tick <= now < tap.tick + ticks_each)
     screen = player.screen()
     expect screen.contains("BRAKING") == is_braked
     if player.app.is_running() { expect has_sparks(scene_of(screen)) == is_braked }
@@ -116,7 +114,7 @@ test "the arrows move a replay from top to top, and nothing changes how it ends"
   player.press(left.repeat(3))
   player.expect_paused(tick: 144, score: 0)
   player.press("p")
-  player.ride_until(too_many_presses())
+  player.ride_until(too_many_taps())
   expect player.screen() == ending
   expect player.app.last_finished is none and io.read("album") == before
 }
@@ -153,26 +151,26 @@ test "a ride that's taken over counts on from the kept one's retries, and can be
 test "a saved ride's light tap is replayed, and is dropped by taking over before it has braked" {
   var player = Player.with_album()
   player.press("1")
-  player.press_at(presses(205, 3), " ")
-  player.press_at([220], "l")
+  player.type_taps(full_taps(205, 3))
+  player.press_at(220, "l")
   player.ride_until([])
 
   player = Player.with_album()
   player.press("w")
-  player.press_at(presses(221, 5), "l")
+  player.type_taps(light_taps(221, 5))
   player.ride_until([])
   player.expect_shown(["REPLAY", "200 points."])
 
   (tick, points) = each((220, 0), (221, 200))
   player.press("mw")
-  player.press_at([tick], "tp")
+  player.press_at(tick, "tp")
   player.ride_until([])
   player.expect_shown([" {points} points.", "With 1 retry."])
 }
 
 test "T drops the light tap that a replay is showing" {
   var player = Player.riding()
-  player.press_at(presses(200, 11), "l")
+  player.type_taps(light_taps(200, 11))
   player.ride_until([])
   player.press("mw")
   player.ride_until([], stop_tick: 250)

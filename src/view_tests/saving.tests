@@ -2,8 +2,8 @@
 // on quitting is in main.tests, and the file itself in album_file.tests.
 import io
 import system { FakeDisk }
-import ../helpers { early_taps, late_taps, perfect_presses, presses }
 import ../park { Coaster }
+import ../taps { early_taps, full_taps, late_taps, perfect_taps }
 import ./player { Player, right }
 
 with Fs, Disk, FileInfo, FileControl = FakeDisk.new()
@@ -22,7 +22,7 @@ test "two games on one album keep each other's rides" {
   first.ride(1, early_taps() + late_taps())
   second.ride(1, early_taps())
   expect second.screen().contains("200 points.") and not second.screen().contains(unsaved)
-  second.ride(2, presses(225, 5))
+  second.ride(2, full_taps(225, 5))
   second.press("m1m")
 
   var third = Player.with_album()
@@ -32,7 +32,7 @@ test "two games on one album keep each other's rides" {
 
 test "a damaged album is left alone, whether that happens before a game or during it" {
   var player = Player.with_album()
-  player.ride(2, presses(225, 5))
+  player.ride(2, full_taps(225, 5))
   whole = io.read("album")
   io.save("album", whole[..whole.size / 2])
   if each(true, false) {
@@ -71,7 +71,7 @@ test "a best ride that a full disk refused is still the best, and is saved with 
   expect player.screen().contains("best 200.") and not player.screen().contains(unreadable)
 
   Fs.free_bytes = 1_000_000
-  player.ride(2, presses(225, 5))
+  player.ride(2, full_taps(225, 5))
   expect not player.screen().contains(unsaved)
   player = Player.with_album()
   player.expect_shown(["best 200.", "best 350."])
@@ -122,7 +122,7 @@ test "however the disk comes and goes, each best ride is saved or its game says 
     is_best = had is none or (had == 0 and is_perfect)
 
     Fs.free_bytes = if is_disk_full { 0 } else { 1_000_000 }
-    player.ride(Int(coaster) + 1, perfect_presses(coaster).filter(_ => is_perfect))
+    player.ride(Int(coaster) + 1, perfect_taps(coaster).filter(_ => is_perfect))
     on_disk = Player.with_album().app.album
     are_all_kept = player.app.album.rides.all((ridden, best) => {
       on_disk.rides.get(ridden) is some(kept) and kept.ride.score() >= best.ride.score()
