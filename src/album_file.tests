@@ -3,7 +3,7 @@ import sim
 import system { FakeDisk }
 import tasks
 import ./helpers { recorded }
-import ./taps { Tap, early_taps, full_taps, light_taps, perfect_taps, too_many_taps }
+import ./taps { Burst, Tap, early_taps, full_taps, perfect_taps, too_many_taps }
 
 with Fs, Disk, FileInfo, FileControl = FakeDisk.new()
 
@@ -24,21 +24,12 @@ test "only an ordinary file is read" {
   expect load("album") fails io.Error { reason: :not_file, .. }
 }
 
-data Burst { first_tick: RideTick, taps: Taps }
-type RideTick = Int where 0 <= it <= 2600
-type Taps = Int where 0 <= it <= 40
 type Retries = Int where 0 <= it <= 2
 
-test "any ride reads back just as it was" (
-  coaster: Coaster,
-  bursts: [Burst; 3],
-  light: Burst,
-  retries: Retries,
-) {
+test "any ride reads back just as it was" (coaster: Coaster, bursts: [Burst; 4], retries: Retries) {
   set_time_limit(120s)
-  taps = bursts.flat_map(burst => full_taps(burst.first_tick, burst.taps))
-  light_ones = light_taps(light.first_tick, light.taps)
-  ours = album_of([recorded(coaster, perfect_taps(coaster) + taps + light_ones, retries)])
+  taps = perfect_taps(coaster) + bursts.flat_map(burst => burst.taps())
+  ours = album_of([recorded(coaster, taps, retries)])
   expect save("album", ours) == ours and load("album") == ours
 }
 

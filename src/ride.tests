@@ -1,6 +1,6 @@
 import ./chart { Slap }
 import ./helpers { ridden, tick_pressing }
-import ./taps { Tap, full_taps, perfect_taps, too_many_taps }
+import ./taps { Burst, Tap, full_taps, perfect_taps, too_many_taps }
 import ./warning
 
 test "good braking brings all six pairs of friends together, and gets home" {
@@ -100,11 +100,6 @@ test "braking at every tick that's safe gets home, in under five minutes" {
   expect current.red.is_home() and 2 * 60 < current.ticks / ticks_per_second < 5 * 60
 }
 
-// The brake is held for `ticks`, starting at `start`.
-data Hold { start: RideTick, ticks: HoldTicks, press: Press }
-type RideTick = Int where 0 <= it <= 2600
-type HoldTicks = Int where 1 <= it <= 80
-
 // In meters per second, from the textbook's v² = 2gh. The game counts whole millimeters a second.
 fn textbook_velocity(mover: Train) -> F64 {
   fall = F64(mover.energy - mover.track.ties[mover.tie].height) / 1000.0
@@ -142,17 +137,16 @@ fn slaps_now(current: Ride) -> List<Slap> {
 
 test "any ride ends, stalls just if warned, and charts who touched, where and when" (
   coaster: Coaster,
-  holds: [Hold; 3],
+  bursts: [Burst; 3],
 ) {
   set_time_limit(120s)
+
+  // The key is held, so that many of the rides stall.
+  taps = bursts.flat_map(burst => Burst { ..burst, interval: 1 }.taps())
   var current = Ride.new(coaster), touched = List<Slap>(), was_warned = false
   while not current.is_over() {
     expect current.ticks < 5 * 60 * ticks_per_second
-    for hold in holds {
-      if hold.start <= current.ticks < hold.start + hold.ticks { current.squeeze_brake(hold.press) }
-    }
-
-    current.tick()
+    tick_pressing(edit current, taps)
 
     // The forecast stops at a stall, and so does its proof.
     expect not current.red.is_stalled() or slaps_now(current).is_empty()

@@ -1,7 +1,7 @@
 import ./helpers { CrestPassed, crests_passed, ridden }
 import ./park { Coaster }
 import ./ride { Press }
-import ./taps { Tap, presses_at, taps_of }
+import ./taps { Burst, Tap, presses_at, taps_of }
 import ./warning
 
 // Makes the taps, and looks at every tick until a lift or the stall warning.
@@ -26,27 +26,13 @@ fn expect_honest_reserve(take current: Ride, taps: [Tap]) {
   }
 }
 
-// `taps` presses, one every `interval` ticks from `start`.
-data Tapping {
-  coaster: Coaster,
-  start: RideTick,
-  interval: Interval,
-  taps: Taps,
-  kinds: [Press; 3],
-}
-
-type RideTick = Int where 150 <= it <= 2600
-type Interval = Int where 1 <= it <= 8
-type Taps = Int where 0 <= it <= 40
-
 test "at every tick it's what red goes on to have at its tightest crest, and no press raises it" (
-  tapping: Tapping,
+  coaster: Coaster,
+  drawn: Burst,
 ) {
   set_time_limit(120s)
-  expect_honest_reserve(
-    ridden(tapping.coaster, [], stop_tick: tapping.start),
-    taps_of(tapping.kinds, tapping.start, tapping.taps, tapping.interval),
-  )
+  burst = drawn.after_first_lift()
+  expect_honest_reserve(ridden(coaster, [], stop_tick: burst.first_tick), burst.taps())
 }
 
 test "a press that lasts over a crest counts there only as far as the crest" {

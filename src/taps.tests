@@ -26,6 +26,18 @@ pub fn light_taps(first_tick: Int, count: Int) -> List<Tap> {
   taps_of([:light], first_tick, count, interval: 5)
 }
 
+// Braking for a test to take as a parameter, and have generated.
+pub data Burst { first_tick: RideTick, count: TapCount, interval: Interval, kinds: [Press; 3] }
+
+pub type RideTick = Int where 0 <= it <= 2600
+pub type TapCount = Int where 0 <= it <= 80
+pub type Interval = Int where 1 <= it <= 8
+
+pub fn Burst.taps(self) -> List<Tap> { taps_of(@kinds, @first_tick, @count, @interval) }
+
+// Puts it off until the train has left its first lift, where the brake does nothing.
+pub fn Burst.after_first_lift(self) -> Burst { Burst { ..self, first_tick: max(@first_tick, 150) } }
+
 // The presses to make when a ride has got to this tick.
 pub fn presses_at(tick: Int, taps: [Tap]) -> List<Press> {
   taps.filter(tap => tap.tick == tick).map(tap => tap.press)

@@ -1,21 +1,22 @@
 import ./helpers { ridden, stalls_if_left_alone }
 import ./park { Coaster }
-import ./ride { Press }
-
-// A press every `interval` ticks, from `start` to the end of the ride. The `kinds` take turns.
-data Tapping { coaster: Coaster, start: RideTick, interval: Interval, kinds: [Press; 3] }
-type RideTick = Int where 150 <= it <= 2600
-type Interval = Int where 1 <= it <= 8
+import ./taps { Burst, presses_at, taps_of }
 
 test "the warning foretells a stall at every tick of a press, and more presses never clear it" (
-  tapping: Tapping,
+  coaster: Coaster,
+  drawn: Burst,
 ) {
   set_time_limit(120s)
-  var current = ridden(tapping.coaster, [], stop_tick: tapping.start), was_on = false
+
+  // The taps go on for five minutes, which is longer than any ride.
+  Burst { first_tick, interval, kinds, .. } = drawn.after_first_lift()
+  taps = taps_of(kinds, first_tick, 5 * 60 * 25 / interval, interval)
+
+  var current = ridden(coaster, [], stop_tick: first_tick), was_on = false
   while not current.is_over() and not current.red.is_stalled() {
-    if current.ticks % tapping.interval == 0 {
+    for press in presses_at(current.ticks, taps) {
       before = copy current
-      current.squeeze_brake(tapping.kinds[current.ticks / tapping.interval % 3])
+      current.squeeze_brake(press)
 
       // It comes on only with a press, and not with one that's a press too late.
       if is_on(current) and not was_on {

@@ -3,8 +3,8 @@ import io
 import system { FakeDisk }
 import extra/tui
 import ../park { Coaster }
-import ../ride { Ride }
-import ../taps { early_taps, full_taps, late_taps, light_taps, too_many_taps }
+import ../ride { Press, Ride }
+import ../taps { early_taps, full_taps, key_for, late_taps, light_taps, too_many_taps }
 import ./player { Player, left, right, scene_of }
 
 with Fs, Disk, FileInfo, FileControl = FakeDisk.new()
@@ -62,28 +62,24 @@ test "a replay shows BRAKING and sparks at just the ticks that were braked" {
   }
 }
 
-// What's typed in one tick.
-table Tapping | typed: Str {
-  nothing     | ""
-  space       | " "
-  light       | "l"
-  both        | " l"
-}
+// The presses of a few ticks in a row.
+type Moments = List<TickPresses> where it.size <= 20
+type TickPresses = List<Press> where it.size <= 2
 
-type Tappings = List<Tapping> where it.size <= 20
+// No ride ends within those few ticks.
 type FirstTick = Int where 0 <= it <= 2000
 
 test "at each moment, a replay looks as its ride did once that moment's keys were pressed" (
   coaster: Coaster,
   first_tick: FirstTick,
-  tappings: Tappings,
+  moments: Moments,
 ) {
   set_time_limit(120s)
   var player = Player.new(), seen = List<List<List<tui.Run>>>()
   player.press("{Int(coaster) + 1}")
   for _ in 0..first_tick { player.app.tick() }
-  for tapping in tappings + [:nothing, :nothing, :nothing] {
-    player.press(tapping.typed)
+  for presses in moments + [[], [], []] {
+    player.press(presses.map(key_for).join(""))
     seen.push(player.scene_and_dashboard())
     player.app.tick()
   }
