@@ -1,9 +1,10 @@
-// Where the album is kept, and what the game does if it can't be read or written there.
+// Where the album is kept, and reading and writing it there.
 import io
 import settings
 import ./album { Album }
 import ./album_file
-import ./app { App, SaveOutcome }
+import ./app { App }
+import ./saving { Occasion, SaveOutcome }
 
 pub type AlbumPlace {
   file: Path,
@@ -29,24 +30,19 @@ pub fn AlbumPlace.load(self) -> Album? {
   some(album_file.load(@file)) catch _ { none }
 }
 
-pub fn save_if_due(edit state: App, place: AlbumPlace?) {
-  claim if not old state.is_album_readable { album_file.save never called }
-
-  if state.saving is :due { save_if_unsaved(edit state, place) }
-}
-
-pub fn save_if_unsaved(edit state: App, place: AlbumPlace?) {
+// Tries to save the best rides, if this is the time for that. saving.stet has the rules.
+pub fn save_best_rides(edit app: App, place: AlbumPlace?, occasion: Occasion) {
   // The menu has said that nothing will be saved.
-  claim if not old state.is_album_readable { album_file.save never called }
+  claim if not old app.saving.is_on { album_file.save never called }
 
-  if not state.has_unsaved_best() { return }
-  outcome = if state.is_album_readable and place is some(known) {
-    known.save(state.album)
+  if not app.saving.should_try(occasion) { return }
+  outcome = if app.saving.is_on and place is some(known) {
+    known.save(app.album)
   } else {
-    SaveOutcome.unreadable
+    SaveOutcome.skipped
   }
 
-  state.record_save(outcome)
+  app.record_save(outcome)
 }
 
 fn AlbumPlace.save(self, ours: Album) -> SaveOutcome {

@@ -4,15 +4,7 @@ import ./hands_off { leads_on, leads_to, ticked }
 import ./park { Coaster }
 import ./recording { Recording, has_cut, is_same_moment, is_same_ride, pressed }
 import ./ride { Press, squeezed, ticks_left }
-
-// Where the player's best rides stand with the album's file.
-pub type Saving =
-  // Each has been saved, or the file had one as good.
-  | settled
-  | due
-  | failed
-
-pub type SaveOutcome = saved(Album) | not_written | unreadable
+import ./saving { SaveOutcome, Saving }
 
 // Only these methods can change it, so no key can get around their claims.
 pub type App {
@@ -21,11 +13,8 @@ pub type App {
   pub readonly recording: Recording? = none,
   pub readonly is_paused: Bool = false,
   pub readonly last_finished: Recording? = none,
-  // Whether `last_finished` was a new best when it ended.
-  pub readonly was_new_best: Bool = false,
   pub readonly album: Album,
-  pub readonly is_album_readable: Bool,
-  pub readonly saving: Saving = :settled,
+  pub readonly saving: Saving,
 }
   // **A true souvenir.** The one that's kept is of a ride that ended, and is the one on show.
   claim if @last_finished is some(finished) { finished.ride.is_over() }
@@ -35,7 +24,9 @@ pub type App {
   claim every method except [record_save] { keeps_records(old self, self) }
   // **No silent loss.** Only a save settles the album, and any new ride in it unsettles it.
   claim every method except [record_save] {
-    if @saving is :settled { old @saving is :settled and identical(@album, old @album) }
+    if @saving.status is :settled {
+      old @saving.status is :settled and identical(@album, old @album)
+    }
   }
   claim if @recording?.mode == some(:gone_back) { @is_paused }
   claim every method except [start_ride, watch_best] { goes_on_fairly(old self, self) }
@@ -61,17 +52,17 @@ spec fn keeps_records(before: App, after: App) -> Bool {
   if before.is_running() and after.recording is some(current) and is_earned(current) {
     identical(after.last_finished, after.recording)
       and has_offered(current, before.album, after.album)
-      and after.was_new_best == is_new_best(current, before.album)
-      and (after.saving is :due) == (after.was_new_best or before.saving is not :settled)
+      and after.saving.was_new_best == is_new_best(current, before.album)
+      and (after.saving.status is :due)
+        == (after.saving.was_new_best or before.saving.status is not :settled)
   } else {
     identical(after.last_finished, before.last_finished)
       and identical(after.album, before.album)
-      and after.was_new_best == before.was_new_best
       and after.saving == before.saving
   }
 }
 
-// `found` is none if the album's file couldn't be read.
+// `found` is none if there's no place for an album, or its file couldn't be read.
 pub fn App.new(take found: Album?) -> App {
   claim result.recording is none and result.last_finished is none
   claim if found is some(kept) {
@@ -80,31 +71,22 @@ pub fn App.new(take found: Album?) -> App {
     result.album.rides.is_empty()
   }
 
-  App { is_album_readable: found is not none, album: found else Album.new() }
+  App { saving: Saving { is_on: found is not none }, album: found else Album.new() }
 }
 
-pub fn App.has_unsaved_best(self) -> Bool { @saving is not :settled }
-
 pub fn App.record_save(edit self, take outcome: SaveOutcome) {
-  claim identical(self, App {
-    ..old self,
-    album: @album,
-    is_album_readable: @is_album_readable,
-    saving: @saving,
-  })
+  claim identical(self, App { ..old self, album: @album, saving: @saving })
+  claim @saving.was_new_best == old @saving.was_new_best
 
   // A best ride that isn't saved is still the best.
   claim if outcome is :saved(merged) {
-    identical(@album, merged) and @saving is :settled
+    identical(@album, merged) and @saving.status is :settled
   } else {
-    identical(@album, old @album) and @saving is :failed
+    identical(@album, old @album) and @saving.status is :failed
   }
 
-  match outcome {
-    :saved(merged) => (@album, @saving) = (merged, :settled)
-    :not_written => @saving = :failed
-    :unreadable => (@is_album_readable, @saving) = (false, :failed)
-  }
+  @saving = @saving.after_try(outcome)
+  if outcome is :saved(merged) { @album = merged }
 }
 
 // Moves along the list of coasters, and wraps around at its ends.
@@ -176,8 +158,8 @@ pub fn App.tick(edit self) {
   edit current = @recording else panic("a game that's running has a ride")
   current.tick()
   if current.ride.is_over() and not current.is_replay() {
-    @was_new_best = @album.offer(current)
-    if @was_new_best or @saving is :failed { @saving = :due }
+    is_best = @album.offer(current)
+    @saving = @saving.after_ride(is_best)
     @last_finished = current
   }
 }

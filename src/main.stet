@@ -27,12 +27,12 @@ fn run_on_screen(edit app: App, place: AlbumPlace?) -> ui.Ending {
   (ending, received) = terminal.full_screen(time_to_stop, screen => with ScreenIo = screen.io() {
     reason = ui.run(edit app, ui.Options { uses_mouse: false }, (edit draft, edit provider) => {
       with ui.View = edit provider { view.show(edit draft) }
-      album_place.save_if_due(edit draft, place)
+      album_place.save_best_rides(edit draft, place, :after_frame)
     })
 
     // The keyboard is still raw, so a second Ctrl-C can't kill the game while it waits for its
     // turn. After a signal, there may not be time for that wait.
-    if not tasks.is_canceled() { album_place.save_if_unsaved(edit app, place) }
+    if not tasks.is_canceled() { album_place.save_best_rides(edit app, place, :quitting) }
     reason
   })
 
@@ -61,6 +61,6 @@ fn main() -> u8 {
   place = AlbumPlace.find(options.album?.path())
   var app = App.new(place?.load())
   exit_code = play(edit app, place)
-  if app.has_unsaved_best() { Log.line("A best ride couldn't be saved.") }
+  if app.saving.exit_notice() is some(notice) { Log.line(notice) }
   exit_code
 }

@@ -40,8 +40,7 @@ pub fn draw(edit frame: Frame, state: App) {
   }
 
   put_centered(edit frame, top + height - 1, state.selected.blurb, on_night(palette.faint))
-  if not state.is_album_readable {
-    notice = "Your album can't be read, so nothing will be saved."
+  if state.saving.menu_notice() is some(notice) {
     put_centered(edit frame, top + height, notice, on_night(palette.red, true))
   }
 }

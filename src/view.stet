@@ -18,7 +18,7 @@ import ./train { ticks_per_second }
 pub fn show(edit app: App) {
   if app.recording is some(current) {
     if current.ride.is_over() {
-      show_souvenir(current, if current.is_replay() { none } else { unsaved_notice(app) })
+      show_souvenir(current, if current.is_replay() { none } else { app.saving.souvenir_notice() })
     } else {
       show_ride(current)
     }
@@ -108,11 +108,6 @@ fn show_ride(current: Recording) {
     height: :fixed(dashboard.height),
     (edit frame) => dashboard.draw(edit frame, current.ride),
   )
-}
-
-fn unsaved_notice(app: App) -> Text? {
-  if app.saving is not :failed { return none }
-  "{if app.was_new_best { "This ride" } else { "An earlier best ride" }} couldn't be saved."
 }
 
 fn show_souvenir(finished: Recording, notice: Text?) {

@@ -46,7 +46,7 @@ pub fn Player.riding() -> Player {
 pub fn Player.frame(edit self) -> Frame {
   @session.render((edit provider) => {
     with ui.View = edit provider { show(edit @app) }
-    if @place is not none { album_place.save_if_due(edit @app, @place) }
+    if @place is not none { album_place.save_best_rides(edit @app, @place, :after_frame) }
   })
 }
 
