@@ -1,5 +1,6 @@
 // The instruments below the scene, which tell the player when to brake.
 import extra/tui { Color, Frame, Run, Style }
+import ./advice
 import ./forecast { Meeting, Outlook }
 import ./palette { badge, on_night, put_centered }
 import ./reach { are_speeds_close, arm_reach }
@@ -38,8 +39,7 @@ pub fn draw(edit frame: Frame, current: Ride) {
     draw_speed_gauge(edit frame, 6, meeting)
   }
 
-  (text, color) = advice(current, outlook)
-  put_centered(edit frame, if outlook is :meeting(_) { 7 } else { 4 }, text, on_night(color, true))
+  draw_advice(edit frame, if outlook is :meeting(_) { 7 } else { 4 }, current, outlook)
   draw_energy(edit frame, 8, current)
 }
 
@@ -203,56 +203,15 @@ fn on_gauge(offset: Int) -> Int { offset.clamp(-gauge_reach, gauge_reach) }
 
 fn decimal(thousandths: Int) -> Text { (F64(thousandths) / 1000.0).to_fixed(1) }
 
-fn advice(current: Ride, outlook: Outlook) -> (Text, Color) {
-  // **Honest advice.** The claims on `forecast.outlook` say that a meeting's pairs come true.
-  claim if result.0 == "That's it for this stretch." {
-    outlook is :meeting(meeting) and meeting.pairs.is_empty()
+fn draw_advice(edit frame: Frame, row: Int, current: Ride, outlook: Outlook) {
+  chosen = advice.choose(current, outlook)
+  color = match chosen {
+    :stalled | :stall_before_stretch | :stall_before_chain => palette.red
+    :lined_up(_) => palette.pink
+    else => palette.ink
   }
 
-  claim if result.0 == "No new friends, but more hands to slap." {
-    outlook is :meeting(meeting)
-      and not meeting.pairs.is_empty()
-      and every pair in meeting.pairs { not current.coaster.seating().are_friends(pair) }
-  }
-
-  if current.red.is_stalled() {
-    return ("Back and forth. The crew is on its way.", palette.red)
-  }
-
-  if current.red.is_on_lift() and not current.red.is_in_station() {
-    return ("The brake works once you leave the lift.", palette.ink)
-  }
-
-  match outlook {
-    :meeting(meeting) => meeting_advice(current, meeting)
-    :stall => ("You won't make it to the next stretch.", palette.red)
-    :lift | :home if warning.is_on(current) => ("That was too much brake.", palette.red)
-    :lift => ("No more stretches before the lift. Keep your speed.", palette.ink)
-    :home => ("That was the last stretch. Coast home.", palette.ink)
-  }
-}
-
-fn meeting_advice(current: Ride, meeting: Meeting) -> (Text, Color) {
-  seating = current.coaster.seating()
-  friends = meeting.pairs.filter(pair => seating.are_friends(pair))
-  if not friends.is_empty() {
-    return ("♥ Lined up: {friends.map(pair => seating.names(pair)).join(", ")} ♥", palette.pink)
-  }
-
-  text: Str = match meeting.faster_by {
-    none if meeting.ticks_away == 0 and meeting.pairs.is_empty() => "That's it for this stretch."
-    none if meeting.ticks_away == 0 => "No new friends, but more hands to slap."
-    none if meeting.first_gap > 0 => "Far ahead. Brake!"
-    none => "Far behind. Keep off the brake."
-    some(_) if current.friends_met() == seat_count =>
-      "All the friends have met. Other pairs still score 10."
-    some(difference) if are_speeds_close(difference) =>
-      "The speeds match, but no new friends line up."
-    some(difference) if difference < 0 => "Too slow for friends. Keep off the brake."
-    some(_) => "Too fast for friends. Brake early to drop back, or late to keep your place."
-  }
-
-  (text, palette.ink)
+  put_centered(edit frame, row, chosen.words(current.coaster.seating()), on_night(color, true))
 }
 
 fn draw_energy(edit frame: Frame, row: Int, current: Ride) {
