@@ -1,5 +1,5 @@
 // The instruments below the scene, which tell the player when to brake.
-import extra/tui { Color, Frame, Run, Style }
+import extra/tui { Color, Frame, Style }
 import ./advice
 import ./forecast { Meeting, Outlook }
 import ./palette { badge, on_night, put_centered }
@@ -12,6 +12,19 @@ import ./train { ticks_per_second }
 import ./warning
 
 pub const height = 9
+
+const route_row = 0
+const heading_row = 1
+const blue_cars_row = 2
+const hands_row = 3
+const red_cars_row = 4
+const gap_row = 5
+const speed_row = 6
+const advice_row = 7
+const energy_row = 8
+
+// With no gauges to show, the advice is in the middle.
+const lone_advice_row = 4
 
 // The scale of the view from above, and of the gauge of the gap.
 const ties_per_column = 5
@@ -29,18 +42,25 @@ const max_energy_columns = 32
 
 pub fn draw(edit frame: Frame, current: Ride) {
   palette.clear(edit frame)
-  draw_route(edit frame, 0, current)
+  draw_route(edit frame, route_row, current)
 
   outlook = forecast.outlook(current)
   if outlook is :meeting(meeting) {
-    put_centered(edit frame, 1, heading(current, meeting), on_night(palette.faint))
-    draw_trains_from_above(edit frame, 2, current, meeting)
-    draw_gap_gauge(edit frame, 5, current, meeting)
-    draw_speed_gauge(edit frame, 6, meeting)
+    put_centered(edit frame, heading_row, heading(current, meeting), on_night(palette.faint))
+    draw_trains_from_above(edit frame, current, meeting)
+    draw_gap_gauge(edit frame, gap_row, current, meeting)
+    draw_speed_gauge(edit frame, speed_row, meeting)
+    draw_advice(edit frame, advice_row, current, outlook)
+  } else {
+    draw_advice(edit frame, lone_advice_row, current, outlook)
   }
 
-  draw_advice(edit frame, if outlook is :meeting(_) { 7 } else { 4 }, current, outlook)
-  draw_energy(edit frame, 8, current)
+  if warning.is_on(current) {
+    draw_stall_warning(edit frame, energy_row, current)
+  } else {
+    draw_captions(edit frame, energy_row, "energy", speedometer(current))
+    draw_reserve(edit frame, energy_row, current)
+  }
 }
 
 // The whole ride in one row, with its lifts, its stretches and the red train.
@@ -67,35 +87,33 @@ fn heading(current: Ride, meeting: Meeting) -> Text {
 }
 
 // Blue stays in the middle, and red slides along it.
-fn draw_trains_from_above(edit frame: Frame, row: Int, current: Ride, meeting: Meeting) {
+fn draw_trains_from_above(edit frame: Frame, current: Ride, meeting: Meeting) {
   seating = current.coaster.seating()
   for seat in 0..seat_count {
     blue_column = frame.columns / 2 + seat_tie(0, seat) / ties_per_column
-    red_column = blue_column + columns_for(meeting.first_gap, ties_per_column)
+    blue_name = seating.blue_name(seat)
     blue_has_met = current.has_met_friend(seating.friends[seat])
-    draw_car(edit frame, blue_column, row, seating.blue_name(seat), palette.blue, blue_has_met)
-    draw_car(
-      edit frame,
-      red_column,
-      row + 2,
-      red_name(seat),
-      palette.red,
-      current.has_met_friend(seat),
-    )
+    draw_car(edit frame, blue_column, blue_cars_row, blue_name, palette.blue, blue_has_met)
+
+    red_column = blue_column + columns_for(meeting.first_gap, ties_per_column)
+    red_has_met = current.has_met_friend(seat)
+    draw_car(edit frame, red_column, red_cars_row, red_name(seat), palette.red, red_has_met)
 
     for red in 0..seat_count {
-      pair = Pair { red, blue: seat }
-      if (meeting.first_gap - level_gap(pair)).abs() > arm_reach { continue }
-      (mark, color) = if not current.chart.has(pair) and not meeting.pairs.has(pair) {
-        ("×", palette.faint)
-      } else if seating.are_friends(pair) {
-        ("♥", palette.pink)
-      } else {
-        ("│", palette.gold)
-      }
-
-      frame.put(blue_column, row + 1, mark, on_night(color, true))
+      (mark, color) = hands_mark(current, meeting, Pair { red, blue: seat }) else continue
+      frame.put(blue_column, hands_row, mark, on_night(color, true))
     }
+  }
+}
+
+// What goes between two riders, or none if they aren't level.
+fn hands_mark(current: Ride, meeting: Meeting, pair: Pair) -> (Str, Color)? {
+  if (meeting.first_gap - level_gap(pair)).abs() > arm_reach { return none }
+  if not current.chart.has(pair) and not meeting.pairs.has(pair) { return ("×", palette.faint) }
+  if current.coaster.seating().are_friends(pair) {
+    ("♥", palette.pink)
+  } else {
+    ("│", palette.gold)
   }
 }
 
@@ -214,29 +232,41 @@ fn draw_advice(edit frame: Frame, row: Int, current: Ride, outlook: Outlook) {
   put_centered(edit frame, row, chosen.words(current.coaster.seating()), on_night(color, true))
 }
 
-fn draw_energy(edit frame: Frame, row: Int, current: Ride) {
-  red = current.red
-  if warning.is_on(current) {
-    text = if red.is_stalled() {
-      "STALLED"
-    } else {
-      "STALL WARNING: too little energy for the hills ahead"
-    }
-
-    is_lit = current.ticks % ticks_per_second < ticks_per_second * 2 / 3
-    style = if is_lit { badge(palette.red) } else { on_night(palette.red, true) }
-    return put_centered(edit frame, row, "  {text}  ", style)
+fn draw_stall_warning(edit frame: Frame, row: Int, current: Ride) {
+  text = if current.red.is_stalled() {
+    "STALLED"
+  } else {
+    "STALL WARNING: too little energy for the hills ahead"
   }
 
-  reading = if current.is_braking() { "BRAKING" } else { "{red.velocity() * 36 / 10_000} km/h" }
-  draw_captions(edit frame, row, "energy", reading)
+  style = if is_blink_lit(current.ticks) { badge(palette.red) } else { on_night(palette.red, true) }
+  put_centered(edit frame, row, "  {text}  ", style)
+}
+
+// It's lit for the first two thirds of each second.
+fn is_blink_lit(ticks: Size) -> Bool { ticks % ticks_per_second < ticks_per_second * 2 / 3 }
+
+fn speedometer(current: Ride) -> Text {
+  if current.is_braking() { "BRAKING" } else { "{km_per_hour(current.red.velocity())} km/h" }
+}
+
+fn km_per_hour(mm_per_second: Int) -> Int {
+  (seconds_per_hour, mm_per_km) = (3600, 1_000_000)
+  mm_per_second * seconds_per_hour / mm_per_km
+}
+
+fn draw_reserve(edit frame: Frame, row: Int, current: Ride) {
   left = frame.columns / 2 - gauge_reach
-  if red.is_on_lift() {
-    return frame.put(left, row, "The chain has you.", on_night(palette.faint))
+  if current.red.is_on_lift() {
+    frame.put(left, row, "The chain has you.", on_night(palette.faint))
+  } else if spare.at_tightest_crest(current) is some(energy) {
+    draw_energy_bar(edit frame, left, row, energy)
+  } else {
+    frame.put(left, row, "No more hills to climb.", on_night(palette.green))
   }
+}
 
-  energy = spare.at_tightest_crest(current)
-    else return frame.put(left, row, "No more hills to climb.", on_night(palette.green))
+fn draw_energy_bar(edit frame: Frame, left: Int, row: Int, energy: Int) {
   color = if energy < low_spare_energy { palette.gold } else { palette.green }
   bar = "■".repeat(min(energy.ceil_div(energy_per_column), max_energy_columns))
   caution = if energy < low_spare_energy { ". Close to a stall!" } else { "" }
