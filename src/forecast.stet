@@ -25,9 +25,10 @@ pub data Meeting {
   // How long it is until red's front seat gets to the stretch, wherever blue is. It's 0 from then
   // on.
   ticks_away: Int,
-  // How many ties red is ahead by, when both trains have got to the stretch and when the first one
-  // leaves it.
+  // How many ties red is ahead by when both trains have got to the stretch, or when red leaves it
+  // if blue hasn't come by then. After that moment, it's the present gap.
   first_gap: Int,
+  // The same, for when the first train leaves the stretch.
   last_gap: Int,
   // How much faster red is, in millimeters per second, at the closest speeds at which friends who
   // haven't met will be alongside. If none will be, it's taken when both trains have got to the
@@ -119,35 +120,44 @@ pub fn outlook(current: Ride) -> Outlook {
 
   stretches = current.course.stretches
   index = stretches.find_where(stretch => not has_left(current, stretch)) else return :home
-  stretch = stretches[index]
-  ties_before = current.red.track.ties[min(current.red.tie, stretch.start)..stretch.start]
-  if not current.red.is_on_lift() and ties_before.any(tie => tie.has_chain) { return :lift }
+  if has_lift_before(current, stretches[index]) { return :lift }
+  if meeting_at(current, index) is some(meeting) { :meeting(meeting) } else { :stall }
+}
 
+// A lift that red is on already doesn't count.
+fn has_lift_before(current: Ride, stretch: Stretch) -> Bool {
+  ties_before = current.red.track.ties[min(current.red.tie, stretch.start)..stretch.start]
+  not current.red.is_on_lift() and ties_before.any(tie => tie.has_chain)
+}
+
+// Runs a copy of the ride through the next stretch, and stops on the way to take each reading.
+// Returns none if red stalls before it's through.
+fn meeting_at(current: Ride, index: Size) -> Meeting? {
+  proved require current.course.stretches.find_where(next => not is_past(current, next)) == index
+
+  stretch = current.course.stretches[index]
   var future = Future { from: current, stretch, ride: copy current }
-  future.run_until(at => seat_tie(at.red.tie, 0) >= stretch.start)
+  future.run_until(at => has_front_seat_arrived(at, stretch))
   ticks_away = future.ride.ticks - current.ticks
   proof arrives_once(future)
 
-  future.run_until(at => {
-    min(at.red.tie, at.blue.tie) >= stretch.start or at.red.tie >= stretch.end
-  })
-
+  future.run_until(at => have_both_arrived(at, stretch) or has_red_gone_by(at, stretch))
   first_gap = gap(future.ride)
-  are_together = stretch.has(future.ride.red.tie) and stretch.has(future.ride.blue.tie)
-  on_arrival = if are_together { some(speed_difference(future.ride)) } else { none }
+  on_arrival = speed_difference_on(future.ride, stretch)
 
-  future.run_until(at => max(at.red.tie, at.blue.tie) >= stretch.end)
+  future.run_until(at => has_either_gone_by(at, stretch))
   last_gap = gap(future.ride)
 
+  // Hands can meet until red's last seat has left.
   future.run_until(at => has_left(at, stretch))
   proof shows_if_red_gets_past(future, index)
-  if future.ride.red.is_stalled() { return :stall }
+  if future.ride.red.is_stalled() { return none }
 
   faster_by = future.closest else on_arrival
   pairs = future.ride.chart.slaps[current.chart.slaps.size..].map(slap => slap.pair)
   meeting = Meeting { stretch: index, ticks_away, first_gap, last_gap, faster_by, pairs }
   proof comes_true(future, meeting)
-  :meeting(meeting)
+  meeting
 }
 
 // A copy of a ride that's being run ahead, until red has left a stretch or stalled.
@@ -220,6 +230,21 @@ fn are_new_friends_alongside(at: Ride, met: Chart) -> Bool {
   false
 }
 
+fn has_front_seat_arrived(at: Ride, stretch: Stretch) -> Bool {
+  seat_tie(at.red.tie, 0) >= stretch.start
+}
+
+// These three go by the middle of each train.
+fn have_both_arrived(at: Ride, stretch: Stretch) -> Bool {
+  min(at.red.tie, at.blue.tie) >= stretch.start
+}
+
+fn has_red_gone_by(at: Ride, stretch: Stretch) -> Bool { at.red.tie >= stretch.end }
+
+fn has_either_gone_by(at: Ride, stretch: Stretch) -> Bool {
+  max(at.red.tie, at.blue.tie) >= stretch.end
+}
+
 // Returns whether red's last seat is past a stretch.
 fn has_left(current: Ride, stretch: Stretch) -> Bool {
   seat_tie(current.red.tie, seat_count - 1) >= stretch.end
@@ -228,3 +253,8 @@ fn has_left(current: Ride, stretch: Stretch) -> Bool {
 fn gap(current: Ride) -> Int { current.red.tie - current.blue.tie }
 
 fn speed_difference(current: Ride) -> Int { current.red.velocity() - current.blue.velocity() }
+
+// Returns none unless both trains are on the stretch.
+fn speed_difference_on(at: Ride, stretch: Stretch) -> Int? {
+  if stretch.has(at.red.tie) and stretch.has(at.blue.tie) { speed_difference(at) } else { none }
+}
