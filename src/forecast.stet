@@ -9,7 +9,7 @@ import ./hands_off { leads_to, one_future, only_goes_on }
 import ./reach { alongside_on }
 import ./ride { Ride, ticks_left }
 import ./riders { Pair, seat_count, seat_tie }
-import ./train { max_ties_per_tick }
+import ./train { front_seat, last_seat, max_ties_per_tick }
 
 pub type Outlook =
   | meeting(Meeting)
@@ -38,8 +38,8 @@ pub data Meeting {
   pairs: List<Pair>,
 }
 
-// Red's last seat is beyond the stretch.
-spec fn is_past(at: Ride, stretch: Stretch) -> Bool { at.red.tie - 75 >= stretch.end }
+// The claims' own account of `has_left`.
+spec fn is_past(at: Ride, stretch: Stretch) -> Bool { last_seat(at.red) >= stretch.end }
 
 // With the brake left alone, `now` becomes `later`, where red is past the stretch at this position
 // in the course's list, and hasn't stalled.
@@ -76,7 +76,7 @@ spec fn lists_who_met(meeting: Meeting, before: Chart, after: Chart) -> Bool {
 spec fn arrives_on_time(now: Ride, stretch: Stretch, ticks_away: Int) -> Bool {
   ticks_away >= 0 and every later: Ride {
     if leads_to(now, later) and not later.red.is_stalled() {
-      (later.red.tie + 75 >= stretch.start) == (later.ticks >= now.ticks + ticks_away)
+      (front_seat(later.red) >= stretch.start) == (later.ticks >= now.ticks + ticks_away)
     }
   }
 }
@@ -177,7 +177,7 @@ type Future {
       not is_past(sooner, @stretch) and not sooner.red.is_stalled()
     }
   }
-  claim @ride.red.is_stalled() or @ride.red.tie - 75 < @stretch.end + max_ties_per_tick
+  claim @ride.red.is_stalled() or last_seat(@ride.red) < @stretch.end + max_ties_per_tick
   // No friends have met unnoticed.
   claim every pair: Pair {
     is_new = @ride.chart.has(pair) and not @from.chart.has(pair)

@@ -1,6 +1,7 @@
 // What becomes of a ride if the player leaves the brake alone. This module is for claims to use,
 // and the game runs none of it.
 import ./ride { Ride }
+import ./train { front_seat, last_seat }
 
 // Returns the ride a tick later, or none if it's over.
 pub fn ticked(now: Ride) -> Ride? {
@@ -51,7 +52,7 @@ pub proof fn only_goes_on(now: Ride, later: Ride) {
   claim every at in now.chart.slaps.size..later.chart.slaps.size {
     now.course.stretches.get(later.chart.slaps[at].stretch) is some(stretch)
       and (later.red.is_stalled()
-        or (now.red.tie - 75 < stretch.end and stretch.start <= later.red.tie + 75))
+        or (last_seat(now.red) < stretch.end and stretch.start <= front_seat(later.red)))
   }
 
   decreases later.ticks

@@ -5,8 +5,8 @@ import ./park { Coaster }
 import ./reach { Passing, can_touch, happens_at, record_slaps }
 import ./riders { Pair, Seat }
 import ./train {
-  Train, coasts_freely, gains_only_on_chain, is_stalling, moves_forward, ticks_per_second,
-  ticks_to_roll,
+  Train, coasts_freely, front_seat, gains_only_on_chain, is_stalling, moves_forward,
+  ticks_per_second, ticks_to_roll,
 }
 
 // A terminal doesn't say when a key is let go, so each press brakes for a set number of ticks. A
@@ -33,7 +33,7 @@ pub type Ride {
   claim identical(@red.track, @course.red) and identical(@blue.track, @course.blue)
   // Nobody has slapped hands on a stretch that red's front seat hasn't got to yet.
   claim @red.is_stalled() or every slap in @chart.slaps {
-    @course.stretches.get(slap.stretch) is some(stretch) and stretch.start <= @red.tie + 75
+    @course.stretches.get(slap.stretch) is some(stretch) and stretch.start <= front_seat(@red)
   }
   // Presses don't pile up.
   claim @brake_ticks_left <= 3

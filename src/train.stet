@@ -154,6 +154,13 @@ pub fn Train.release(edit self) {
   if @motion is :waiting and not @is_home() { @motion = :coasting }
 }
 
+// The ties of a train's first and last seats, for claims. Six seats that are 3 m apart reach 7.5 m,
+// or 75 ties, each way from the middle. That's spelled out, and not taken from `riders.seat_tie`,
+// so that a slip there can't change the claims along with the code.
+pub spec fn front_seat(train: Train) -> Int { train.tie + 75 }
+
+pub spec fn last_seat(train: Train) -> Int { train.tie - 75 }
+
 pub spec fn gains_only_on_chain(before: Train, after: Train) -> Bool {
   after.energy <= before.energy or (after.is_on_lift() and after.track.ties[after.tie].has_chain)
 }

@@ -45,10 +45,10 @@ proof fn comes_true(future: Future, meeting: Meeting) {
 proof fn arrives_once(future: Future) {
   spec now = future.from
 
-  require future.ride.red.tie + 75 >= future.stretch.start or future.ride.red.is_stalled()
+  require front_seat(future.ride.red) >= future.stretch.start or future.ride.red.is_stalled()
   require every sooner: Ride {
     if leads_to(now, sooner) and sooner.ticks < future.ride.ticks {
-      sooner.red.tie + 75 < future.stretch.start
+      front_seat(sooner.red) < future.stretch.start
     }
   }
 
@@ -56,7 +56,7 @@ proof fn arrives_once(future: Future) {
 
   prove every later: Ride {
     if leads_to(now, later) and later.ticks >= future.ride.ticks and not later.red.is_stalled() {
-      later.red.tie + 75 >= future.stretch.start
+      front_seat(later.red) >= future.stretch.start
     }
   } by {
     one_future(now, future.ride, later)
