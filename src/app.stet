@@ -1,9 +1,9 @@
 // The state of the game around a ride. This module knows nothing about the screen.
 import ./album { Album, has_offered, is_new_best }
-import ./hands_off { leads_on, leads_to, ticked }
+import ./hands_off { leads_on, leads_to }
 import ./park { Coaster }
-import ./recording { Recording, has_cut, is_same_moment, is_same_ride, pressed }
-import ./ride { Press, squeezed, ticks_left }
+import ./recording { Recording, has_cut, is_same_moment, is_same_ride }
+import ./ride { Press, ticks_left }
 import ./saving { SaveOutcome, Saving }
 
 // Only these methods can change it, so no key can get around their claims.
@@ -147,8 +147,8 @@ pub fn App.tick(edit self) {
     @recording is some(after)
       and has_waited(before, after)
       and 0 <= ticks_left(after.ride) < ticks_left(before.ride)
-      and ticked(before.ride) is some(next)
-      and identical(after.ride, pressed(next, press))
+      and before.ride.after_tick() is some(next)
+      and identical(after.ride, next.after_press(press))
   } else {
     identical(self, old self)
   }
@@ -167,7 +167,7 @@ pub fn App.tick(edit self) {
 pub fn App.brake(edit self, press: Press) {
   claim identical(self, App { ..old self, recording: @recording })
   claim if (old self).is_running() and old @recording is some(before) and not before.is_replay() {
-    @recording is some(after) and identical(after.ride, squeezed(before.ride, press))
+    @recording is some(after) and identical(after.ride, before.ride.after_press(press))
   } else {
     identical(self, old self)
   }

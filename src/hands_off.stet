@@ -3,17 +3,8 @@
 import ./ride { Ride }
 import ./train { front_seat, last_seat }
 
-// Returns the ride a tick later, or none if it's over.
-pub fn ticked(now: Ride) -> Ride? {
-  if now.is_over() { return none }
-
-  var next = copy now
-  next.tick()
-  next
-}
-
 pub spec fn after_ticks(now: Ride, ticks: Int) -> Ride? {
-  if ticks <= 0 { now } else { ticked(try after_ticks(now, ticks - 1)) }
+  if ticks <= 0 { now } else { (try after_ticks(now, ticks - 1)).after_tick() }
 }
 
 // With no more presses of the brake, `now` becomes `later`.

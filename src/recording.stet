@@ -2,9 +2,8 @@
 // any earlier moment can be had by riding there again from the start.
 part proofs/recording
 
-import ./hands_off { ticked }
 import ./park { Coaster }
-import ./ride { Press, Ride, squeezed }
+import ./ride { Press, Ride }
 
 // The presses of the brake, by the ride's count of ticks. Of several in one tick, it has the
 // longest, which does all that the others would.
@@ -30,7 +29,7 @@ pub type Recording {
   claim @start.coaster == @ride.coaster and @start.ticks == 0 and not @start.is_over()
   // **One unbroken ride** and **a true replay.** A press counts at once, even in a replay.
   claim unbroken(@start, @presses, @ride.ticks) is some(now)
-    and identical(@ride, pressed(now, @presses.get(@ride.ticks)))
+    and identical(@ride, now.after_press(@presses.get(@ride.ticks)))
   // No press that was dropped can come back.
   claim every tick: Int {
     if @presses.has(tick) and tick >= @ride.ticks {
@@ -51,11 +50,7 @@ fn start_of(coaster: Coaster) -> Ride? { Ride.new(coaster) }
 spec fn unbroken(start: Ride, presses: Presses, tick: Int) -> Ride? {
   if tick <= 0 { return start }
   before = try unbroken(start, presses, tick - 1)
-  ticked(pressed(before, presses.get(tick - 1)))
-}
-
-pub fn pressed(before: Ride, press: Press?) -> Ride {
-  if press is some(made) { squeezed(before, made) } else { before }
+  before.after_press(presses.get(tick - 1)).after_tick()
 }
 
 spec fn is_top(start: Ride, presses: Presses, tick: Int) -> Bool {
@@ -93,18 +88,18 @@ pub proof fn brakes_the_same(ridden: Recording, watched: Recording) {
 
 // **Three light taps make one.**
 pub proof fn three_light_taps_make_one(before: Ride) {
-  claim if ticked(squeezed(before, :full)) is some(full_1)
-      and ticked(full_1) is some(full_2)
-      and ticked(full_2) is some(full_3) {
-    ticked(squeezed(before, :light)) is some(light_1)
-      and ticked(squeezed(light_1, :light)) is some(light_2)
-      and ticked(squeezed(light_2, :light)) is some(light_3)
+  claim if before.after_press(:full).after_tick() is some(full_1)
+      and full_1.after_tick() is some(full_2)
+      and full_2.after_tick() is some(full_3) {
+    before.after_press(:light).after_tick() is some(light_1)
+      and light_1.after_press(:light).after_tick() is some(light_2)
+      and light_2.after_press(:light).after_tick() is some(light_3)
       and are_alike(light_1, full_1)
       and are_alike(light_2, full_2)
       and identical(light_3, full_3)
   }
 
-  brakes_alike(before, squeezed(before, :full))  // The same goes for the next two ticks.
+  brakes_alike(before, before.after_press(:full))  // The same goes for the next two ticks.
 }
 
 pub fn Recording.new(coaster: Coaster) -> Recording {
@@ -135,7 +130,7 @@ pub fn Recording.replay(self) -> Recording {
 }
 
 fn Recording.replay_with(self, presses: Presses) -> Recording {
-  ride = pressed(@start, presses.get(0))
+  ride = @start.after_press(presses.get(0))
   Recording { start: @start, ride, presses, retries: @retries, mode: :watching }
 }
 
@@ -219,7 +214,7 @@ pub spec fn has_cut(before: Recording, after: Recording) -> Bool {
 
 // The ride is just as it was, but for any press that was made in this very tick.
 pub spec fn is_same_moment(before: Recording, after: Recording) -> Bool {
-  identical(before.ride, pressed(after.ride, before.presses.get(before.ride.ticks)))
+  identical(before.ride, after.ride.after_press(before.presses.get(before.ride.ticks)))
 }
 
 // A press in this very tick has already been made, so dropping it takes riding here again.

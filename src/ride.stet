@@ -160,7 +160,7 @@ pub fn Ride.tick(edit self) {
   }
 
   // A braked train coasts on at the speed that the brake left it.
-  claim if (old self).is_braking() { coasts_freely(braked(old @red), @red) }
+  claim if (old self).is_braking() { coasts_freely(old @red.after_braking(), @red) }
 
   // The trains leave a lift together.
   claim if old @red.motion is :waiting and old @blue.motion is not :waiting {
@@ -197,15 +197,19 @@ pub fn Ride.tick(edit self) {
   record_slaps(edit @chart, @course.stretches, passing(@red), passing(@blue), @ticks)
 }
 
-pub fn braked(before: Train) -> Train {
-  var after = copy before
-  after.brake()
+// Returns a copy of the ride a tick later, or none if it's over.
+pub fn Ride.after_tick(self) -> Ride? {
+  if @is_over() { return none }
+
+  var after = copy self
+  after.tick()
   after
 }
 
-pub fn squeezed(before: Ride, press: Press) -> Ride {
-  var after = copy before
-  after.squeeze_brake(press)
+// Returns a copy of the ride with this press made, if there is one. No time passes.
+pub fn Ride.after_press(self, press: Press?) -> Ride {
+  var after = copy self
+  if press is some(made) { after.squeeze_brake(made) }
   after
 }
 

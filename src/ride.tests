@@ -32,7 +32,7 @@ test "three light taps in a row do what one full press does, from any tick of a 
   var current = Ride.new(each(Coaster.all))
   taps = each(perfect_taps(current.coaster), too_many_taps())
   while not current.is_over() {
-    var pressed = squeezed(current, :full), tapped = copy current
+    var pressed = current.after_press(:full), tapped = copy current
     for _ in 0..3 {
       if pressed.is_over() { break }
       pressed.tick()
@@ -91,8 +91,7 @@ test "braking at every tick that's safe gets home, in under five minutes" {
   var current = Ride.new(each(Coaster.all))
   press = each(Press.all)
   while not current.is_over() {
-    var pressed = copy current
-    pressed.squeeze_brake(press)
+    pressed = current.after_press(press)
     if not warning.is_on(pressed) { current = pressed }
     current.tick()
   }

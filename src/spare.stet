@@ -2,7 +2,7 @@
 part proofs/spare
 
 import ./hands_off { after_ticks, leads_to, one_future, only_goes_on }
-import ./ride { Ride, braked }
+import ./ride { Ride }
 import ./track { is_crest, is_free_between }
 import ./train { Train }
 
@@ -97,7 +97,7 @@ fn energy_at(current: Ride, tie: Size) -> Int {
     invariant if ahead.red.motion is :coasting { energy == after_drag(ahead.red, tie) }
 
     // A tick brakes first, and may then carry red past the tie and onto a chain.
-    energy = after_drag(braked(ahead.red), tie)
+    energy = after_drag(ahead.red.after_braking(), tie)
     ahead.tick()
   }
 

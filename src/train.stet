@@ -142,6 +142,13 @@ pub fn Train.brake(edit self) {
   if @motion is :coasting { @energy -= @energy_of_motion() / brake_share }
 }
 
+// Returns a copy of the train that has had one tick's braking, and hasn't moved.
+pub fn Train.after_braking(self) -> Train {
+  var after = copy self
+  after.brake()
+  after
+}
+
 // Lets a train that's waiting at the top of a lift go.
 pub fn Train.release(edit self) {
   claim identical(self, Train { ..old self, motion: @motion })

@@ -2,7 +2,6 @@
 import ../course { Stretch }
 import ../helpers { ridden }
 import ../park { Coaster }
-import ../ride { squeezed }
 import ../taps { full_taps }
 import ../warning
 import ./advice { expect_honest_advice }
@@ -54,7 +53,7 @@ test "the readings show whole after the hardest braking that doesn't stall" (
 ) {
   set_time_limit(120s)
   var current = ridden(coaster, [], stop_tick: first_tick)
-  while not current.is_over() and not warning.is_on(squeezed(current, :light)) {
+  while not current.is_over() and not warning.is_on(current.after_press(:light)) {
     current.squeeze_brake(:light)
     current.tick()
   }

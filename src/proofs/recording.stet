@@ -25,13 +25,13 @@ proof fn was_not_over(start: Ride, presses: Presses, sooner: Int, later: Int) {
 
 // They differ only in how long the brake will stay on.
 spec fn are_alike(one: Ride, other: Ride) -> Bool {
-  identical(squeezed(one, :full), squeezed(other, :full))
+  identical(one.after_press(:full), other.after_press(:full))
 }
 
 // A light tap does what any one tick of a longer press does.
 proof fn brakes_alike(tapped: Ride, held: Ride) {
   require are_alike(tapped, held) and held.brake_ticks_left > 0
-  claim match (ticked(squeezed(tapped, :light)), ticked(held)) {
+  claim match (tapped.after_press(:light).after_tick(), held.after_tick()) {
     (some(one), some(other)) => are_alike(one, other)
     (one, other) => one is none and other is none
   }
