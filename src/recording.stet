@@ -42,66 +42,6 @@ pub type Recording {
     if is_top(@start, @presses, tick) { @last_top is some(top) and tick <= top }
   }
 
-// For claims. It's optional only because the prover can't tell that `Ride.new` returns.
-fn start_of(coaster: Coaster) -> Ride? { Ride.new(coaster) }
-
-// The ride that these presses make with no going back, as it gets to this tick. It's none if the
-// ride is over before then.
-spec fn unbroken(start: Ride, presses: Presses, tick: Int) -> Ride? {
-  if tick <= 0 { return start }
-  before = try unbroken(start, presses, tick - 1)
-  before.after_press(presses.get(tick - 1)).after_tick()
-}
-
-spec fn is_top(start: Ride, presses: Presses, tick: Int) -> Bool {
-  unbroken(start, presses, tick) is some(then) and then.is_at_top()
-}
-
-// These are two moments of one ride.
-pub spec fn is_same_ride(one: Recording, other: Recording) -> Bool {
-  one.ride.coaster == other.ride.coaster
-    and identical(one.presses, other.presses)
-    and one.retries == other.retries
-}
-
-// **A true replay.** A ride has only one ending.
-pub proof fn ends_the_same(kept: Recording, watched: Recording) {
-  require is_same_ride(kept, watched) and kept.ride.is_over() and watched.ride.is_over()
-  claim identical(watched.ride.chart, kept.ride.chart)
-    and identical(watched.ride.red, kept.ride.red)
-
-  was_not_over(kept.start, kept.presses, kept.ride.ticks, watched.ride.ticks)
-  was_not_over(kept.start, kept.presses, watched.ride.ticks, kept.ride.ticks)
-}
-
-// **A true replay.** At each moment, it's just as its ride was after that moment's presses.
-pub proof fn brakes_the_same(ridden: Recording, watched: Recording) {
-  spec now = ridden.ride.ticks
-
-  require watched.ride.coaster == ridden.ride.coaster and watched.ride.ticks == now
-  require every tick in 0..=now { watched.presses.get(tick) == ridden.presses.get(tick) }
-
-  claim identical(watched.ride, ridden.ride)
-
-  later_presses_change_nothing(ridden.start, watched.presses, ridden.presses, now)
-}
-
-// **Three light taps make one.**
-pub proof fn three_light_taps_make_one(before: Ride) {
-  claim if before.after_press(:full).after_tick() is some(full_1)
-      and full_1.after_tick() is some(full_2)
-      and full_2.after_tick() is some(full_3) {
-    before.after_press(:light).after_tick() is some(light_1)
-      and light_1.after_press(:light).after_tick() is some(light_2)
-      and light_2.after_press(:light).after_tick() is some(light_3)
-      and are_alike(light_1, full_1)
-      and are_alike(light_2, full_2)
-      and identical(light_3, full_3)
-  }
-
-  brakes_alike(before, before.after_press(:full))  // The same goes for the next two ticks.
-}
-
 pub fn Recording.new(coaster: Coaster) -> Recording {
   claim identical(result.ride, Ride.new(coaster)) and result.presses.is_empty()
   claim result.retries == 0 and result.mode is :riding
@@ -201,22 +141,6 @@ fn Recording.ride_again(edit self, until: Size, mode: Mode) {
   self = Recording { ..again, mode }
 }
 
-// The ride is the player's to carry on, with just the presses from before its present moment.
-pub spec fn has_cut(before: Recording, after: Recording) -> Bool {
-  after.mode is :gone_back
-    and after.ride.coaster == before.ride.coaster
-    and after.retries == before.retries
-    and every tick: Int {
-      after.presses.get(tick)
-        == if tick < after.ride.ticks { before.presses.get(tick) } else { none }
-    }
-}
-
-// The ride is just as it was, but for any press that was made in this very tick.
-pub spec fn is_same_moment(before: Recording, after: Recording) -> Bool {
-  identical(before.ride, after.ride.after_press(before.presses.get(before.ride.ticks)))
-}
-
 // A press in this very tick has already been made, so dropping it takes riding here again.
 pub fn Recording.take_over(edit self) {
   proved require @is_replay() and not @ride.is_over()
@@ -238,4 +162,44 @@ pub fn Recording.go_ahead(edit self) {
 
 pub fn Recording.carry_on(edit self) {
   if @mode is :gone_back { (@retries, @mode) = (@retries + 1, :riding) }
+}
+
+// The rest of this file defines terms for the claims, and the game runs none of it.
+
+// This is optional only because the prover can't tell that `Ride.new` returns.
+fn start_of(coaster: Coaster) -> Ride? { Ride.new(coaster) }
+
+// The ride that these presses make with no going back, as it gets to this tick. It's none if the
+// ride is over before then.
+spec fn unbroken(start: Ride, presses: Presses, tick: Int) -> Ride? {
+  if tick <= 0 { return start }
+  before = try unbroken(start, presses, tick - 1)
+  before.after_press(presses.get(tick - 1)).after_tick()
+}
+
+spec fn is_top(start: Ride, presses: Presses, tick: Int) -> Bool {
+  unbroken(start, presses, tick) is some(then) and then.is_at_top()
+}
+
+// These are two moments of one ride.
+pub spec fn is_same_ride(one: Recording, other: Recording) -> Bool {
+  one.ride.coaster == other.ride.coaster
+    and identical(one.presses, other.presses)
+    and one.retries == other.retries
+}
+
+// The ride is the player's to carry on, with just the presses from before its present moment.
+pub spec fn has_cut(before: Recording, after: Recording) -> Bool {
+  after.mode is :gone_back
+    and after.ride.coaster == before.ride.coaster
+    and after.retries == before.retries
+    and every tick: Int {
+      after.presses.get(tick)
+        == if tick < after.ride.ticks { before.presses.get(tick) } else { none }
+    }
+}
+
+// The ride is just as it was, but for any press that was made in this very tick.
+pub spec fn is_same_moment(before: Recording, after: Recording) -> Bool {
+  identical(before.ride, after.ride.after_press(before.presses.get(before.ride.ticks)))
 }

@@ -1,4 +1,6 @@
 // One ride, from the station and back: two trains, the player's brake and the chart.
+part proofs/ride
+
 import ./chart { Chart }
 import ./course { SoundCourse }
 import ./park { Coaster }

@@ -1,5 +1,27 @@
-// Why riding the same presses again comes to the same moment.
+// Why riding the same presses again comes to the same moment, and so why a replay is true.
 part of recording
+
+// **A true replay.** A ride has only one ending.
+pub proof fn ends_the_same(kept: Recording, watched: Recording) {
+  require is_same_ride(kept, watched) and kept.ride.is_over() and watched.ride.is_over()
+  claim identical(watched.ride.chart, kept.ride.chart)
+    and identical(watched.ride.red, kept.ride.red)
+
+  was_not_over(kept.start, kept.presses, kept.ride.ticks, watched.ride.ticks)
+  was_not_over(kept.start, kept.presses, watched.ride.ticks, kept.ride.ticks)
+}
+
+// **A true replay.** At each moment, it's just as its ride was after that moment's presses.
+pub proof fn brakes_the_same(ridden: Recording, watched: Recording) {
+  spec now = ridden.ride.ticks
+
+  require watched.ride.coaster == ridden.ride.coaster and watched.ride.ticks == now
+  require every tick in 0..=now { watched.presses.get(tick) == ridden.presses.get(tick) }
+
+  claim identical(watched.ride, ridden.ride)
+
+  later_presses_change_nothing(ridden.start, watched.presses, ridden.presses, now)
+}
 
 proof fn later_presses_change_nothing(start: Ride, all: Presses, left: Presses, now: Int) {
   require every tick in 0..now { left.get(tick) == all.get(tick) }
@@ -21,18 +43,4 @@ proof fn was_not_over(start: Ride, presses: Presses, sooner: Int, later: Int) {
   decreases later
 
   if sooner + 1 < later { was_not_over(start, presses, sooner, later - 1) }
-}
-
-// They differ only in how long the brake will stay on.
-spec fn are_alike(one: Ride, other: Ride) -> Bool {
-  identical(one.after_press(:full), other.after_press(:full))
-}
-
-// A light tap does what any one tick of a longer press does.
-proof fn brakes_alike(tapped: Ride, held: Ride) {
-  require are_alike(tapped, held) and held.brake_ticks_left > 0
-  claim match (tapped.after_press(:light).after_tick(), held.after_tick()) {
-    (some(one), some(other)) => are_alike(one, other)
-    (one, other) => one is none and other is none
-  }
 }
