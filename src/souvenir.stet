@@ -11,21 +11,21 @@ const cell_width = 7
 
 type Mark = friends_met(stretch: Size) | strangers_met(stretch: Size) | friends_missed | blank
 
-fn mark_for(finished: Ride, pair: Pair) -> Mark {
+fn mark_for(ride: Ride, pair: Pair) -> Mark {
   // **A true souvenir.** A pair is marked as having met just when it's on the ride's chart.
-  claim (result is :friends_met(_) | :strangers_met(_)) == finished.chart.has(pair)
+  claim (result is :friends_met(_) | :strangers_met(_)) == ride.chart.has(pair)
 
   // It's marked as friends just when the seating says so, and with the stretch of its own slap.
   claim (result is :friends_met(_) | :friends_missed)
-    == (finished.coaster.seating().friends[pair.blue] == pair.red)
+    == (ride.coaster.seating().friends[pair.blue] == pair.red)
   claim if result is :friends_met(stretch) | :strangers_met(stretch) {
-    every slap in finished.chart.slaps {
+    every slap in ride.chart.slaps {
       if slap.pair == pair { slap.stretch == stretch }
     }
   }
 
-  are_friends = finished.coaster.seating().are_friends(pair)
-  match finished.chart.slap_of(pair) {
+  are_friends = ride.coaster.seating().are_friends(pair)
+  match ride.chart.slap_of(pair) {
     some(slap) if are_friends => :friends_met(slap.stretch)
     some(slap) => :strangers_met(slap.stretch)
     none if are_friends => :friends_missed
@@ -46,33 +46,33 @@ pub fn retries_text(retries: Size) -> Text {
 }
 
 // Returns the rows of the souvenir, which are all as wide as each other.
-pub fn rows(recorded: Recording) -> List<List<Run>> {
-  finished = recorded.ride
-  seating = finished.coaster.seating()
+pub fn rows(recording: Recording) -> List<List<Run>> {
+  ride = recording.ride
+  seating = ride.coaster.seating()
   var names: List<Run> = [run(" ".repeat(cell_width), palette.ink)]
   for blue in 0..seat_count { names.push(cell(seating.blue_name(blue), palette.blue)) }
 
   var inside: List<List<Run>> = [
-    [run("A SOUVENIR OF {finished.coaster.title.upper_ascii()}", palette.gold)],
+    [run("A SOUVENIR OF {ride.coaster.title.upper_ascii()}", palette.gold)],
     [],
     names,
   ]
   for red in 0..seat_count {
-    marks = List.filled_by(seat_count, blue => mark_cell(mark_for(finished, Pair { red, blue })))
+    marks = List.filled_by(seat_count, blue => mark_cell(mark_for(ride, Pair { red, blue })))
     inside.push([cell(red_name(red), palette.red)] + marks)
   }
 
-  met = finished.friends_met()
-  others = finished.chart.slaps.size - met
-  ending: Str = if finished.red.is_stalled() { "Stalled in a valley." } else { verdict(met) }
+  met = ride.friends_met()
+  others = ride.chart.slaps.size - met
+  ending: Str = if ride.red.is_stalled() { "Stalled in a valley." } else { verdict(met) }
   inside += [
     [],
     [run("♥ friends   * others   ♡ friends who missed", palette.faint)],
     [run("The number is the stretch where they met.", palette.faint)],
     [],
     [run("{met} of {seat_count} friends, and {others.with_noun("other", "others")}", palette.ink)],
-    [run("{finished.score()} points. {ending}", palette.gold)],
-    [run(retries_text(recorded.retries), palette.ink)],
+    [run("{ride.score()} points. {ending}", palette.gold)],
+    [run(retries_text(recording.retries), palette.ink)],
   ]
 
   framed(inside)
@@ -105,6 +105,6 @@ fn framed(inside: [List<Run>]) -> List<List<Run>> {
 }
 
 // The souvenir with no colors.
-pub fn text(finished: Recording) -> Text {
-  rows(finished).map(runs => runs.map(each_run => each_run.text).join("")).join("\n")
+pub fn text(recording: Recording) -> Text {
+  rows(recording).map(runs => runs.map(each_run => each_run.text).join("")).join("\n")
 }

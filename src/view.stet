@@ -16,14 +16,17 @@ import ./train { ticks_per_second }
 // This runs again after every key or timer, so change the state only inside a handler, such as
 // `if ui.is_pressed(…)` or `if ui.every(…)`.
 pub fn show(edit app: App) {
-  if app.recording is some(current) {
-    if current.ride.is_over() {
-      show_souvenir(current, if current.is_replay() { none } else { app.saving.souvenir_notice() })
+  if app.recording is some(recording) {
+    if recording.ride.is_over() {
+      show_souvenir(
+        recording,
+        if recording.is_replay() { none } else { app.saving.souvenir_notice() },
+      )
     } else {
-      show_ride(current)
+      show_ride(recording)
     }
 
-    key_line(ride_keys(current, app.is_paused))
+    key_line(ride_keys(recording, app.is_paused))
     handle_ride_keys(edit app)
   } else {
     show_menu(edit app)
@@ -67,26 +70,26 @@ fn handle_ride_keys(edit app: App) {
 }
 
 // The keys that work at this point of a ride.
-fn ride_keys(current: Recording, is_paused: Bool) -> List<Text> {
-  is_over = current.ride.is_over()
+fn ride_keys(recording: Recording, is_paused: Bool) -> List<Text> {
+  is_over = recording.ride.is_over()
   var keys: List<Text> = if is_over {
     []
   } else if is_paused {
     ["PAUSED", "P carry on"]
-  } else if current.ride.red.is_stalled() {
+  } else if recording.ride.red.is_stalled() {
     ["Enter souvenir", "P pause"]
-  } else if current.is_replay() {
+  } else if recording.is_replay() {
     ["P pause"]
   } else {
     ["Space brake", "L light tap", "P pause"]
   }
 
-  if current.last_top is not none {
-    keys.push(if current.is_replay() { "← back" } else { "← last lift" })
+  if recording.last_top is not none {
+    keys.push(if recording.is_replay() { "← back" } else { "← last lift" })
   }
 
-  if current.is_replay() and not is_over { keys += ["→ ahead", "T take over"] }
-  restart: Text = if current.is_replay() {
+  if recording.is_replay() and not is_over { keys += ["→ ahead", "T take over"] }
+  restart: Text = if recording.is_replay() {
     "R ride"
   } else if is_over {
     "R ride again"
@@ -97,42 +100,42 @@ fn ride_keys(current: Recording, is_paused: Bool) -> List<Text> {
   keys + [restart, "M menu", "Q quit"]
 }
 
-fn show_ride(current: Recording) {
+fn show_ride(recording: Recording) {
   ui.canvas(height: :fixed(1), (edit frame) => {
-    draw_score(edit frame, current.ride)
-    if current.is_replay() { draw_replay_mark(edit frame) }
+    draw_score(edit frame, recording.ride)
+    if recording.is_replay() { draw_replay_mark(edit frame) }
   })
 
-  ui.canvas((edit frame) => scene.draw(edit frame, current.ride))
+  ui.canvas((edit frame) => scene.draw(edit frame, recording.ride))
   ui.canvas(
     height: :fixed(dashboard.height),
-    (edit frame) => dashboard.draw(edit frame, current.ride),
+    (edit frame) => dashboard.draw(edit frame, recording.ride),
   )
 }
 
-fn show_souvenir(finished: Recording, notice: Text?) {
+fn show_souvenir(recording: Recording, notice: Text?) {
   ui.canvas((edit frame) => {
     palette.clear(edit frame)
-    rows = souvenir.rows(finished)
+    rows = souvenir.rows(recording)
     top = max((frame.rows - rows.size) / 2, 0)
     for index, runs in rows {
       column = max((frame.columns - tui.row_width(runs)) / 2, 0)
       frame.put_row(column, top + index, runs)
     }
 
-    if finished.is_replay() { draw_replay_mark(edit frame) }
+    if recording.is_replay() { draw_replay_mark(edit frame) }
     if notice is some(text) {
       palette.put_centered(edit frame, top + rows.size + 1, text, on_night(palette.red, true))
     }
   })
 }
 
-fn draw_score(edit frame: Frame, current: Ride) {
+fn draw_score(edit frame: Frame, ride: Ride) {
   palette.clear(edit frame)
-  frame.put(0, 0, " {current.coaster.title} ", badge(palette.red))
+  frame.put(0, 0, " {ride.coaster.title} ", badge(palette.red))
 
-  met = current.friends_met()
-  text = "Friends {"♥".repeat(met)}{"·".repeat(seat_count - met)}   Score {current.score()} "
+  met = ride.friends_met()
+  text = "Friends {"♥".repeat(met)}{"·".repeat(seat_count - met)}   Score {ride.score()} "
   frame.put(frame.columns - text.char_count(), 0, text, on_night(palette.pink, true))
 }
 
