@@ -4,7 +4,9 @@ import ./ride { Ride }
 import ./train { front_seat, last_seat }
 
 pub spec fn after_ticks(now: Ride, ticks: Int) -> Ride? {
-  if ticks <= 0 { now } else { (try after_ticks(now, ticks - 1)).after_tick() }
+  if ticks <= 0 { return now }
+  before = try after_ticks(now, ticks - 1)
+  before.after_tick()
 }
 
 // With no more presses of the brake, `now` becomes `later`.

@@ -162,7 +162,7 @@ pub fn Ride.tick(edit self) {
   }
 
   // A braked train coasts on at the speed that the brake left it.
-  claim if (old self).is_braking() { coasts_freely(old @red.after_braking(), @red) }
+  claim if (old self).is_braking() { coasts_freely((old @red).after_braking(), @red) }
 
   // The trains leave a lift together.
   claim if old @red.motion is :waiting and old @blue.motion is not :waiting {

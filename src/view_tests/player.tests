@@ -5,7 +5,6 @@ import ../album { Album }
 import ../album_place { AlbumPlace }
 import ../app { App }
 import ../dashboard_tests/readout { Readout }
-import ../helpers { tick_pressing }
 import ../taps { Tap, key_for, presses_at }
 import ../view { show }
 
